@@ -1,0 +1,25 @@
+// Ways to write squares and voyages by name, for the other tests.
+import ./grid { Area, Square, area_of }
+import ./voyage { Charts, Fleet, Voyage }
+
+pub fn square(name: Str) -> Square { Int(name[1] - '1') * 6 + Int(name[0] - 'A') }
+
+// Reads names such as "A1 B1 C4".
+pub fn area(names: Str) -> Area { area_of(names.words().list().map(name => square(name))) }
+
+pub fn names(squares: Area) -> Text { squares.squares().map(grid.name_of).join(" ") }
+
+pub fn fleet(boats: Str) -> Fleet {
+  words = boats.words().list()
+  [square(words[0]), square(words[1]), square(words[2])]
+}
+
+pub fn charts(hours: [Str; 6]) -> Charts {
+  [area(hours[0]), area(hours[1]), area(hours[2]), area(hours[3]), area(hours[4]), area(hours[5])]
+}
+
+pub fn try_voyage(hours: [Str; 6]) -> Voyage? {
+  var fleets: [Fleet; 6] = [fleet(hours[0]); 6]
+  for hour, boats in hours { fleets[hour] = fleet(boats) }
+  Voyage.of(fleets)
+}

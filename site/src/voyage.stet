@@ -1,0 +1,106 @@
+// What three boats can do in one night.
+import ./grid { Area, Square, is_move, only }
+
+pub const hour_count = 6
+pub const boat_count = 3
+
+pub type Hour = Int where 0 <= it < hour_count
+
+// An area for each hour of the night.
+pub type Charts = [Area; hour_count]
+
+// Where each of the boats is at one hour.
+pub type Fleet = [Square; boat_count]
+
+pub fn are_apart(fleet: Fleet) -> Bool {
+  fleet[0] != fleet[1] and fleet[0] != fleet[2] and fleet[1] != fleet[2]
+}
+
+// Whether the boats can get from one position to the other in an hour.
+pub fn can_follow(before: Fleet, after: Fleet) -> Bool {
+  every boat in 0..boat_count {
+    is_move(before[boat], after[boat])
+      and every other in 0..boat { before[boat] != after[other] or before[other] != after[boat] }
+  }
+}
+
+// The tracks of the three boats. There's no way to make one that breaks a rule of the sea.
+pub type Voyage { pub readonly fleets: [Fleet; hour_count] }
+  // Boats never share a square.
+  claim every hour in 0..hour_count { are_apart(@fleets[hour]) }
+  // Each moves at most one square an hour, and no two swap places.
+  claim every hour in 1..hour_count { can_follow(@fleets[hour - 1], @fleets[hour]) }
+
+pub fn Voyage.of(fleets: [Fleet; hour_count]) -> Voyage? {
+  claim if result is some(voyage) { voyage.fleets == fleets }
+
+  are_all_apart = every hour in 0..hour_count { are_apart(fleets[hour]) }
+  do_all_follow = every hour in 1..hour_count { can_follow(fleets[hour - 1], fleets[hour]) }
+  if are_all_apart and do_all_follow { Voyage { fleets } } else { none }
+}
+
+pub fn squares_under(fleet: Fleet) -> Area {
+  claim every square: Square {
+    result.has(square) == (square == fleet[0] or square == fleet[1] or square == fleet[2])
+  }
+
+  only(fleet[0]).plus(only(fleet[1])).plus(only(fleet[2]))
+}
+
+// Counts the boats that are in an area.
+pub fn count_in(fleet: Fleet, area: Area) -> Int {
+  Int(area.has(fleet[0])) + Int(area.has(fleet[1])) + Int(area.has(fleet[2]))
+}
+
+pub fn Voyage.boats_at(self, hour: Hour) -> Area { squares_under(@fleets[hour]) }
+
+// Whether every boat is inside that hour's area at every hour.
+pub fn Voyage.stays_in(self, charts: Charts) -> Bool {
+  every hour in 0..hour_count { count_in(@fleets[hour], charts[hour]) == boat_count }
+}
+
+// Returns every position that the boats can take an hour later, within an area.
+pub fn next_fleets(fleet: Fleet, area: Area) -> List<Fleet> {
+  seconds = only(fleet[1]).reach().within(area).squares()
+  thirds = only(fleet[2]).reach().within(area).squares()
+  var fleets = List<Fleet>()
+  for first in only(fleet[0]).reach().within(area).squares() {
+    for second in seconds {
+      for third in thirds {
+        next: Fleet = [first, second, third]
+        if are_apart(next) and can_follow(fleet, next) { fleets.push(next) }
+      }
+    }
+  }
+
+  fleets
+}
+
+// Returns each way to put the boats in an area, counting those that only differ in their order
+// once.
+pub fn fleets_in(area: Area) -> List<Fleet> {
+  squares = area.squares()
+  var fleets = List<Fleet>()
+  for first in 0..squares.size {
+    for second in first + 1..squares.size {
+      for third in second + 1..squares.size {
+        fleets.push([squares[first], squares[second], squares[third]])
+      }
+    }
+  }
+
+  fleets
+}
+
+// The rules again, boat by boat, in the words of the brief.
+pub proof fn boats_keep_the_rules(voyage: Voyage, hour: Hour, boat: Int, other: Int) {
+  require 0 <= boat < boat_count and 0 <= other < boat_count and boat != other
+
+  spec now = voyage.fleets[hour]
+  claim now[boat] != now[other]
+  claim if hour > 0 { is_move(voyage.fleets[hour - 1][boat], now[boat]) }
+  claim if hour > 0 {
+    not (voyage.fleets[hour - 1][boat] == now[other]
+      and voyage.fleets[hour - 1][other] == now[boat])
+  }
+}
