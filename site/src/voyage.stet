@@ -47,6 +47,10 @@ pub fn squares_under(fleet: Fleet) -> Area {
   only(fleet[0]).plus(only(fleet[1])).plus(only(fleet[2]))
 }
 
+pub fn is_in(fleet: Fleet, area: Area) -> Bool {
+  area.has(fleet[0]) and area.has(fleet[1]) and area.has(fleet[2])
+}
+
 // Counts the boats that are in an area.
 pub fn count_in(fleet: Fleet, area: Area) -> Int {
   Int(area.has(fleet[0])) + Int(area.has(fleet[1])) + Int(area.has(fleet[2]))
@@ -56,7 +60,7 @@ pub fn Voyage.boats_at(self, hour: Hour) -> Area { squares_under(@fleets[hour]) 
 
 // Whether every boat is inside that hour's area at every hour.
 pub fn Voyage.stays_in(self, charts: Charts) -> Bool {
-  every hour in 0..hour_count { count_in(@fleets[hour], charts[hour]) == boat_count }
+  every hour in 0..hour_count { is_in(@fleets[hour], charts[hour]) }
 }
 
 // Returns every position that the boats can take an hour later, within an area.
@@ -103,4 +107,15 @@ pub proof fn boats_keep_the_rules(voyage: Voyage, hour: Hour, boat: Int, other: 
     not (voyage.fleets[hour - 1][boat] == now[other]
       and voyage.fleets[hour - 1][other] == now[boat])
   }
+}
+
+// The boats in an area are within its reach an hour later, and were an hour before.
+pub proof fn boats_stay_in_reach(voyage: Voyage, hour: Hour, beside: Hour, area: Area) {
+  require (hour - beside).abs() == 1
+  claim count_in(voyage.fleets[beside], area.reach()) >= count_in(voyage.fleets[hour], area)
+
+  spec now = voyage.fleets[hour]
+  spec then = voyage.fleets[beside]
+  prove can_follow(now, then) or can_follow(then, now)
+  prove is_move(now[0], then[0]) and is_move(now[1], then[1]) and is_move(now[2], then[2])
 }
