@@ -130,3 +130,7 @@ pub fn Area.pieces(self) -> List<Area> {
 pub proof fn size_without(area: Area, square: Square) {
   claim area.minus(only(square)).size() == area.size() - Int(area.has(square))
 }
+
+pub proof fn same_squares(a: Area, b: Area) {
+  claim (a == b) == (a.is_inside(b) and b.is_inside(a))
+}

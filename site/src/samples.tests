@@ -1,6 +1,7 @@
 // Ways to write squares and voyages by name, for the other tests.
+import ./evidence { Buoy, Report }
 import ./grid { Area, Square, area_of }
-import ./voyage { Charts, Fleet, Voyage }
+import ./voyage { Charts, Fleet, Hour, Voyage }
 
 pub fn square(name: Str) -> Square { Int(name[1] - '1') * 6 + Int(name[0] - 'A') }
 
@@ -22,4 +23,9 @@ pub fn try_voyage(hours: [Str; 6]) -> Voyage? {
   var fleets: [Fleet; 6] = [fleet(hours[0]); 6]
   for hour, boats in hours { fleets[hour] = fleet(boats) }
   Voyage.of(fleets)
+}
+
+// Reads a report from the buoy whose north-west square has this name.
+pub fn report(hour: Hour, corner: Str, boats: Int) -> Report {
+  Report { hour, buoy: Buoy { column: square(corner) % 6, row: square(corner) / 6 }, boats }
 }
