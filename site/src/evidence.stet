@@ -1,6 +1,6 @@
 // What the clerk is given: where the fog lay, and what the buoys reported.
 import ./grid { Area, Square, name_of, only, side }
-import ./voyage { Charts, Hour, Voyage, boat_count, count_in }
+import ./voyage { Charts, Fleet, Hour, Voyage, boat_count, count_in }
 
 type Gap = Int where 0 <= it < side - 1
 
@@ -37,9 +37,9 @@ pub fn report_on(voyage: Voyage, hour: Hour, buoy: Buoy) -> Report {
   Report { hour, buoy, boats: count_in(voyage.fleets[hour], buoy.squares()) }
 }
 
-pub fn Report.is_true_of(self, voyage: Voyage) -> Bool {
-  count_in(voyage.fleets[@hour], @buoy.squares()) == @boats
-}
+pub fn Report.matches(self, fleet: Fleet) -> Bool { count_in(fleet, @buoy.squares()) == @boats }
+
+pub fn Report.is_true_of(self, voyage: Voyage) -> Bool { @matches(voyage.fleets[@hour]) }
 
 pub data Evidence { fog: Charts, reports: List<Report> }
 
