@@ -1,0 +1,113 @@
+// The player's own marks, and what follows from them. Only the marks are kept, so rubbing one out
+// brings back all that was carried from it.
+import ./board { Board, blank_charts, boats_fill_squares }
+import ./carry
+import ./grid { Area, Square }
+import ./voyage { Charts, Hour, Voyage, boat_count, hour_count, is_in }
+
+pub type Mark = cross | boat
+
+pub data Sheet { crosses: Charts = blank_charts, boats: Charts = blank_charts }
+
+pub fn Sheet.mark_at(self, hour: Hour, square: Square) -> Mark? {
+  if @boats[hour].has(square) { :boat } else if @crosses[hour].has(square) { :cross } else { none }
+}
+
+// Puts a mark on some squares in place of what they had. With none, it rubs them out.
+pub fn Sheet.write(edit self, hour: Hour, squares: Area, mark: Mark?) {
+  claim every at: Hour {
+    every square: Square {
+      @mark_at(at, square)
+        == if at == hour and squares.has(square) { mark } else { old @mark_at(at, square) }
+    }
+  }
+
+  (crosses, boats) = (@crosses[hour], @boats[hour])
+  @crosses[hour] = if mark == :cross { crosses.plus(squares) } else { crosses.minus(squares) }
+  @boats[hour] = if mark == :boat { boats.plus(squares) } else { boats.minus(squares) }
+}
+
+// Returns the crosses that are on a boat, and the boats that are on an empty square.
+pub fn Sheet.mistakes(self, hour: Hour, answer: Voyage) -> Area {
+  truth = answer.boats_at(hour)
+  @crosses[hour].within(truth).plus(@boats[hour].minus(truth))
+}
+
+pub fn Sheet.is_right(self, answer: Voyage) -> Bool {
+  every hour in 0..hour_count { @mistakes(hour, answer).is_empty() }
+}
+
+// Returns the fog that the marks leave on one chart, before anything is carried.
+fn Sheet.uncrossed(self, hour: Hour, bank: Area) -> Area {
+  claim every voyage: Voyage {
+    if @mistakes(hour, voyage).is_empty() and is_in(voyage.fleets[hour], bank) {
+      is_in(voyage.fleets[hour], result)
+    }
+  } by {
+    boats_fill_squares(voyage.fleets[hour], @boats[hour])
+  }
+
+  left = bank.minus(@crosses[hour])
+  if @boats[hour].size() >= boat_count { left.within(@boats[hour]) } else { left }
+}
+
+// A sheet laid over the fog. It keeps each stage of the narrowing, to say why a square has cleared.
+pub type Survey {
+  fog: Charts,
+  sheet: Sheet,
+  uncrossed: Charts,
+  reached: Charts,
+  pub readonly board: Board,
+}
+
+pub fn Survey.of(fog: Charts, sheet: Sheet) -> Survey {
+  // If the player's marks are right, then so is all that the page works out from them.
+  claim every voyage: Voyage {
+    if voyage.stays_in(fog) and sheet.is_right(voyage) { result.board.admits(voyage) }
+  }
+
+  var uncrossed = fog
+  for hour in 0..hour_count {
+    invariant every voyage: Voyage {
+      if voyage.stays_in(fog) and sheet.is_right(voyage) { voyage.stays_in(uncrossed) }
+    }
+
+    uncrossed[hour] = sheet.uncrossed(hour, uncrossed[hour])
+  }
+
+  board = Board { possible: carry.both_ways(uncrossed), certain: sheet.boats }
+  Survey { fog, sheet, uncrossed, reached: carry.forward(uncrossed), board }
+}
+
+// The fog lifts when the true squares are all that's left, and no boat is marked anywhere else.
+pub fn Survey.is_solved(self, answer: Voyage) -> Bool {
+  every hour in 0..hour_count {
+    @board.possible[hour] == answer.boats_at(hour)
+      and @board.certain[hour].is_inside(@board.possible[hour])
+  }
+}
+
+// What a square shows. The last three have cleared without a mark of their own.
+pub table Look | description: Str {
+  water        | "no fog"
+  fog          | "fog"
+  cross        | "crossed out"
+  boat         | "boat"
+  stranded     | "stranded boat"
+  no_way_in    | "no way in"
+  no_way_out   | "no way out"
+  spare        | "all boats are elsewhere"
+}
+
+pub fn Survey.look(self, hour: Hour, square: Square) -> Look {
+  if not @fog[hour].has(square) { return :water }
+  is_possible = @board.possible[hour].has(square)
+  match @sheet.mark_at(hour, square) {
+    some(:boat) => if is_possible { :boat } else { :stranded }
+    some(:cross) => :cross
+    none if is_possible => :fog
+    none if not @uncrossed[hour].has(square) => :spare
+    none if not @reached[hour].has(square) => :no_way_in
+    none => :no_way_out
+  }
+}
