@@ -1,3 +1,24 @@
+import ./chart { Chart }
+import ./game
+import ./scenery { Filters }
+import ./voyage { hour_count }
+
 view Page() {
-  <main><h1>"Boats Inside the Fog"</h1></main>
+  <div class="harbor dark">
+    <title>"{game.tonight.title()} · Boats Inside the Fog"</title>
+    <Filters/>
+    <header class="masthead">
+      <hgroup>
+        <h1>"Boats Inside the Fog"</h1>
+        <p>
+          "Three smugglers crossed the harbor last night, and never left the fog. Find their tracks."
+        </p>
+      </hgroup>
+    </header>
+    <main>
+      <div class="charts" key={game.tonight.slug()}>
+        for hour in 0..hour_count { <Chart hour={hour}/> }
+      </div>
+    </main>
+  </div>
 }

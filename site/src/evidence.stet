@@ -47,3 +47,12 @@ pub data Evidence { fog: Charts, reports: List<Report> }
 pub fn Evidence.allows(self, voyage: Voyage) -> Bool {
   voyage.stays_in(@fog) and @reports.all(report => report.is_true_of(voyage))
 }
+
+// Returns the buoys that have something to report at any hour.
+pub fn Evidence.buoys(self) -> List<Buoy> {
+  all_buoys().filter(buoy => @reports.any(report => report.buoy == buoy))
+}
+
+pub fn Evidence.report_from(self, buoy: Buoy, hour: Hour) -> Report? {
+  @reports.first_where(report => report.buoy == buoy and report.hour == hour)
+}

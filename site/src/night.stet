@@ -1,5 +1,6 @@
 // The nights that there are to solve.
 import ./solver { Technique }
+import ./voyage { Hour }
 
 // Thicker weather has more fog, and can't be solved without a harder technique.
 pub table Weather | label: Str | fog_size: Size | technique: Technique {
@@ -23,3 +24,23 @@ pub fn all_nights() -> List<Night> {
 
   nights
 }
+
+pub const first_night = Night { weather: :haze, number: 1 }
+
+// Returns a name such as "mist-12", for an address or for saving.
+pub fn Night.slug(self) -> Text { "{@weather.name}-{@number}" }
+
+pub fn Night.from_slug(slug: Str) -> Night? {
+  (weather, number) = slug.cut('-')
+  Night {
+    weather: try Weather.from_name(weather),
+    number: try NightNumber.of(try (try number).to_int()),
+  }
+}
+
+const hour_names: List<Text> = ["11 pm", "midnight", "1 am", "2 am", "3 am", "4 am"]
+
+pub fn hour_name(hour: Hour) -> Str { hour_names[hour] }
+
+test "a slug reads back" (night: Night) { expect Night.from_slug(night.slug()) == night }
+expect Night.from_slug(each("", "mist", "mist-0", "mist-31", "rain-2", "mist-x")) is none

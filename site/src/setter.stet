@@ -10,7 +10,7 @@ import ./tracks { joins_up_one_way }
 import ./voyage { Charts, Fleet, Voyage, boat_count, count_in, fleets_in, hour_count, next_fleets }
 
 // A night always gets the same puzzle, so saved marks and shared links go on making sense.
-export fn puzzle_for(night: Night) -> Puzzle {
+pub fn puzzle_for(night: Night) -> Puzzle {
   var rng = random.stream(night.number, Int(night.weather))
   loop {
     if attempt(edit rng, night.weather) is some(puzzle) { return puzzle }

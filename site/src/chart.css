@@ -1,0 +1,54 @@
+.chart {
+  container-type: inline-size;
+  display: grid;
+  grid-template-columns: 0.85rem 1fr;
+  min-width: 0;
+  padding: 0.35rem 0.5rem 0.5rem 0.2rem;
+  border-radius: 3px;
+  background: var(--paper);
+  color: var(--ink);
+  box-shadow: 0 6px 18px #0007;
+  user-select: none;
+  -webkit-user-select: none;
+}
+
+header { grid-column: 2; display: flex; align-items: center; justify-content: space-between; }
+h2 { margin: 0; font: italic 600 1.1rem/1.5 var(--font-heading); color: inherit; }
+
+.letters, .numbers { display: grid; place-items: center; font-size: 0.65rem; line-height: 1.4; color: var(--faded-ink); }
+.letters { grid-column: 2; grid-auto-flow: column; grid-auto-columns: 1fr; }
+.numbers { grid-auto-rows: 1fr; }
+
+.map { position: relative; aspect-ratio: 1; outline: 1px solid var(--ink); }
+
+/* A buoy that's silent at this hour is only a dot. */
+.mooring {
+  position: absolute;
+  width: 5px;
+  height: 5px;
+  translate: -50% -50%;
+  border-radius: 50%;
+  background: #b98a35;
+  pointer-events: none;
+}
+
+.buoy {
+  position: absolute;
+  top: 50%;
+  left: 50%;
+  pointer-events: auto;
+  display: grid;
+  place-items: center;
+  width: 9.4cqw;
+  height: 9.4cqw;
+  min-height: 0;
+  padding: 0;
+  translate: -50% -50%;
+  border: 1.5px solid #2a1c05;
+  border-radius: 50%;
+  background: var(--lamp);
+  color: #2a1c05;
+  font: 700 6.4cqw/1 var(--font-sans);
+  box-shadow: 0 0 8px 1px #ffc24d99;
+  transition: background 0.3s, box-shadow 0.3s, color 0.3s;
+}
