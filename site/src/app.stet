@@ -1,5 +1,6 @@
 import ./chart { Chart }
 import ./game
+import ./notes { Notes }
 import ./scenery { Filters }
 import ./voyage { hour_count }
 
@@ -19,6 +20,7 @@ view Page() {
       <div class="charts" key={game.tonight.slug()}>
         for hour in 0..hour_count { <Chart hour={hour}/> }
       </div>
+      <div class="desk"><Notes/></div>
     </main>
   </div>
 }

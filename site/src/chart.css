@@ -21,6 +21,14 @@ h2 { margin: 0; font: italic 600 1.1rem/1.5 var(--font-heading); color: inherit;
 
 .map { position: relative; aspect-ratio: 1; outline: 1px solid var(--ink); }
 
+.count { display: flex; --tile-size: 1.1rem; }
+.count > :not(.found) { --hull: #cbbf9f; --sail: #cbbf9f; }
+
+.squares { position: absolute; inset: 0; display: grid; grid-template: repeat(6, minmax(0, 1fr)) / repeat(6, minmax(0, 1fr)); }
+.square { display: block; min-width: 0; min-height: 0; padding: 0; border-radius: 0; touch-action: manipulation; }
+.square[data-look="water"] { cursor: default; }
+.square:focus-visible { outline: 3px solid #ff8f1f; outline-offset: -3px; }
+
 /* A buoy that's silent at this hour is only a dot. */
 .mooring {
   position: absolute;

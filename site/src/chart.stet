@@ -2,16 +2,23 @@
 import ./evidence { Report }
 import ./fog { land_around }
 import ./game
-import ./grid { column_letter, side }
+import ./grid { Square, column_letter, everywhere, name_of, side }
 import ./night { hour_name }
 import ./scenery { Coast, Fog }
-import ./voyage { Hour }
+import ./symbols { Tile }
+import ./voyage { Hour, boat_count }
+import ./wording { place }
 
 pub view Chart(hour: Hour) {
   evidence = game.puzzle.evidence
 
-  <section class="chart" id="chart-{hour}" aria-label="Chart for {hour_name(hour)}">
-    <header><h2>{hour_name(hour)}</h2></header>
+  <section
+    class="chart"
+    id="chart-{hour}"
+    aria-label="Chart for {hour_name(hour)}"
+    style.--ripple="{(hour - game.marked_hour).abs() * 140}ms"
+  >
+    <header><h2>{hour_name(hour)}</h2><BoatCount hour={hour}/></header>
     <div class="letters" aria-hidden="true">
       for column in 0..side { <span>{column_letter(column)}</span> }
     </div>
@@ -21,6 +28,9 @@ pub view Chart(hour: Hour) {
     <div class="map">
       <Coast land={land_around(evidence.fog)}/>
       <Fog bank={evidence.fog[hour]} thick={game.survey.board.possible[hour]}/>
+      <div class="squares">
+        for square in everywhere.squares() { <SquareButton hour={hour} square={square}/> }
+      </div>
       for buoy in evidence.buoys() key buoy.name() {
         <div
           class="mooring"
@@ -32,6 +42,32 @@ pub view Chart(hour: Hour) {
       }
     </div>
   </section>
+}
+
+view BoatCount(hour: Hour) {
+  found = game.marks.boats[hour].size()
+
+  <span class="count" role="img" aria-label="{found} of {boat_count} boats marked">
+    for boat in 0..boat_count {
+      <span class.found={boat < found}><Tile look={:boat}/></span>
+    }
+  </span>
+}
+
+view SquareButton(hour: Hour, square: Square) {
+  live look = game.survey.look(hour, square)
+
+  <button
+    class="plain square"
+    id="square-{hour}-{square}"
+    data-square={name_of(square)}
+    data-look={@look.name}
+    aria-label="{place(hour, square)}, {@look.description}"
+    on.click={game.toggle(hour, square, game.tool)}
+    on.contextmenu.prevent={game.toggle(hour, square, game.other_tool())}
+  >
+    <Tile look={@look}/>
+  </button>
 }
 
 fn percent(line: Int) -> F64 { F64(line) * 100.0 / F64(side) }

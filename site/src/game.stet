@@ -1,9 +1,72 @@
 // The night that's on the desk, and the marks that have been made on it.
 import router
+import extra/undo
+import ./grid { Area, Square, only }
 import ./night { Night, first_night }
 import ./setter
-import ./sheet { Sheet, Survey }
+import ./sheet { Mark, Sheet, Survey }
+import ./voyage { Hour }
+import ./wording
 
 pub live tonight = Night.from_slug(router.query("night") else "") else first_night
 pub live puzzle = setter.puzzle_for(@tonight)
-pub live survey = Survey.of(@puzzle.evidence.fog, Sheet {})
+pub var marks = Sheet {}
+pub live survey = Survey.of(@puzzle.evidence.fog, @marks)
+
+// The mark that a plain click makes.
+pub var tool = Mark.cross
+
+// The hour of the latest mark, from which its effects ripple out.
+pub var marked_hour: Hour = 0
+
+// The answer to a click that changed nothing. It lasts until the marks change.
+pub var remark: Text? = none
+var history = undo.History<Sheet>.new()
+
+pub live can_undo = @history.can_undo()
+pub live can_redo = @history.can_redo()
+pub live has_marks = @marks != Sheet {}
+
+pub fn choose_tool(mark: Mark) { @tool = mark }
+
+pub fn other_tool() -> Mark {
+  if @tool == :cross { :boat } else { :cross }
+}
+
+// Makes a mark, or rubs it out if it's there already.
+pub fn toggle(hour: Hour, square: Square, mark: Mark) {
+  if wording.why_clear(@survey.look(hour, square), hour, square) is some(reason) {
+    @remark = reason
+  } else {
+    write(hour, only(square), if @marks.mark_at(hour, square) == mark { none } else { mark })
+  }
+}
+
+// Marks some squares as one step, which Undo takes back.
+pub fn write(hour: Hour, squares: Area, mark: Mark?) {
+  var next = copy @marks
+  @history.change(edit next, it => it.write(hour, squares, mark))
+  @marked_hour = hour
+  replace_marks(next)
+}
+
+pub fn start_over() {
+  var next = copy @marks
+  @history.change(edit next, it => it = Sheet {})
+  replace_marks(next)
+}
+
+pub fn step_back() {
+  var next = copy @marks
+  if @history.undo(edit next) { replace_marks(next) }
+}
+
+pub fn step_forward() {
+  var next = copy @marks
+  if @history.redo(edit next) { replace_marks(next) }
+}
+
+fn replace_marks(next: Sheet) {
+  @marks = next
+  @remark = none
+}

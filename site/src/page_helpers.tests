@@ -9,3 +9,16 @@ pub fn drawn(tab: BrowserTab, selector: Str) -> Text {
     .filter(name => tab.count(css("{selector}[data-square={name}]")) > 0)
     .join(" ")
 }
+
+pub fn at(hour: Int, name: Str) -> Text { css("#chart-{hour} .square[data-square={name}]") }
+
+// Names the squares of one chart that have this look.
+pub fn showing(tab: BrowserTab, hour: Int, look: Str) -> Text {
+  drawn(tab, "#chart-{hour} .square[data-look={look}]")
+}
+
+pub fn click_all(tab: BrowserTab, hour: Int, squares: Str) {
+  for name in squares.words() { tab.click(at(hour, name)) }
+}
+
+pub fn notes(tab: BrowserTab) -> Text { tab.texts(css(".notes [role=status] p")).join(" ") }

@@ -1,0 +1,61 @@
+// These play the first night, whose fog is:
+//   11 pm     E1 D2 E2 F2 D3 E3 D4 E4 F4
+//   midnight  C2 D2 E2 C3 D3 D4 E4 E5
+//   1 am      C1 B2 C2 D2 D4 D5 E5 E6
+//   2 am      B1 A2 B2 C2 B3 C5 D5 D6
+import test_tabs { css, open_tab }
+import ./page_helpers { at, click_all, drawn, notes, showing }
+
+with test_tabs
+
+test "a cross is carried to the hours before and after, and rubbing it out brings them back" {
+  tab = open_tab("/")
+  click_all(tab, 1, "E4 E5")
+  expect showing(tab, 1, "cross") == "E4 E5" and tab.count(css("#chart-1 .cross")) == 2
+  expect showing(tab, 0, "no_way_out") == "F4"
+  expect showing(tab, 2, "no_way_in") == "E5 E6"
+  expect drawn(tab, "#chart-2 .puff.thick") == "C1 B2 C2 D2 D4 D5"
+  expect tab.name_of(at(2, "E6")) == "E6 at 1 am, no way in"
+
+  tab.click(at(1, "E5"))
+  expect showing(tab, 2, "no_way_in") == "" and showing(tab, 0, "no_way_out") == "F4"
+}
+
+test "a click on a square that has cleared says why, and marks nothing" {
+  tab = open_tab("/")
+  click_all(tab, 1, "E4 E5")
+  tab.click(at(2, "E6"))
+  expect notes(tab) == "No boat could have reached E6 at 1 am from what's left at midnight."
+  tab.click(at(0, "F4"))
+  expect notes(tab) == "A boat on F4 at 11 pm would have had nowhere to go at midnight."
+  tab.click(at(0, "A1"))
+  expect notes(tab) == "There was no fog over A1 at 11 pm, so no boat was there."
+  expect tab.count(css(".square[data-look=cross]")) == 2
+}
+
+test "the right button makes the other mark, and a third boat clears its chart" {
+  tab = open_tab("/")
+  tab.right_click(at(1, "D2"))
+  tab.click("Boat")
+  tab.click(at(1, "E2"))
+  tab.right_click(at(1, "C2"))
+  expect showing(tab, 1, "boat") == "D2 E2" and showing(tab, 1, "cross") == "C2"
+  expect tab.name_of(css("#chart-1 .count")) == "2 of 3 boats marked"
+  expect tab.count(css("#chart-1 .count .found")) == 2
+
+  tab.click(at(1, "D3"))
+  expect showing(tab, 1, "spare") == "C3 D4 E4 E5"
+}
+
+test "Undo and Redo go a mark at a time, and can take back Start over" {
+  tab = open_tab("/")
+  expect tab.is_disabled("Undo") and tab.is_disabled("Start over")
+  click_all(tab, 1, "E4 E5")
+  tab.click("Start over")
+  expect showing(tab, 1, "cross") == ""
+  tab.click("Undo")
+  tab.click("Undo")
+  expect showing(tab, 1, "cross") == "E4"
+  tab.click("Redo")
+  expect showing(tab, 1, "cross") == "E4 E5"
+}

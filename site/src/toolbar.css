@@ -1,0 +1,3 @@
+.toolbar { display: flex; flex-wrap: wrap; align-items: center; gap: 0.4rem 0.15rem; }
+.tools { --tile-size: 1.5rem; --hull: var(--paper); --sail: #ff9d85; margin-inline-end: 0.4rem; }
+.tools [aria-pressed="true"] { background: #24506d; box-shadow: inset 0 0 0 1.5px var(--lamp); }

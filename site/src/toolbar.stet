@@ -1,0 +1,41 @@
+// The clerk's tools.
+import icons { Icon }
+import ./game
+import ./symbols { Tile }
+
+pub view Toolbar() {
+  <div class="toolbar">
+    <div class="segmented tools" role="group" aria-label="What a click marks">
+      <button aria-pressed={game.tool == :cross} on.click={game.choose_tool(:cross)}>
+        <Tile look={:cross}/>"Cross"
+      </button>
+      <button aria-pressed={game.tool == :boat} on.click={game.choose_tool(:boat)}>
+        <Tile look={:boat}/>"Boat"
+      </button>
+    </div>
+    <button
+      class="ghost"
+      aria-label="Undo"
+      disabled={not game.can_undo}
+      on.click={game.step_back()}
+    >
+      <Icon name={icons.undo_2}/><span class="wide-only">"Undo"</span>
+    </button>
+    <button
+      class="ghost"
+      aria-label="Redo"
+      disabled={not game.can_redo}
+      on.click={game.step_forward()}
+    >
+      <Icon name={icons.redo_2}/><span class="wide-only">"Redo"</span>
+    </button>
+    <button
+      class="ghost"
+      aria-label="Start over"
+      disabled={not game.has_marks}
+      on.click={game.start_over()}
+    >
+      <Icon name={icons.eraser}/><span class="wide-only">"Start over"</span>
+    </button>
+  </div>
+}
