@@ -60,3 +60,18 @@ h2 { margin: 0; font: italic 600 1.1rem/1.5 var(--font-heading); color: inherit;
   box-shadow: 0 0 8px 1px #ffc24d99;
   transition: background 0.3s, box-shadow 0.3s, color 0.3s;
 }
+
+.buoy[data-standing="met"] { border-color: #8aa5b5; background: #27465c; color: #d5e2ea; box-shadow: none; }
+.buoy[data-standing^="too"] { border-color: #fff; border-radius: 22%; background: #c92f22; color: #fff; box-shadow: 0 0 10px 2px var(--alarm); }
+
+/* Pointing at a buoy shows the four squares that it counts. */
+.buoy:is(:hover, :focus-visible)::after {
+  content: "";
+  position: absolute;
+  inset: calc(50% - 100cqw / 6);
+  border: 2px dashed #e08a00;
+  border-radius: 6px;
+  pointer-events: none;
+}
+
+.chart.troubled { box-shadow: 0 0 0 3px var(--alarm), 0 6px 18px #0007; }

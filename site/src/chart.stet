@@ -6,6 +6,7 @@ import ./grid { Square, column_letter, everywhere, name_of, side }
 import ./night { hour_name }
 import ./scenery { Coast, Fog }
 import ./symbols { Tile }
+import ./trouble { standing_of }
 import ./voyage { Hour, boat_count }
 import ./wording { place }
 
@@ -14,6 +15,7 @@ pub view Chart(hour: Hour) {
 
   <section
     class="chart"
+    class.troubled={game.first_trouble?.hour() == hour}
     id="chart-{hour}"
     aria-label="Chart for {hour_name(hour)}"
     style.--ripple="{(hour - game.marked_hour).abs() * 140}ms"
@@ -73,8 +75,12 @@ view SquareButton(hour: Hour, square: Square) {
 fn percent(line: Int) -> F64 { F64(line) * 100.0 / F64(side) }
 
 view BuoyLight(report: Report) {
+  live standing = standing_of(report, game.survey.board)
+
   <button
     class="plain buoy"
+    data-standing={@standing.name}
+    on.click={game.follow_report(report)}
     aria-label="Buoy {report.buoy.name()} at {hour_name(report.hour)}: {report.boats.with_noun("boat", "boats")}"
   >
     "{report.boats}"

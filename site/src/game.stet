@@ -1,10 +1,13 @@
 // The night that's on the desk, and the marks that have been made on it.
 import router
 import extra/undo
+import ./deduction { Deduction, deduce }
+import ./evidence { Report }
 import ./grid { Area, Square, only }
 import ./night { Night, first_night }
 import ./setter
 import ./sheet { Mark, Sheet, Survey }
+import ./trouble { troubles }
 import ./voyage { Hour }
 import ./wording
 
@@ -12,6 +15,7 @@ pub live tonight = Night.from_slug(router.query("night") else "") else first_nig
 pub live puzzle = setter.puzzle_for(@tonight)
 pub var marks = Sheet {}
 pub live survey = Survey.of(@puzzle.evidence.fog, @marks)
+pub live first_trouble = troubles(@survey.board, @puzzle.evidence).first()
 
 // The mark that a plain click makes.
 pub var tool = Mark.cross
@@ -40,6 +44,22 @@ pub fn toggle(hour: Hour, square: Square, mark: Mark) {
   } else {
     write(hour, only(square), if @marks.mark_at(hour, square) == mark { none } else { mark })
   }
+}
+
+// Makes the marks that a report forces by itself, to save making them one by one.
+pub fn follow_report(report: Report) {
+  forced = deduce(@survey.board, @puzzle.evidence, report.hour, :clear(:report(report), []))
+    else deduce(@survey.board, @puzzle.evidence, report.hour, :fill(:report(report)))
+  if forced is some(found) {
+    write_down(found)
+  } else {
+    @remark =
+      "{wording.reported(report)} in the four squares around it. That forces no new mark by itself."
+  }
+}
+
+pub fn write_down(found: Deduction) {
+  write(found.hour, found.squares, if found.argument is :fill(_) { :boat } else { :cross })
 }
 
 // Marks some squares as one step, which Undo takes back.

@@ -59,3 +59,35 @@ test "Undo and Redo go a mark at a time, and can take back Start over" {
   tab.click("Redo")
   expect showing(tab, 1, "cross") == "E4 E5"
 }
+
+test "a click on a buoy makes the marks that it forces, as one step" {
+  tab = open_tab("/")
+  silent = "Buoy A3–B4 at 3 am: 0 boats"
+  tab.click(silent)
+  expect showing(tab, 4, "cross") == "A3 B3 B4" and tab.attribute(silent, "data-standing") == "met"
+  tab.click("Undo")
+  expect showing(tab, 4, "cross") == "" and tab.attribute(silent, "data-standing") == "waiting"
+
+  tab.click("Buoy D2–E3 at midnight: 3 boats")
+  expect showing(tab, 1, "boat") == "D2 E2 D3"
+}
+
+test "a buoy that forces nothing only says what it counted" {
+  tab = open_tab("/")
+  tab.click("Buoy E2–F3 at 11 pm: 1 boat")
+  expect notes(tab).starts_with("At 11 pm the buoy at E2–F3 counted one boat in the four squares")
+  expect tab.is_disabled("Undo")
+}
+
+test "a mark that contradicts a buoy is pointed out until it's rubbed out" {
+  tab = open_tab("/")
+  tab.click(at(1, "D3"))
+  expect notes(tab).starts_with(
+    "At midnight the buoy at D2–E3 counted three boats, but there isn't enough fog left beside it."
+  )
+  expect tab.texts(css(".troubled h2")) == ["midnight"]
+  expect tab.attribute(css("#chart-1 .buoy"), "data-standing") == "too_few"
+
+  tab.click(at(1, "D3"))
+  expect tab.count(css(".troubled")) == 0
+}

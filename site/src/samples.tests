@@ -1,6 +1,9 @@
 // Ways to write squares and voyages by name, for the other tests.
+import random
 import ./evidence { Buoy, Report }
-import ./grid { Area, Square, area_of }
+import ./grid { Area, Square, area_of, only }
+import ./puzzle { Puzzle }
+import ./sheet { Mark, Sheet }
 import ./voyage { Charts, Fleet, Hour, Voyage }
 
 pub fn square(name: Str) -> Square { Int(name[1] - '1') * 6 + Int(name[0] - 'A') }
@@ -28,4 +31,18 @@ pub fn try_voyage(hours: [Str; 6]) -> Voyage? {
 // Reads a report from the buoy whose north-west square has this name.
 pub fn report(hour: Hour, corner: Str, boats: Int) -> Report {
   Report { hour, buoy: Buoy { column: square(corner) % 6, row: square(corner) / 6 }, boats }
+}
+
+// Returns right marks on a random share of the fog, as a careful player might have made them.
+pub fn some_right_marks(puzzle: Puzzle, seed: u32) -> Sheet {
+  var rng = random.new(seed), sheet = Sheet {}
+  share = rng.float()
+  for hour, bank in puzzle.evidence.fog {
+    for marked in bank.squares() {
+      mark = if puzzle.answer.boats_at(hour).has(marked) { Mark.boat } else { Mark.cross }
+      if rng.chance(share * share) { sheet.write(hour, only(marked), mark) }
+    }
+  }
+
+  sheet
 }

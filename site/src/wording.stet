@@ -1,7 +1,9 @@
 // The sentences that explain a chart to the player.
+import ./evidence { Report }
 import ./grid { Square, name_of }
 import ./night { hour_name }
 import ./sheet { Look }
+import ./trouble { Trouble }
 import ./voyage { Hour }
 
 pub fn place(hour: Hour, square: Square) -> Text { "{name_of(square)} at {hour_name(hour)}" }
@@ -15,5 +17,43 @@ pub fn why_clear(look: Look, hour: Hour, square: Square) -> Text? {
     :spare => "All three boats are marked elsewhere, so {here} is clear."
     :no_way_in => "No boat could have reached {here} from what's left at {hour_name(hour - 1)}."
     :no_way_out => "A boat on {here} would have had nowhere to go at {hour_name(hour + 1)}."
+  }
+}
+
+// Joins words as in "A1, B1 and B2".
+pub fn listed(words: [Text], conjunction: Str = "and") -> Text {
+  match words {
+    [] => ""
+    [word] => word
+    else => "{words[..words.size - 1].join(", ")} {conjunction} {words[words.size - 1]}"
+  }
+}
+
+pub fn boats(count: Int) -> Text {
+  match count {
+    0 => "no boats"
+    1 => "one boat"
+    2 => "two boats"
+    else => "three boats"
+  }
+}
+
+// Says what a buoy reported, without a full stop.
+pub fn reported(report: Report) -> Text {
+  "At {hour_name(report.hour)} the buoy at {report.buoy.name()} counted {boats(report.boats)}"
+}
+
+pub fn trouble_text(trouble: Trouble) -> Text {
+  match trouble {
+    :too_many_boats(hour) =>
+      "There were only three boats, and you've marked more at {hour_name(hour)}."
+    :too_few_squares(_, 0) => "Those marks leave no way through the night for any boat."
+    :too_few_squares(hour, left) =>
+      "The chart for {hour_name(hour)} has room for only {boats(left)}."
+    :stranded(hour, square) =>
+      "The boat on {place(hour, square)} is stranded. No track runs through it."
+    :crowded_buoy(report) => "{reported(report)}, but you've marked more beside it."
+    :starved_buoy(report) => "{reported(report)}, but there isn't enough fog left beside it."
+    :no_passage(hour) => "The boats can't get from {hour_name(hour)} to {hour_name(hour + 1)} without sharing a square."
   }
 }
