@@ -95,7 +95,11 @@ pub fn Area.reach(self) -> Area {
   reached
 }
 
-pub fn Area.first(self) -> Square? { Square.of(@bits.trailing_zeros()) }
+pub fn Area.first(self) -> Square? {
+  claim if result is some(square) { @has(square) } else { @is_empty() }
+
+  Square.of(@bits.trailing_zeros())
+}
 
 // Returns the squares in reading order.
 pub fn Area.squares(self) -> List<Square> {

@@ -1,0 +1,66 @@
+// Chooses what to tell a player who's stuck.
+import ./board { Board }
+import ./deduction { Clue, Deduction }
+import ./evidence { Report }
+import ./grid { Area, Square, nowhere, only }
+import ./puzzle { Puzzle }
+import ./sheet { Sheet, Survey }
+import ./solver { next_deduction }
+import ./voyage { Hour, hour_count }
+
+pub type Hint = mistake(hour: Hour, square: Square) | step(Deduction)
+
+// A wrong mark comes first, since nothing that's deduced from one can be trusted.
+pub fn hint_for(puzzle: Puzzle, sheet: Sheet) -> Hint? {
+  claim if result is some(:step(found)) { found.is_true_of(puzzle.answer) }
+  claim if result is some(:mistake(hour, square)) {
+    sheet.mistakes(hour, puzzle.answer).has(square)
+  }
+
+  for hour in 0..hour_count {
+    if sheet.mistakes(hour, puzzle.answer).first() is some(square) { return :mistake(hour, square) }
+  }
+
+  :step(try next_deduction(Survey.of(puzzle.evidence.fog, sheet).board, puzzle.evidence))
+}
+
+pub fn Hint.hour(self) -> Hour {
+  match self {
+    :mistake(hour, _) => hour
+    :step(found) => found.hour
+  }
+}
+
+// Returns the squares of one chart that the hint says to change.
+pub fn Hint.targets(self, hour: Hour) -> Area {
+  if hour != @hour() { return nowhere }
+  match self {
+    :mistake(_, square) => only(square)
+    :step(found) => found.squares
+  }
+}
+
+fn Hint.clues(self) -> List<Clue> {
+  match self {
+    :mistake(_, _) => []
+    :step(found) => match found.argument {
+      :fill(clue) => [clue]
+      :clear(limit, others) => [limit] + others
+    }
+  }
+}
+
+pub fn Hint.cites(self, report: Report) -> Bool { @clues().has(:report(report)) }
+
+// Returns the other squares of one chart that the argument is about.
+pub fn Hint.grounds(self, hour: Hour, board: Board) -> Area {
+  var squares = nowhere
+  for clue in @clues() {
+    if clue is :boat(seen, square) and seen == hour { squares = squares.plus(only(square)) }
+    if hour == @hour() and clue != :whole_chart {
+      squares = squares.plus(clue.need(hour, board).squares)
+    }
+  }
+
+  squares.minus(@targets(hour))
+}
