@@ -5,6 +5,7 @@
 :root {
   --font-heading: "Iowan Old Style", "Palatino Linotype", Palatino, Georgia, "Liberation Serif", serif;
   --night: #0c1a27;
+  --panel: #13283a;
   --paper: #eee4cb;
   --ink: #22303c;
   --faded-ink: #5f5c50;

@@ -63,6 +63,8 @@ view SquareButton(hour: Hour, square: Square) {
     class="plain square"
     id="square-{hour}-{square}"
     data-square={name_of(square)}
+    class.target={game.advice?.targets(hour).has(square) else false}
+    class.ground={game.advice?.grounds(hour, game.survey.board).has(square) else false}
     data-look={@look.name}
     aria-label="{place(hour, square)}, {@look.description}"
     on.click={game.toggle(hour, square, game.tool)}
@@ -79,6 +81,7 @@ view BuoyLight(report: Report) {
 
   <button
     class="plain buoy"
+    class.cited={game.advice?.cites(report) else false}
     data-standing={@standing.name}
     on.click={game.follow_report(report)}
     aria-label="Buoy {report.buoy.name()} at {hour_name(report.hour)}: {report.boats.with_noun("boat", "boats")}"

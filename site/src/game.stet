@@ -4,6 +4,7 @@ import extra/undo
 import ./deduction { Deduction, deduce }
 import ./evidence { Report }
 import ./grid { Area, Square, only }
+import ./hint { hint_for }
 import ./night { Night, first_night }
 import ./setter
 import ./sheet { Mark, Sheet, Survey }
@@ -25,8 +26,10 @@ pub var marked_hour: Hour = 0
 
 // The answer to a click that changed nothing. It lasts until the marks change.
 pub var remark: Text? = none
+var wants_hint = false
 var history = undo.History<Sheet>.new()
 
+pub live advice = if @wants_hint { hint_for(@puzzle, @marks) } else { none }
 pub live can_undo = @history.can_undo()
 pub live can_redo = @history.can_redo()
 pub live has_marks = @marks != Sheet {}
@@ -58,7 +61,20 @@ pub fn follow_report(report: Report) {
   }
 }
 
-pub fn write_down(found: Deduction) {
+pub fn ask_for_hint() {
+  @remark = none
+  @wants_hint = true
+}
+
+pub fn take_hint() {
+  given = @advice else return
+  match given {
+    :mistake(hour, square) => write(hour, only(square), none)
+    :step(found) => write_down(found)
+  }
+}
+
+fn write_down(found: Deduction) {
   write(found.hour, found.squares, if found.argument is :fill(_) { :boat } else { :cross })
 }
 
@@ -89,4 +105,5 @@ pub fn step_forward() {
 fn replace_marks(next: Sheet) {
   @marks = next
   @remark = none
+  @wants_hint = false
 }

@@ -1,20 +1,58 @@
 // The clerk's notebook, which says how things stand.
+import ./explanation
 import ./game
+import ./hint { Hint }
 import ./toolbar { Toolbar }
-import ./wording { trouble_text }
+import ./wording { place, trouble_text }
 
 pub view Notes() {
   <section class="notes" aria-label="The clerk's notes">
     <Toolbar/>
     <div class="page" role="status">
-      if game.remark is some(remark) {
+      if game.advice is some(advice) {
+        <Advice advice={advice}/>
+      } else if game.remark is some(remark) {
         <p>{remark}</p>
       } else if game.first_trouble is some(trouble) {
         <h2 class="alarm">"That can't be right"</h2>
         <p>"{trouble_text(trouble)} Undo a mark, or click one to rub it out."</p>
+      } else if game.has_marks {
+        <Progress/>
       } else {
-        <p>"Cross out a square where no boat can be, and watch the hours on either side of it."</p>
+        <h2>"Where to begin"</h2>
+        <p>
+          "Click a foggy square to cross it out, and watch the hours on either side. "
+          "A buoy that counted 0, or one with hardly any fog beside it, is a good place to start."
+        </p>
       }
     </div>
   </section>
+}
+
+view Progress() {
+  (cleared, empty) = game.survey.progress()
+
+  <h2>"The search so far"</h2>
+  <p>"{cleared} of the {empty} empty squares of fog are ruled out."</p>
+  <progress aria-label="Fog ruled out" value={cleared} max={empty}></progress>
+}
+
+view Advice(advice: Hint) {
+  fn take_it() {
+    game.take_hint()
+    Window.focus("hint")
+  }
+
+  match advice {
+    :mistake(hour, square) => {
+      <h2 class="alarm">"A slip of the pen"</h2>
+      <p>"Your mark on {place(hour, square)} is wrong."</p>
+      <button class="small" on.click={take_it()}>"Rub it out"</button>
+    }
+    :step(found) => {
+      for at, reason in explanation.reasons(found, game.survey.board) key at { <p>{reason}</p> }
+      <p><strong>{explanation.conclusion(found)}</strong></p>
+      <button class="small" on.click={take_it()}>"Mark it"</button>
+    }
+  }
 }

@@ -111,3 +111,9 @@ pub fn Survey.look(self, hour: Hour, square: Square) -> Look {
     none => :no_way_out
   }
 }
+
+// Returns how many squares of fog have cleared, and how many have to.
+pub fn Survey.progress(self) -> (Int, Int) {
+  foggy = @fog.sum(bank => bank.size())
+  (foggy - @board.possible.sum(left => left.size()), foggy - boat_count * hour_count)
+}

@@ -37,5 +37,8 @@ pub view Toolbar() {
     >
       <Icon name={icons.eraser}/><span class="wide-only">"Start over"</span>
     </button>
+    <button class="end" id="hint" on.click={game.ask_for_hint()}>
+      <Icon name={icons.lightbulb}/>"Hint"
+    </button>
   </div>
 }

@@ -1,0 +1,45 @@
+import test_tabs { css, open_tab }
+import ./page_helpers { at, click_all, drawn, notes, showing }
+
+with test_tabs
+
+test "a hint explains a step, shows where it is and marks it when asked" {
+  tab = open_tab("/")
+  tab.click("Hint")
+  expect notes(tab)
+    == "At midnight the buoy at D2–E3 counted three boats, and there's only just enough fog left beside it. So there are boats on D2, E2 and D3 at midnight."
+  expect drawn(tab, ".target") == "D2 E2 D3" and tab.count(css("#chart-1 .target")) == 3
+  expect tab.name_of(css(".cited")) == "Buoy D2–E3 at midnight: 3 boats"
+  expect showing(tab, 1, "boat") == ""
+
+  tab.click("Mark it")
+  expect showing(tab, 1, "boat") == "D2 E2 D3"
+  expect tab.count(css(".target")) == 0 and tab.is_focused("Hint")
+}
+
+test "a hint finds a wrong mark that the charts don't contradict yet" {
+  tab = open_tab("/")
+  tab.click(at(3, "B2"))
+  expect tab.count(css(".troubled")) == 0
+  tab.click("Hint")
+  expect notes(tab) == "Your mark on B2 at 2 am is wrong."
+  tab.click("Rub it out")
+  expect showing(tab, 3, "cross") == ""
+}
+
+test "a hint goes away once the marks change" {
+  tab = open_tab("/")
+  tab.click("Hint")
+  expect tab.is_visible("Mark it")
+  tab.click(at(0, "F4"))
+  expect not tab.is_visible("Mark it")
+}
+
+test "the progress counts carried crosses too" {
+  tab = open_tab("/")
+  click_all(tab, 1, "E4 E5")
+
+  // The charts have 9, 8, 8, 8, 10 and 10 squares of fog, of which 18 have boats. Those two crosses
+  // clear F4 at 11 pm, and E5 and E6 at 1 am. That leaves D6 at 2 am with a way in, from D5.
+  expect notes(tab) == "5 of the 35 empty squares of fog are ruled out."
+}
