@@ -1,11 +1,12 @@
 import ./chart { Chart }
+import ./commands
 import ./game
 import ./notes { Notes }
 import ./scenery { Filters }
 import ./voyage { hour_count }
 
 view Page() {
-  <div class="harbor dark">
+  <div class="harbor dark" on.keydown={commands.press_key(event)}>
     <title>"{game.tonight.title()} · Boats Inside the Fog"</title>
     <Filters/>
     <header class="masthead">

@@ -25,9 +25,6 @@ h2 { margin: 0; font: italic 600 1.1rem/1.5 var(--font-heading); color: inherit;
 .count > :not(.found) { --hull: #cbbf9f; --sail: #cbbf9f; }
 
 .squares { position: absolute; inset: 0; display: grid; grid-template: repeat(6, minmax(0, 1fr)) / repeat(6, minmax(0, 1fr)); }
-.square { display: block; min-width: 0; min-height: 0; padding: 0; border-radius: 0; touch-action: manipulation; }
-.square[data-look="water"] { cursor: default; }
-.square:focus-visible { outline: 3px solid #ff8f1f; outline-offset: -3px; }
 
 /* A buoy that's silent at this hour is only a dot. */
 .mooring {
@@ -76,9 +73,4 @@ h2 { margin: 0; font: italic 600 1.1rem/1.5 var(--font-heading); color: inherit;
 
 .chart.troubled { box-shadow: 0 0 0 3px var(--alarm), 0 6px 18px #0007; }
 
-/* A hint rings the squares to mark, and tints those that its argument rests on. */
-.square.target { box-shadow: inset 0 0 0 3px #f28a00; background: #ffc45366; animation: beckon 1s ease-in-out infinite alternate; }
-.square.ground { box-shadow: inset 0 0 0 2px #1e88d6; background: #5db8ff44; }
 .buoy.cited { outline: 3px solid #1e88d6; outline-offset: 1px; }
-
-@keyframes beckon { to { background: #ffc45318; } }

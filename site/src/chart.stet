@@ -2,13 +2,14 @@
 import ./evidence { Report }
 import ./fog { land_around }
 import ./game
-import ./grid { Square, column_letter, everywhere, name_of, side }
+import ./grid { column_letter, everywhere, nowhere, side }
 import ./night { hour_name }
+import ./pen { Spot }
 import ./scenery { Coast, Fog }
+import ./square_button { SquareButton }
 import ./symbols { Tile }
 import ./trouble { standing_of }
 import ./voyage { Hour, boat_count }
-import ./wording { place }
 
 pub view Chart(hour: Hour) {
   evidence = game.puzzle.evidence
@@ -30,9 +31,7 @@ pub view Chart(hour: Hour) {
     <div class="map">
       <Coast land={land_around(evidence.fog)}/>
       <Fog bank={evidence.fog[hour]} thick={game.survey.board.possible[hour]}/>
-      <div class="squares">
-        for square in everywhere.squares() { <SquareButton hour={hour} square={square}/> }
-      </div>
+      <Squares hour={hour}/>
       for buoy in evidence.buoys() key buoy.name() {
         <div
           class="mooring"
@@ -56,22 +55,21 @@ view BoatCount(hour: Hour) {
   </span>
 }
 
-view SquareButton(hour: Hour, square: Square) {
-  live look = game.survey.look(hour, square)
+view Squares(hour: Hour) {
+  live targets = game.advice?.targets(hour) else nowhere
+  live grounds = game.advice?.grounds(hour, game.survey.board) else nowhere
+  live in_reach = pen.in_reach(hour)
 
-  <button
-    class="plain square"
-    id="square-{hour}-{square}"
-    data-square={name_of(square)}
-    class.target={game.advice?.targets(hour).has(square) else false}
-    class.ground={game.advice?.grounds(hour, game.survey.board).has(square) else false}
-    data-look={@look.name}
-    aria-label="{place(hour, square)}, {@look.description}"
-    on.click={game.toggle(hour, square, game.tool)}
-    on.contextmenu.prevent={game.toggle(hour, square, game.other_tool())}
-  >
-    <Tile look={@look}/>
-  </button>
+  <div class="squares">
+    for square in everywhere.squares() {
+      <SquareButton
+        spot={Spot { hour, square }}
+        is_target={@targets.has(square)}
+        is_ground={@grounds.has(square)}
+        is_in_reach={@in_reach.has(square)}
+      />
+    }
+  </div>
 }
 
 fn percent(line: Int) -> F64 { F64(line) * 100.0 / F64(side) }

@@ -78,18 +78,18 @@ fn write_down(found: Deduction) {
   write(found.hour, found.squares, if found.argument is :fill(_) { :boat } else { :cross })
 }
 
-// Marks some squares as one step, which Undo takes back.
-pub fn write(hour: Hour, squares: Area, mark: Mark?) {
+// Marks some squares as one step, which Undo takes back. All of a drag is a single step.
+pub fn write(hour: Hour, squares: Area, mark: Mark?, joins_last_step: Bool = false) {
+  if not joins_last_step { @history.record(@marks) }
   var next = copy @marks
-  @history.change(edit next, it => it.write(hour, squares, mark))
+  next.write(hour, squares, mark)
   @marked_hour = hour
   replace_marks(next)
 }
 
 pub fn start_over() {
-  var next = copy @marks
-  @history.change(edit next, it => it = Sheet {})
-  replace_marks(next)
+  @history.record(@marks)
+  replace_marks(Sheet {})
 }
 
 pub fn step_back() {

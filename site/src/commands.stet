@@ -1,0 +1,30 @@
+// The keyboard shortcuts that work anywhere on the page.
+import widgets/shortcuts { Command }
+import ./game
+import ./pen
+
+pub type Shortcut = hint | switch_tool | undo | redo
+
+pub const all: List<Command<Shortcut>> = [
+  Command { id: :hint, label: "Ask for a hint, and then mark it", keys: "h" },
+  Command { id: :switch_tool, label: "Switch between Cross and Boat", keys: "t" },
+  Command { id: :undo, label: "Undo", keys: "mod+z" },
+  Command { id: :redo, label: "Redo", keys: "mod+shift+z" },
+]
+
+var listener = shortcuts.Listener()
+
+pub fn press_key(event: KeyEvent) {
+  shortcut = @listener.press(event, all) else return
+  pen.lift()
+  match shortcut {
+    :hint => if game.advice is none {
+      game.ask_for_hint()
+    } else if not event.repeat {
+      game.take_hint()
+    }
+    :switch_tool => game.choose_tool(game.other_tool())
+    :undo => game.step_back()
+    :redo => game.step_forward()
+  }
+}

@@ -1,0 +1,104 @@
+import test_tabs { BrowserTab, css, open_blank_tab, open_tab }
+import ./page_helpers { at, drawn, showing }
+
+with test_tabs
+
+// Presses on the first square and moves over the others, without letting go.
+fn draw_through(tab: BrowserTab, hour: Int, squares: Str) {
+  for index, name in squares.words().list() {
+    tab.hover(at(hour, name))
+    if index == 0 { tab.pointer_down() }
+  }
+}
+
+test "a drag crosses out the fog that it passes over, as one step, and spares a boat" {
+  tab = open_tab("/")
+  tab.right_click(at(4, "C4"))
+  draw_through(tab, 4, "A4 B4 C4 C5 B5")
+  tab.pointer_up()
+  expect showing(tab, 4, "cross") == "B4 B5 C5" and showing(tab, 4, "boat") == "C4"
+  tab.click("Undo")
+  expect showing(tab, 4, "cross") == "" and showing(tab, 4, "boat") == "C4"
+}
+
+test "a drag that comes back keeps its first cross, and one from a cross rubs out" {
+  tab = open_tab("/")
+  draw_through(tab, 4, "B5 C5 D5 C5 B5")
+  tab.pointer_up()
+  expect showing(tab, 4, "cross") == "B5 C5 D5"
+  draw_through(tab, 4, "C5 B5 B4")
+  tab.pointer_up()
+  expect showing(tab, 4, "cross") == "D5"
+}
+
+test "a drag stays on its own chart, and is over when it's let go somewhere else" {
+  tab = open_tab("/")
+  draw_through(tab, 4, "B5 C5")
+  tab.hover(at(5, "A4"))
+  tab.hover(css("h1"))
+  tab.pointer_up()
+  tab.hover(at(4, "D5"))
+  expect showing(tab, 4, "cross") == "B5 C5" and showing(tab, 5, "cross") == ""
+}
+
+test "Undo in the middle of a drag ends the drag" {
+  tab = open_tab("/")
+  draw_through(tab, 4, "B5 C5")
+  tab.press("ctrl+z")
+  tab.hover(at(4, "D5"))
+  tab.pointer_up()
+  expect showing(tab, 4, "cross") == ""
+}
+
+test "a tap marks a square once" {
+  tab = open_blank_tab()
+  tab.add_touch_screen()
+  tab.visit("/")
+  tab.tap(at(4, "B5"))
+  expect showing(tab, 4, "cross") == "B5"
+}
+
+test "pointing at a square shows its reach an hour before and after" {
+  tab = open_tab("/")
+  tab.hover(at(1, "D4"))
+  expect drawn(tab, "#chart-0 .in-reach") == "D3 D4 E4"
+    and drawn(tab, "#chart-2 .in-reach") == "D4 D5"
+  expect tab.count(css(".in-reach")) == 5
+  tab.hover(css("h1"))
+  expect tab.count(css(".in-reach")) == 0
+}
+
+test "the keyboard moves across the charts and marks them" {
+  tab = open_tab("/")
+  tab.focus(at(0, "F4"))
+  for key in ["x", "right"] { tab.press(key) }
+  expect showing(tab, 0, "cross") == "F4" and tab.is_focused(at(1, "A4"))
+
+  for key in ["right", "right", "right", "up", "b", "pagedown", "down", "t", "enter"] {
+    tab.press(key)
+  }
+
+  expect showing(tab, 1, "boat") == "D3" and showing(tab, 2, "boat") == "D4"
+  expect tab.count(css(".square[tabindex='0']")) == 1
+}
+
+test "the arrows stop at the ends of the night and the edges of a chart" {
+  tab = open_tab("/")
+  for (hour, name, key) in [
+    (0, "A1", "left"), (2, "C1", "up"), (2, "C6", "down"), (5, "F6", "right"),
+  ] {
+    tab.press_in(at(hour, name), key)
+    expect tab.is_focused(at(hour, name))
+  }
+}
+
+test "H asks for a hint, and then marks it" {
+  tab = open_tab("/")
+  tab.press("h")
+  expect drawn(tab, ".target") == "D2 E2 D3"
+  tab.press("h")
+  tab.press("ctrl+z")
+  expect showing(tab, 1, "boat") == ""
+  tab.press("ctrl+shift+z")
+  expect showing(tab, 1, "boat") == "D2 E2 D3"
+}

@@ -1,0 +1,32 @@
+// One square of a chart, which shows its mark and takes the player's clicks.
+import ./game
+import ./grid { name_of }
+import ./pen { Spot }
+import ./symbols { Tile }
+import ./wording { place }
+
+pub view SquareButton(spot: Spot, is_target: Bool, is_ground: Bool, is_in_reach: Bool) {
+  live look = game.survey.look(spot.hour, spot.square)
+
+  <button
+    class="plain square"
+    class.target={is_target}
+    class.ground={is_ground}
+    class.in-reach={is_in_reach}
+    id={pen.element_id(spot)}
+    tabindex={if pen.cursor == spot { 0 } else { -1 }}
+    data-square={name_of(spot.square)}
+    data-look={@look.name}
+    aria-label="{place(spot.hour, spot.square)}, {@look.description}"
+    on.click={pen.click(spot, event)}
+    on.contextmenu.prevent={game.toggle(spot.hour, spot.square, game.other_tool())}
+    on.pointerdown={pen.press(spot, event)}
+    on.pointerenter={pen.enter(spot)}
+    on.pointerleave={pen.leave()}
+    on.focus={pen.focus(spot)}
+    on.blur={pen.leave()}
+    on.keydown={pen.press_key(spot, event)}
+  >
+    <Tile look={@look}/>
+  </button>
+}
