@@ -1,6 +1,7 @@
 import ./chart { Chart }
 import ./commands
 import ./game
+import ./night_picker { NightPicker }
 import ./notes { Notes }
 import ./scenery { Filters }
 import ./voyage { hour_count }
@@ -16,6 +17,7 @@ view Page() {
           "Three smugglers crossed the harbor last night, and never left the fog. Find their tracks."
         </p>
       </hgroup>
+      <NightPicker/>
     </header>
     <main>
       <div class="charts" key={game.tonight.slug()}>

@@ -1,10 +1,12 @@
 // The night that's on the desk, and the marks that have been made on it.
 import router
+import storage
 import extra/undo
 import ./deduction { Deduction, deduce }
 import ./evidence { Report }
 import ./grid { Area, Square, only }
 import ./hint { hint_for }
+import ./logbook { Logbook }
 import ./night { Night, first_night }
 import ./setter
 import ./sheet { Mark, Sheet, Survey }
@@ -12,9 +14,13 @@ import ./trouble { troubles }
 import ./voyage { Hour }
 import ./wording
 
-pub live tonight = Night.from_slug(router.query("night") else "") else first_night
+// Undo mustn't bring back a sheet from before another tab's marks.
+live saved = storage.slot("boats-inside-the-fog", Logbook {}, on.outside_change: @history.clear())
+pub live book = @saved.value
+
+pub live tonight = Night.from_slug(router.query("night") else @book.last_opened) else first_night
 pub live puzzle = setter.puzzle_for(@tonight)
-pub var marks = Sheet {}
+pub live marks = @book.entry(@tonight).marks
 pub live survey = Survey.of(@puzzle.evidence.fog, @marks)
 pub live first_trouble = troubles(@survey.board, @puzzle.evidence).first()
 
@@ -33,6 +39,19 @@ pub live advice = if @wants_hint { hint_for(@puzzle, @marks) } else { none }
 pub live can_undo = @history.can_undo()
 pub live can_redo = @history.can_redo()
 pub live has_marks = @marks != Sheet {}
+
+task open_night {
+  restart on @tonight, router.query("night")
+
+  @history.clear()
+  @remark = none
+  @wants_hint = false
+  slug = @tonight.slug()
+  @saved.change(it => it.last_opened = copy slug)
+
+  // The address always names the night, so that it can be sent to a friend.
+  if router.query("night") != slug { router.replace("?night={slug}") }
+}
 
 pub fn choose_tool(mark: Mark) { @tool = mark }
 
@@ -64,6 +83,8 @@ pub fn follow_report(report: Report) {
 pub fn ask_for_hint() {
   @remark = none
   @wants_hint = true
+  opened = @tonight
+  @saved.change(it => it.note_hint(opened))
 }
 
 pub fn take_hint() {
@@ -103,7 +124,9 @@ pub fn step_forward() {
 }
 
 fn replace_marks(next: Sheet) {
-  @marks = next
+  opened = @tonight
+  is_done = Survey.of(@puzzle.evidence.fog, next).is_solved(@puzzle.answer)
+  @saved.change(it => it.save_marks(opened, next, is_done))
   @remark = none
   @wants_hint = false
 }

@@ -1,4 +1,5 @@
 // The squares of a chart, and sets of them.
+import json { Json }
 
 pub const side = 6
 pub const square_count = side * side
@@ -25,6 +26,8 @@ const east_edge: u64 = 0x8_2082_0820
 
 // A set of squares. It has a bit for each, since the setter tries a great many of them.
 pub type Area { bits: u64 } where bits <= all_bits
+
+pub Area is Json
 
 pub const nowhere = Area { bits: 0 }
 pub const everywhere = Area { bits: all_bits }

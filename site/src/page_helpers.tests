@@ -22,3 +22,14 @@ pub fn click_all(tab: BrowserTab, hour: Int, squares: Str) {
 }
 
 pub fn notes(tab: BrowserTab) -> Text { tab.texts(css(".notes [role=status] p")).join(" ") }
+
+// The answer to the first night, hour by hour.
+pub const first_answer: List<Text> = [
+  "E1 D2 E3", "E2 D2 D3", "D2 C2 D4", "C2 B2 D5", "C3 B2 D4", "C3 B3 C4",
+]
+
+pub fn solve_first_night(tab: BrowserTab) {
+  for hour, boats in first_answer {
+    for name in boats.words() { tab.right_click(at(hour, name)) }
+  }
+}

@@ -1,5 +1,6 @@
 // The player's own marks, and what follows from them. Only the marks are kept, so rubbing one out
 // brings back all that was carried from it.
+import json { Json }
 import ./board { Board, blank_charts, boats_fill_squares }
 import ./carry
 import ./grid { Area, Square }
@@ -8,6 +9,7 @@ import ./voyage { Charts, Hour, Voyage, boat_count, hour_count, is_in }
 pub type Mark = cross | boat
 
 pub data Sheet { crosses: Charts = blank_charts, boats: Charts = blank_charts }
+pub Sheet is Json
 
 pub fn Sheet.mark_at(self, hour: Hour, square: Square) -> Mark? {
   if @boats[hour].has(square) { :boat } else if @crosses[hour].has(square) { :cross } else { none }
