@@ -6,6 +6,7 @@ import ./grid { column_letter, everywhere, nowhere, side }
 import ./night { hour_name }
 import ./pen { Spot }
 import ./scenery { Coast, Fog }
+import ./smugglers { Tracks }
 import ./square_button { SquareButton }
 import ./symbols { Tile }
 import ./trouble { standing_of }
@@ -30,7 +31,8 @@ pub view Chart(hour: Hour) {
     </div>
     <div class="map">
       <Coast land={land_around(evidence.fog)}/>
-      <Fog bank={evidence.fog[hour]} thick={game.survey.board.possible[hour]}/>
+      <Fog bank={evidence.fog[hour]} thick={game.thick_fog(hour)}/>
+      if game.is_solved { <Tracks voyage={game.shown_voyage} hour={hour}/> }
       <Squares hour={hour}/>
       for buoy in evidence.buoys() key buoy.name() {
         <div
@@ -46,7 +48,7 @@ pub view Chart(hour: Hour) {
 }
 
 view BoatCount(hour: Hour) {
-  found = game.marks.boats[hour].size()
+  found = game.survey.board.certain[hour].size()
 
   <span class="count" role="img" aria-label="{found} of {boat_count} boats marked">
     for boat in 0..boat_count {
@@ -56,9 +58,9 @@ view BoatCount(hour: Hour) {
 }
 
 view Squares(hour: Hour) {
-  live targets = game.advice?.targets(hour) else nowhere
+  live targets = game.ringed(hour)
   live grounds = game.advice?.grounds(hour, game.survey.board) else nowhere
-  live in_reach = pen.in_reach(hour)
+  live in_reach = if game.is_solved { nowhere } else { pen.in_reach(hour) }
 
   <div class="squares">
     for square in everywhere.squares() {
@@ -81,7 +83,7 @@ view BuoyLight(report: Report) {
     class="plain buoy"
     class.cited={game.advice?.cites(report) else false}
     data-standing={@standing.name}
-    on.click={game.follow_report(report)}
+    on.click={game.press_buoy(report)}
     aria-label="Buoy {report.buoy.name()} at {hour_name(report.hour)}: {report.boats.with_noun("boat", "boats")}"
   >
     "{report.boats}"

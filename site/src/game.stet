@@ -4,7 +4,7 @@ import storage
 import extra/undo
 import ./deduction { Deduction, deduce }
 import ./evidence { Report }
-import ./grid { Area, Square, only }
+import ./grid { Area, Square, nowhere, only }
 import ./hint { hint_for }
 import ./logbook { Logbook }
 import ./night { Night, first_night }
@@ -14,14 +14,22 @@ import ./trouble { troubles }
 import ./voyage { Hour }
 import ./wording
 
-// Undo mustn't bring back a sheet from before another tab's marks.
-live saved = storage.slot("boats-inside-the-fog", Logbook {}, on.outside_change: @history.clear())
+live saved = storage.slot("boats-inside-the-fog", Logbook {}, on.outside_change: forget_steps())
 pub live book = @saved.value
 
 pub live tonight = Night.from_slug(router.query("night") else @book.last_opened) else first_night
 pub live puzzle = setter.puzzle_for(@tonight)
 pub live marks = @book.entry(@tonight).marks
-pub live survey = Survey.of(@puzzle.evidence.fog, @marks)
+live marked_survey = Survey.of(@puzzle.evidence.fog, @marks)
+pub live is_solved = @marked_survey.is_solved(@puzzle.answer)
+
+// A night can be solved by crosses alone, and then its boats are filled in.
+pub live survey = if @is_solved {
+  Survey.of(@puzzle.evidence.fog, Sheet.of(@shown_voyage))
+} else {
+  @marked_survey
+}
+
 pub live first_trouble = troubles(@survey.board, @puzzle.evidence).first()
 
 // The mark that a plain click makes.
@@ -30,12 +38,15 @@ pub var tool = Mark.cross
 // The hour of the latest mark, from which its effects ripple out.
 pub var marked_hour: Hour = 0
 
-// The answer to a click that changed nothing. It lasts until the marks change.
-pub var remark: Text? = none
-var wants_hint = false
+// Something that the player has asked to be told. It lasts until the marks change.
+pub type Aside = remark(Text) | hint | doubt(Report)
+
+pub var aside: Aside? = none
 var history = undo.History<Sheet>.new()
 
-pub live advice = if @wants_hint { hint_for(@puzzle, @marks) } else { none }
+pub live advice = if @aside == :hint and not @is_solved { hint_for(@puzzle, @marks) } else { none }
+pub live doubted = if @is_solved and @aside is some(:doubt(report)) { some(report) } else { none }
+pub live shown_voyage = @puzzle.voyage_without(@doubted)
 pub live can_undo = @history.can_undo()
 pub live can_redo = @history.can_redo()
 pub live has_marks = @marks != Sheet {}
@@ -43,14 +54,27 @@ pub live has_marks = @marks != Sheet {}
 task open_night {
   restart on @tonight, router.query("night")
 
-  @history.clear()
-  @remark = none
-  @wants_hint = false
+  forget_steps()
   slug = @tonight.slug()
   @saved.change(it => it.last_opened = copy slug)
 
   // The address always names the night, so that it can be sent to a friend.
   if router.query("night") != slug { router.replace("?night={slug}") }
+}
+
+// Undo mustn't bring back a sheet from another night, or from before another tab's marks.
+fn forget_steps() {
+  @history.clear()
+  @aside = none
+}
+
+pub fn thick_fog(hour: Hour) -> Area {
+  if @is_solved { nowhere } else { @survey.board.possible[hour] }
+}
+
+// Returns the squares that a hint says to mark, or where a rival voyage departs from the truth.
+pub fn ringed(hour: Hour) -> Area {
+  @advice?.targets(hour) else @shown_voyage.boats_at(hour).minus(@puzzle.answer.boats_at(hour))
 }
 
 pub fn choose_tool(mark: Mark) { @tool = mark }
@@ -61,28 +85,37 @@ pub fn other_tool() -> Mark {
 
 // Makes a mark, or rubs it out if it's there already.
 pub fn toggle(hour: Hour, square: Square, mark: Mark) {
+  if @is_solved { return }
   if wording.why_clear(@survey.look(hour, square), hour, square) is some(reason) {
-    @remark = reason
+    @aside = :remark(reason)
   } else {
     write(hour, only(square), if @marks.mark_at(hour, square) == mark { none } else { mark })
   }
 }
 
+pub fn press_buoy(report: Report) {
+  if not @is_solved {
+    follow_report(report)
+  } else {
+    @aside = if @doubted == report { none } else { :doubt(report) }
+  }
+}
+
+pub fn put_aside_away() { @aside = none }
+
 // Makes the marks that a report forces by itself, to save making them one by one.
-pub fn follow_report(report: Report) {
+fn follow_report(report: Report) {
   forced = deduce(@survey.board, @puzzle.evidence, report.hour, :clear(:report(report), []))
     else deduce(@survey.board, @puzzle.evidence, report.hour, :fill(:report(report)))
   if forced is some(found) {
     write_down(found)
   } else {
-    @remark =
-      "{wording.reported(report)} in the four squares around it. That forces no new mark by itself."
+    @aside = :remark(wording.forces_nothing(report))
   }
 }
 
 pub fn ask_for_hint() {
-  @remark = none
-  @wants_hint = true
+  @aside = :hint
   opened = @tonight
   @saved.change(it => it.note_hint(opened))
 }
@@ -101,6 +134,7 @@ fn write_down(found: Deduction) {
 
 // Marks some squares as one step, which Undo takes back. All of a drag is a single step.
 pub fn write(hour: Hour, squares: Area, mark: Mark?, joins_last_step: Bool = false) {
+  if @is_solved { return }
   if not joins_last_step { @history.record(@marks) }
   var next = copy @marks
   next.write(hour, squares, mark)
@@ -127,6 +161,5 @@ fn replace_marks(next: Sheet) {
   opened = @tonight
   is_done = Survey.of(@puzzle.evidence.fog, next).is_solved(@puzzle.answer)
   @saved.change(it => it.save_marks(opened, next, is_done))
-  @remark = none
-  @wants_hint = false
+  @aside = none
 }

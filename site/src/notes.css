@@ -12,9 +12,9 @@
   font: 1.08rem/1.45 var(--font-heading);
 }
 
-h2 { margin: 0; font: italic 600 1.25rem/1.3 var(--font-heading); color: var(--paper); }
-h2.alarm { color: #ff958b; }
-p { margin: 0; }
-strong { color: var(--lamp); }
+.page :global(h2) { margin: 0; font: italic 600 1.25rem/1.3 var(--font-heading); color: var(--paper); }
+.page h2.alarm { color: #ff958b; }
+.page :global(p) { margin: 0; }
+.page :global(strong) { color: var(--lamp); }
 progress { width: 100%; }
-button { font-family: var(--font-sans); }
+.page :global(:is(button, .button)) { font-family: var(--font-sans); }

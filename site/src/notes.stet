@@ -3,15 +3,20 @@ import ./explanation
 import ./game
 import ./hint { Hint }
 import ./toolbar { Toolbar }
+import ./verdict { Alibi, Verdict }
 import ./wording { place, trouble_text }
 
 pub view Notes() {
   <section class="notes" aria-label="The clerk's notes">
     <Toolbar/>
-    <div class="page" role="status">
-      if game.advice is some(advice) {
+    <div class="page" id="notes" role="status" tabindex="-1">
+      if game.doubted is some(report) {
+        <Alibi report={report}/>
+      } else if game.is_solved {
+        <Verdict/>
+      } else if game.advice is some(advice) {
         <Advice advice={advice}/>
-      } else if game.remark is some(remark) {
+      } else if game.aside is some(:remark(remark)) {
         <p>{remark}</p>
       } else if game.first_trouble is some(trouble) {
         <h2 class="alarm">"That can't be right"</h2>
@@ -40,7 +45,7 @@ view Progress() {
 view Advice(advice: Hint) {
   fn take_it() {
     game.take_hint()
-    Window.focus("hint")
+    Window.focus(if game.is_solved { "notes" } else { "hint" })
   }
 
   match advice {

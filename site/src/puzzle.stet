@@ -1,6 +1,6 @@
 // A puzzle that keeps the brief's promises. The only way to make one is to pass the checks here.
 import ./board { settled_is_exact }
-import ./evidence { Evidence }
+import ./evidence { Evidence, Report }
 import ./fog { splits_and_rejoins }
 import ./solver { Technique, work_out }
 import ./tracks { has_same_tracks, joins_up_one_way, squares_fix_tracks }
@@ -59,4 +59,10 @@ pub fn Puzzle.checked(
   }
 
   Puzzle { evidence, answer, rivals, hardest: working.hardest }
+}
+
+// Returns the rival of one of this puzzle's reports, or else the answer.
+pub fn Puzzle.voyage_without(self, lost: Report?) -> Voyage {
+  at = @evidence.reports.find_where(report => lost == report) else return @answer
+  @rivals[at]
 }

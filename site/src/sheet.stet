@@ -11,6 +11,13 @@ pub type Mark = cross | boat
 pub data Sheet { crosses: Charts = blank_charts, boats: Charts = blank_charts }
 pub Sheet is Json
 
+// Returns a sheet that marks the boats of a voyage, and nothing else.
+pub fn Sheet.of(voyage: Voyage) -> Sheet {
+  var sheet = Sheet {}
+  for hour in 0..hour_count { sheet.write(hour, voyage.boats_at(hour), :boat) }
+  sheet
+}
+
 pub fn Sheet.mark_at(self, hour: Hour, square: Square) -> Mark? {
   if @boats[hour].has(square) { :boat } else if @crosses[hour].has(square) { :cross } else { none }
 }

@@ -1,5 +1,6 @@
 .square { position: relative; display: block; min-width: 0; min-height: 0; padding: 0; border-radius: 0; touch-action: manipulation; }
-.square[data-look="water"] { cursor: default; }
+.square[data-look="water"], .square.finished { cursor: default; }
+.square.finished::after { display: none; }
 .square:focus-visible { outline: 3px solid #ff8f1f; outline-offset: -3px; }
 
 .square.in-reach::after,

@@ -10,6 +10,7 @@ pub view SquareButton(spot: Spot, is_target: Bool, is_ground: Bool, is_in_reach:
 
   <button
     class="plain square"
+    class.finished={game.is_solved}
     class.target={is_target}
     class.ground={is_ground}
     class.in-reach={is_in_reach}
@@ -27,6 +28,6 @@ pub view SquareButton(spot: Spot, is_target: Bool, is_ground: Bool, is_in_reach:
     on.blur={pen.leave()}
     on.keydown={pen.press_key(spot, event)}
   >
-    <Tile look={@look}/>
+    if not game.is_solved { <Tile look={@look}/> }
   </button>
 }

@@ -37,7 +37,7 @@ pub view Toolbar() {
     >
       <Icon name={icons.eraser}/><span class="wide-only">"Start over"</span>
     </button>
-    <button class="end" id="hint" on.click={game.ask_for_hint()}>
+    <button class="end" id="hint" disabled={game.is_solved} on.click={game.ask_for_hint()}>
       <Icon name={icons.lightbulb}/>"Hint"
     </button>
   </div>

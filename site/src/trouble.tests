@@ -48,9 +48,7 @@ test "right marks are never called trouble" (night: Night, seed: u32) {
 test "a finished but wrong answer always shows some trouble" (night: Night) {
   puzzle = puzzle_for(night)
   for rival in puzzle.rivals {
-    var sheet = Sheet {}
-    for hour in 0..hour_count { sheet.write(hour, rival.boats_at(hour), :boat) }
-    survey = Survey.of(puzzle.evidence.fog, sheet)
+    survey = Survey.of(puzzle.evidence.fog, Sheet.of(rival))
     expect not survey.is_solved(puzzle.answer) and troubles(survey.board, puzzle.evidence).size == 1
   }
 }

@@ -43,6 +43,10 @@ pub fn reported(report: Report) -> Text {
   "At {hour_name(report.hour)} the buoy at {report.buoy.name()} counted {boats(report.boats)}"
 }
 
+pub fn forces_nothing(report: Report) -> Text {
+  "{reported(report)} in the four squares around it. That forces no new mark by itself."
+}
+
 pub fn trouble_text(trouble: Trouble) -> Text {
   match trouble {
     :too_many_boats(hour) =>

@@ -1,0 +1,65 @@
+import test_tabs { BrowserTab, css, open_tab }
+import ./page_helpers { at, drawn, first_answer, notes, showing, solve_first_night }
+
+with test_tabs
+
+// Reads one boat's square off each of the six charts.
+fn drawn_track(tab: BrowserTab, boat: Str) -> Text {
+  List.filled_by(6, hour => drawn(tab, "#chart-{hour} .smuggler.{boat}")).join(" ")
+}
+
+test "the fog lifts on three tracks, which are drawn and listed" {
+  tab = open_tab("/")
+  expect tab.count(css(".chart .puff.thick")) == 53 and tab.count(css(".smuggler")) == 0
+  solve_first_night(tab)
+  expect tab.is_visible("The fog lifts") and tab.count(css(".puff.thick")) == 0
+  expect tab.texts(css(".route"))
+    == ["E1 → E2 → D2 → C2 → C3 → C3", "D2 → D2 → C2 → B2 → B2 → B3", "E3 → D3 → D4 → D5 → D4 → C4"]
+  expect drawn_track(tab, "samphire") == "D2 D2 C2 B2 B2 B3"
+
+  // By midnight each boat has sailed one leg. Nightjar's runs from the middle of E3 to that of D3.
+  expect tab.count(css("#chart-1 .sailed")) == 3 and tab.count(css("#chart-5 .sailed")) == 15
+  expect tab.attribute(css("#chart-1 .nightjar .sailed"), "d") == "M450 250L350 250"
+  expect notes(tab).starts_with("You needed every one of the 7 reports.")
+}
+
+test "crosses alone solve a night, and then the boats are filled in" {
+  tab = open_tab("/")
+  for hour, boats in first_answer {
+    for name in showing(tab, hour, "fog").words() {
+      if not boats.contains(name) { tab.click(at(hour, name)) }
+    }
+  }
+
+  expect tab.is_visible("The fog lifts") and showing(tab, 3, "boat") == "B2 C2 D5"
+}
+
+test "a solved night takes no more marks, stays solved, and leads on to the next" {
+  tab = open_tab("/")
+  solve_first_night(tab)
+  tab.click(at(0, "E1"))
+  tab.press("h")
+  tab.reload()
+  expect tab.is_visible("The fog lifts") and tab.is_disabled("Hint")
+  tab.click("On to Haze, night 2")
+  expect tab.address() == "/?night=haze-2" and tab.is_visible("Where to begin")
+}
+
+test "Start over brings the fog back" {
+  tab = open_tab("/")
+  solve_first_night(tab)
+  tab.click("Start over")
+  expect tab.count(css(".chart .puff.thick")) == 53 and tab.count(css(".smuggler")) == 0
+}
+
+test "a buoy shows the tracks that only it ruled out" {
+  tab = open_tab("/")
+  solve_first_night(tab)
+  tab.click("Buoy C5–D6 at 3 am: 0 boats")
+  expect notes(tab).contains("counted no boats. The tracks on the charts now put one boat there")
+  expect drawn(tab, "#chart-4 .target") is "C5" | "D5"
+  expect tab.name_of(css(".buoy[data-standing^=too]")) == "Buoy C5–D6 at 3 am: 0 boats"
+
+  tab.click("Back to the true tracks")
+  expect tab.count(css(".target")) == 0 and drawn_track(tab, "nightjar") == "E3 D3 D4 D5 D4 C4"
+}
