@@ -29,8 +29,12 @@ html, body { background: var(--night); }
 
 .charts { display: grid; grid-template-columns: repeat(6, 1fr); gap: clamp(0.4rem, 0.7vw, 0.8rem); }
 
+.desk { display: grid; grid-template-columns: minmax(0, 1.25fr) clamp(16rem, 100dvh - 31rem, 28vw) minmax(0, 1fr); gap: 1.5rem 2rem; margin-top: 0.4rem; }
+
+/* The row folds into two or three, and the tools and notes stay in reach at the foot of the screen. */
 @media (width < 70rem) {
   .charts { grid-template-columns: repeat(3, 1fr); }
+  .desk { display: contents; }
 }
 
 @media (width < 36rem) {

@@ -1,6 +1,8 @@
 import ./chart { Chart }
 import ./commands
 import ./game
+import ./guide { Guide, KeysButton }
+import ./lookout { Lookout }
 import ./night_picker { NightPicker }
 import ./notes { Notes }
 import ./scenery { Filters }
@@ -17,13 +19,13 @@ view Page() {
           "Three smugglers crossed the harbor last night, and never left the fog. Find their tracks."
         </p>
       </hgroup>
-      <NightPicker/>
+      <div class="row"><KeysButton/><NightPicker/></div>
     </header>
     <main>
       <div class="charts" key={game.tonight.slug()}>
         for hour in 0..hour_count { <Chart hour={hour}/> }
       </div>
-      <div class="desk"><Notes/></div>
+      <div class="desk"><Notes/><Lookout key={game.tonight.slug()}/><Guide/></div>
     </main>
   </div>
 }
