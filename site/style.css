@@ -13,15 +13,20 @@
   --alarm: #ff6b5e;
 }
 
+.harbor { --secondary: #21415a; --muted: #1a3449; --accent: #26496a; --card: var(--panel); --popover: var(--panel); --background: var(--night); }
+
 html, body { background: var(--night); }
 
 .harbor {
   min-height: 100dvh;
-  padding: 0 max(clamp(0.5rem, 1.6vw, 1.75rem), 50vw - 56rem) 1.5rem;
+  --margin: max(clamp(0.5rem, 1.6vw, 1.75rem), 50vw - 56rem);
+  padding: 0 var(--margin) 1.5rem;
   background: linear-gradient(#16314a, var(--night) 26rem);
 }
 
 .harbor main { display: grid; gap: 1rem; }
+
+.harbor dialog h2 { font: 600 1.5rem var(--font-heading); color: var(--paper); }
 
 .masthead { display: flex; flex-wrap: wrap; align-items: center; justify-content: space-between; gap: 0.5rem 1.5rem; padding: 1.1rem 0 1rem; }
 .masthead h1 { margin: 0; font: 600 clamp(1.6rem, 3vw, 2.3rem)/1.15 var(--font-heading); color: var(--paper); }
@@ -29,16 +34,25 @@ html, body { background: var(--night); }
 
 .charts { display: grid; grid-template-columns: repeat(6, 1fr); gap: clamp(0.4rem, 0.7vw, 0.8rem); }
 
-.desk { display: grid; grid-template-columns: minmax(0, 1.25fr) clamp(16rem, 100dvh - 31rem, 28vw) minmax(0, 1fr); gap: 1.5rem 2rem; margin-top: 0.4rem; }
+.desk { display: grid; grid-template-columns: minmax(var(--notes-width, 25rem), 1.25fr) clamp(16rem, 100dvh - 31rem, 28vw) minmax(0, 1fr); gap: 1.5rem 2rem; margin-top: 0.4rem; }
 
-/* The row folds into two or three, and the tools and notes stay in reach at the foot of the screen. */
+@media (width >= 80rem) {
+  .desk { --notes-width: 32rem; }
+}
+
+/* On a smaller screen the row folds, and reads like lines of text. */
 @media (width < 70rem) {
   .charts { grid-template-columns: repeat(3, 1fr); }
   .desk { display: contents; }
+  .harbor main { grid-template-columns: 1fr 1fr; gap: 0.5rem 2rem; }
+  .charts, .notes { grid-column: 1 / -1; }
 }
 
 @media (width < 36rem) {
   .charts { grid-template-columns: repeat(2, 1fr); }
+  .harbor main { grid-template-columns: minmax(0, 1fr); }
+  .lookout { margin: 0.5rem 0.5rem 0; }
+  .masthead { padding: 0.7rem 0 0.6rem; font-size: 0.9rem; }
 }
 
 @media (prefers-reduced-motion: reduce) {

@@ -5,13 +5,13 @@ import ./guide { Guide, KeysButton }
 import ./lookout { Lookout }
 import ./night_picker { NightPicker }
 import ./notes { Notes }
-import ./scenery { Filters }
+import ./scenery { Stencils }
 import ./voyage { hour_count }
 
 view Page() {
   <div class="harbor dark" on.keydown={commands.press_key(event)}>
     <title>"{game.tonight.title()} · Boats Inside the Fog"</title>
-    <Filters/>
+    <Stencils/>
     <header class="masthead">
       <hgroup>
         <h1>"Boats Inside the Fog"</h1>
@@ -19,7 +19,9 @@ view Page() {
           "Three smugglers crossed the harbor last night, and never left the fog. Find their tracks."
         </p>
       </hgroup>
-      <div class="row"><KeysButton/><NightPicker/></div>
+      <div class="row">
+        <KeysButton/><NightPicker/><a class="narrow-only" href="#guide-title">"How to play"</a>
+      </div>
     </header>
     <main>
       <div class="charts" key={game.tonight.slug()}>

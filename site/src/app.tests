@@ -1,5 +1,5 @@
-import test_tabs { css, open_tab }
-import ./page_helpers { drawn }
+import test_tabs { css, open_tab, role }
+import ./page_helpers { at, drawn, solve_first_night }
 
 with test_tabs
 
@@ -25,4 +25,44 @@ test "an address chooses the night, and a bad one gets the first" {
   expect open_tab("/?night=mist-12").title() == "Mist, night 12 · Boats Inside the Fog"
   expect open_tab("/?night=mist-99", browser: "other").title()
     == "Haze, night 1 · Boats Inside the Fog"
+}
+
+test "the charts fit a phone, a tablet and a laptop, with squares that a finger can hit" {
+  tab = open_tab("/")
+  for (width, height, across) in [(360, 700, 2), (820, 1100, 3), (1280, 720, 6)] {
+    tab.resize(width, height)
+    charts = tab.bounding_boxes(css(".chart"))
+    hint = tab.bounding_box("Hint")
+    expect not tab.overflows_horizontally(css("html"))
+    expect charts.count(box => box.y == charts[0].y) == across
+    expect tab.bounding_box(at(0, "A1")).width >= 24.0
+    expect hint.y + hint.height <= F64(height)
+  }
+}
+
+test "on a phone, a hint brings its chart out from behind the notes" {
+  tab = open_tab("/")
+  tab.resize(360, 600)
+  tab.click("Hint")
+  tab.click("Mark it")
+  tab.click(at(5, "A3"))
+  tab.click("Hint")
+  (target, notes) = (tab.bounding_boxes(css(".target"))[0], tab.bounding_box(css(".notes")))
+  expect target.y >= 0.0 and not target.overlaps(notes)
+}
+
+test "the keys are listed, and don't work behind their dialog" {
+  tab = open_tab("/")
+  tab.click("Keys")
+  expect tab.has_text(role(:dialog), "Switch between Cross and Boat")
+  tab.press("h")
+  tab.press("escape")
+  expect not tab.is_visible(role(:dialog)) and tab.count(css(".target")) == 0
+}
+
+test "random clicks never break the page, before or after the fog lifts" {
+  set_time_limit(120s)
+  tab = open_tab("/")
+  if each(false, true) { solve_first_night(tab) }
+  tab.run_random_steps(40)
 }

@@ -8,6 +8,7 @@
   background: var(--paper);
   color: var(--ink);
   box-shadow: 0 6px 18px #0007;
+  scroll-margin-block: 0.5rem min(17rem, 45dvh);
   user-select: none;
   -webkit-user-select: none;
 }
@@ -19,7 +20,7 @@ h2 { margin: 0; font: italic 600 1.1rem/1.5 var(--font-heading); color: inherit;
 .letters { grid-column: 2; grid-auto-flow: column; grid-auto-columns: 1fr; }
 .numbers { grid-auto-rows: 1fr; }
 
-.map { position: relative; aspect-ratio: 1; outline: 1px solid var(--ink); }
+.map { position: relative; aspect-ratio: 1; background: var(--ink); outline: 1px solid var(--ink); }
 
 .count { display: flex; --tile-size: 1.1rem; }
 .count > :not(.found) { --hull: #cbbf9f; --sail: #cbbf9f; }

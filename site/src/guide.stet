@@ -11,15 +11,26 @@ pub view Guide() {
     <ul>
       <li>
         <span class="sample foggy"><Tile look={:boat}/></span>
-        <p><b>"Three boats"</b>" were inside the fog on every chart. Right-click to mark one, or choose Boat."</p>
+        <p>
+          <b>"Three boats"</b>
+          " were inside the fog on every chart. Right-click to mark one, or choose Boat."
+        </p>
       </li>
       <li>
         <span class="sample"><Icon name={icons.move}/></span>
-        <p>"Each hour a boat "<b>"waited or moved one square"</b>", never diagonally. No two shared a square or swapped places."</p>
+        <p>
+          "Each hour a boat "
+          <b>"waited or moved one square"</b>
+          ", never diagonally. No two shared a square or swapped places."
+        </p>
       </li>
       <li>
         <span class="sample"><span class="lamp" aria-hidden="true">"2"</span></span>
-        <p>"A "<b>"buoy"</b>" counts the boats in the four squares that touch it. Click one to make the marks that it forces."</p>
+        <p>
+          "A "
+          <b>"buoy"</b>
+          " counts the boats in the four squares that touch it, at the hours when it shows a number. Click one to make the marks that it forces."
+        </p>
       </li>
       <li>
         <span class="sample"><Tile look={:cross}/></span>
@@ -27,7 +38,11 @@ pub view Guide() {
       </li>
       <li>
         <span class="sample"><Tile look={:no_way_in}/></span>
-        <p>"Your crosses are "<b>"carried"</b>" forward and backward in time, to squares with no way in or no way out."</p>
+        <p>
+          "Your crosses are "
+          <b>"carried"</b>
+          " forward and backward in time, to squares with no way in or no way out."
+        </p>
       </li>
     </ul>
   </section>

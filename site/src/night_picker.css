@@ -2,7 +2,6 @@
 
 header { display: flex; align-items: center; justify-content: space-between; }
 h2, h3, p { margin: 0; }
-h2 { font-size: 1.5rem; }
 h3 { display: flex; align-items: baseline; justify-content: space-between; font: italic 600 1.2rem var(--font-heading); }
 h3 small { font: 0.85rem var(--font-sans); color: var(--muted-foreground); }
 section { display: grid; gap: 0.25rem; }

@@ -2,36 +2,44 @@
 import ./explanation
 import ./game
 import ./hint { Hint }
+import ./skyline { Skyline }
 import ./toolbar { Toolbar }
 import ./verdict { Alibi, Verdict }
 import ./wording { place, trouble_text }
 
 pub view Notes() {
-  <section class="notes" aria-label="The clerk's notes">
+  (cleared, empty) = game.survey.progress()
+
+  <section class="notes" class.solved={game.is_solved} aria-label="The clerk's notes">
     <Toolbar/>
-    <div class="page" id="notes" role="status" tabindex="-1">
-      if game.doubted is some(report) {
-        <Alibi report={report}/>
-      } else if game.is_solved {
-        <Verdict/>
-      } else if game.advice is some(advice) {
-        <Advice advice={advice}/>
-      } else if game.aside is some(:remark(remark)) {
-        <p>{remark}</p>
-      } else if game.first_trouble is some(trouble) {
-        <h2 class="alarm">"That can't be right"</h2>
-        <p>"{trouble_text(trouble)} Undo a mark, or click one to rub it out."</p>
-      } else if game.has_marks {
-        <Progress/>
-      } else {
-        <h2>"Where to begin"</h2>
-        <p>
-          "Click a foggy square to cross it out, and watch the hours on either side. "
-          "A buoy that counted 0, or one with hardly any fog beside it, is a good place to start."
-        </p>
-      }
+    <div class="pad">
+      <div class="page" id="notes" role="status" tabindex="-1"><Entry/></div>
+      <div class="town"><Skyline mist={max(1.0 - F64(cleared) / F64(empty), 0.0)}/></div>
     </div>
   </section>
+}
+
+view Entry() {
+  if game.doubted is some(report) {
+    <Alibi report={report}/>
+  } else if game.is_solved {
+    <Verdict/>
+  } else if game.advice is some(advice) {
+    <Advice advice={advice}/>
+  } else if game.aside is some(:remark(remark)) {
+    <p>{remark}</p>
+  } else if game.first_trouble is some(trouble) {
+    <h2 class="alarm">"That can't be right"</h2>
+    <p>"{trouble_text(trouble)} Undo a mark, or click one to rub it out."</p>
+  } else if game.has_marks {
+    <Progress/>
+  } else {
+    <h2>"Where to begin"</h2>
+    <p>
+      "Click a foggy square to cross it out, and watch the hours on either side. "
+      "A buoy that counted 0, or one with hardly any fog beside it, is a good place to start."
+    </p>
+  }
 }
 
 view Progress() {
@@ -43,6 +51,9 @@ view Progress() {
 }
 
 view Advice(advice: Hint) {
+  // On a small screen, the chart in question may be out of sight.
+  task show_chart { Window.scroll_into_view("chart-{advice.hour()}") }
+
   fn take_it() {
     game.take_hint()
     Window.focus(if game.is_solved { "notes" } else { "hint" })
@@ -52,12 +63,12 @@ view Advice(advice: Hint) {
     :mistake(hour, square) => {
       <h2 class="alarm">"A slip of the pen"</h2>
       <p>"Your mark on {place(hour, square)} is wrong."</p>
-      <button class="small" on.click={take_it()}>"Rub it out"</button>
+      <button class="primary" on.click={take_it()}>"Rub it out"</button>
     }
     :step(found) => {
       for at, reason in explanation.reasons(found, game.survey.board) key at { <p>{reason}</p> }
       <p><strong>{explanation.conclusion(found)}</strong></p>
-      <button class="small" on.click={take_it()}>"Mark it"</button>
+      <button class="primary" on.click={take_it()}>"Mark it"</button>
     }
   }
 }

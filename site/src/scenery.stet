@@ -8,39 +8,26 @@ pub const chart_width = side * cell
 pub fn center_x(square: Square) -> Int { column_of(square) * cell + cell / 2 }
 pub fn center_y(square: Square) -> Int { row_of(square) * cell + cell / 2 }
 
-// The filters that turn blocks of squares into coasts and clouds. The page draws them once.
-pub view Filters() {
-  <svg class="filters" aria-hidden="true">
-    <filter
-      id="billow"
-      filterUnits="userSpaceOnUse"
-      x="-60"
-      y="-60"
-      width="720"
-      height="720"
-      color-interpolation-filters="sRGB"
-    >
-      <feTurbulence
-        type="fractalNoise"
-        baseFrequency="0.022"
-        numOctaves="3"
-        seed="7"
-        result="noise"
-      />
-      <feDisplacementMap
-        in="SourceGraphic"
-        in2="noise"
-        scale="38"
-        xChannelSelector="R"
-        yChannelSelector="G"
-      />
-      <feGaussianBlur stdDeviation="7" result="bank"/>
-      <feGaussianBlur stdDeviation="20" result="wisps"/>
-      // The same noise shades the inside of the bank.
-      <feColorMatrix in="noise" values="0 0 0 0 0.6  0 0 0 0 0.7  0 0 0 0 0.79  0 0 1.5 0 -0.5"/>
-      <feComposite in2="bank" operator="atop" result="shaded"/>
-      <feMerge><feMergeNode in="wisps"/><feMergeNode in="shaded"/></feMerge>
-    </filter>
+// What turns blocks of squares into clouds and coasts. The page draws this once.
+pub view Stencils() {
+  <svg class="stencils" aria-hidden="true">
+    <radialGradient id="vapor">
+      <stop offset="0" stop-color="#f1f5f6"/>
+      <stop offset="0.5" stop-color="#e6edf0" stop-opacity="0.92"/>
+      <stop offset="0.78" stop-color="#d3dfe6" stop-opacity="0.38"/>
+      <stop offset="1" stop-color="#c5d6e0" stop-opacity="0"/>
+    </radialGradient>
+    // The fog is made of gradients, since a filter would be too slow to paint while it fades.
+    <defs>
+      <g id="puff" fill="url(#vapor)">
+        <circle r="96" opacity="0.3"/>
+        <circle cx="-26" cy="-24" r="50"/>
+        <circle cx="27" cy="-28" r="44"/>
+        <circle cx="25" cy="24" r="52"/>
+        <circle cx="-28" cy="27" r="42"/>
+        <circle cx="2" cy="-2" r="56"/>
+      </g>
+    </defs>
     <filter
       id="coast"
       filterUnits="userSpaceOnUse"
@@ -111,21 +98,16 @@ fn land_span(line: Int) -> (Int, Int) {
 // The fog lies thin over all of `bank`, and thick where a boat could still be hiding.
 pub view Fog(bank: Area, thick: Area) {
   <svg class="layer" viewBox="0 0 {chart_width} {chart_width}" aria-hidden="true">
-    <g filter="url(#billow)">
-      for square in everywhere.squares() {
-        <rect
-          class="puff"
-          class.thin={bank.has(square)}
-          class.thick={thick.has(square)}
-          data-square={grid.name_of(square)}
-          x={center_x(square) - 56}
-          y={center_y(square) - 56}
-          width="112"
-          height="112"
-          rx="30"
-        />
-      }
-    </g>
+    for square in everywhere.squares() {
+      <use
+        href="#puff"
+        class="puff"
+        class.thin={bank.has(square)}
+        class.thick={thick.has(square)}
+        data-square={grid.name_of(square)}
+        transform="translate({center_x(square)} {center_y(square)}) rotate({square * square / 3 % 4 * 90})"
+      />
+    }
     for line in 1..side {
       <path class="rule" d="M{line * cell} 0V{chart_width}M0 {line * cell}H{chart_width}"/>
     }

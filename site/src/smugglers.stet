@@ -12,7 +12,7 @@ table Smuggler | label: Str | color: Literal | shift: Int {
   nightjar     | "Nightjar" | "#c9b0ff"      | 11
 }
 
-const cargoes: List<Text> = ["brandy", "lace", "tea", "tobacco", "silk", "gin", "playing cards"]
+const cargoes: List<Text> = ["brandy", "lace", "tea", "tobacco", "silk", "gin", "rum"]
 
 fn Smuggler.square_at(self, voyage: Voyage, hour: Hour) -> Square { voyage.fleets[hour][Int(self)] }
 

@@ -15,7 +15,7 @@
 .square:is([data-look="fog"], [data-look="boat"]):hover::after { border-style: solid; }
 
 /* A hint rings the squares to mark, and tints those that its argument rests on. */
-.square.target { box-shadow: inset 0 0 0 3px #f28a00; background: #ffc45366; animation: beckon 1s ease-in-out infinite alternate; }
+.square.target { box-shadow: inset 0 0 0 3px #f28a00; background: #ffc45366; animation: beckon 0.5s ease-in-out 4 alternate; }
 .square.ground { box-shadow: inset 0 0 0 2px #1e88d6; background: #5db8ff44; }
 
 @keyframes beckon { to { background: #ffc45318; } }

@@ -19,7 +19,7 @@ pub view Toolbar() {
       disabled={not game.can_undo}
       on.click={game.step_back()}
     >
-      <Icon name={icons.undo_2}/><span class="wide-only">"Undo"</span>
+      <Icon name={icons.undo_2}/><span class="label">"Undo"</span>
     </button>
     <button
       class="ghost"
@@ -27,7 +27,7 @@ pub view Toolbar() {
       disabled={not game.can_redo}
       on.click={game.step_forward()}
     >
-      <Icon name={icons.redo_2}/><span class="wide-only">"Redo"</span>
+      <Icon name={icons.redo_2}/><span class="label">"Redo"</span>
     </button>
     <button
       class="ghost"
@@ -35,7 +35,7 @@ pub view Toolbar() {
       disabled={not game.has_marks}
       on.click={game.start_over()}
     >
-      <Icon name={icons.eraser}/><span class="wide-only">"Start over"</span>
+      <Icon name={icons.eraser}/><span class="label">"Start over"</span>
     </button>
     <button class="end" id="hint" disabled={game.is_solved} on.click={game.ask_for_hint()}>
       <Icon name={icons.lightbulb}/>"Hint"

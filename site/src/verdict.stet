@@ -29,5 +29,5 @@ pub view Alibi(report: Report) {
     "{reported(report)}. The tracks on the charts now put {boats(counted)} there, but fit the fog and every other report."
   </p>
   <Manifest voyage={game.shown_voyage} night={game.tonight}/>
-  <button class="small" on.click={game.put_aside_away()}>"Back to the true tracks"</button>
+  <button on.click={game.put_aside_away()}>"Back to the true tracks"</button>
 }
