@@ -13,7 +13,14 @@
   --alarm: #ff6b5e;
 }
 
-.harbor { --secondary: #21415a; --muted: #1a3449; --accent: #26496a; --card: var(--panel); --popover: var(--panel); --background: var(--night); }
+.harbor {
+  --secondary: #21415a;
+  --muted: #1a3449;
+  --accent: #26496a;
+  --card: var(--panel);
+  --popover: var(--panel);
+  --background: var(--night);
+}
 
 html, body { background: var(--night); }
 
@@ -28,13 +35,31 @@ html, body { background: var(--night); }
 
 .harbor dialog h2 { font: 600 1.5rem var(--font-heading); color: var(--paper); }
 
-.masthead { display: flex; flex-wrap: wrap; align-items: center; justify-content: space-between; gap: 0.5rem 1.5rem; padding: 1.1rem 0 1rem; }
-.masthead h1 { margin: 0; font: 600 clamp(1.6rem, 3vw, 2.3rem)/1.15 var(--font-heading); color: var(--paper); }
+.masthead {
+  display: flex;
+  flex-wrap: wrap;
+  align-items: center;
+  justify-content: space-between;
+  gap: 0.5rem 1.5rem;
+  padding: 1.1rem 0 1rem;
+}
+
+.masthead h1 {
+  margin: 0;
+  font: 600 clamp(1.6rem, 3vw, 2.3rem)/1.15 var(--font-heading);
+  color: var(--paper);
+}
+
 .masthead p { margin: 0.15rem 0 0; color: #a9bfcf; }
 
 .charts { display: grid; grid-template-columns: repeat(6, 1fr); gap: clamp(0.4rem, 0.7vw, 0.8rem); }
 
-.desk { display: grid; grid-template-columns: minmax(var(--notes-width, 25rem), 1.25fr) clamp(16rem, 100dvh - 31rem, 28vw) minmax(0, 1fr); gap: 1.5rem 2rem; margin-top: 0.4rem; }
+.desk {
+  display: grid;
+  grid-template-columns: minmax(var(--notes-width, 25rem), 1.25fr) clamp(16rem, 100dvh - 31rem, 28vw) minmax(0, 1fr);
+  gap: 1.5rem 2rem;
+  margin-top: 0.4rem;
+}
 
 @media (width >= 80rem) {
   .desk { --notes-width: 32rem; }

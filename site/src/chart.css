@@ -16,7 +16,14 @@
 header { grid-column: 2; display: flex; align-items: center; justify-content: space-between; }
 h2 { margin: 0; font: italic 600 1.1rem/1.5 var(--font-heading); color: inherit; }
 
-.letters, .numbers { display: grid; place-items: center; font-size: 0.65rem; line-height: 1.4; color: var(--faded-ink); }
+.letters, .numbers {
+  display: grid;
+  place-items: center;
+  font-size: 0.65rem;
+  line-height: 1.4;
+  color: var(--faded-ink);
+}
+
 .letters { grid-column: 2; grid-auto-flow: column; grid-auto-columns: 1fr; }
 .numbers { grid-auto-rows: 1fr; }
 
@@ -25,7 +32,12 @@ h2 { margin: 0; font: italic 600 1.1rem/1.5 var(--font-heading); color: inherit;
 .count { display: flex; --tile-size: 1.1rem; }
 .count > :not(.found) { --hull: #cbbf9f; --sail: #cbbf9f; }
 
-.squares { position: absolute; inset: 0; display: grid; grid-template: repeat(6, minmax(0, 1fr)) / repeat(6, minmax(0, 1fr)); }
+.squares {
+  position: absolute;
+  inset: 0;
+  display: grid;
+  grid-template: repeat(6, minmax(0, 1fr)) / repeat(6, minmax(0, 1fr));
+}
 
 /* A buoy that's silent at this hour is only a dot. */
 .mooring {
@@ -59,8 +71,20 @@ h2 { margin: 0; font: italic 600 1.1rem/1.5 var(--font-heading); color: inherit;
   transition: background 0.3s, box-shadow 0.3s, color 0.3s;
 }
 
-.buoy[data-standing="met"] { border-color: #8aa5b5; background: #27465c; color: #d5e2ea; box-shadow: none; }
-.buoy[data-standing^="too"] { border-color: #fff; border-radius: 22%; background: #c92f22; color: #fff; box-shadow: 0 0 10px 2px var(--alarm); }
+.buoy[data-standing="met"] {
+  border-color: #8aa5b5;
+  background: #27465c;
+  color: #d5e2ea;
+  box-shadow: none;
+}
+
+.buoy[data-standing^="too"] {
+  border-color: #fff;
+  border-radius: 22%;
+  background: #c92f22;
+  color: #fff;
+  box-shadow: 0 0 10px 2px var(--alarm);
+}
 
 /* Pointing at a buoy shows the four squares that it counts. */
 .buoy:is(:hover, :focus-visible)::after {

@@ -2,7 +2,14 @@
 
 header { display: flex; align-items: center; justify-content: space-between; }
 h2, h3, p { margin: 0; }
-h3 { display: flex; align-items: baseline; justify-content: space-between; font: italic 600 1.2rem var(--font-heading); }
+
+h3 {
+  display: flex;
+  align-items: baseline;
+  justify-content: space-between;
+  font: italic 600 1.2rem var(--font-heading);
+}
+
 h3 small { font: 0.85rem var(--font-sans); color: var(--muted-foreground); }
 section { display: grid; gap: 0.25rem; }
 
@@ -23,7 +30,15 @@ a:hover { filter: brightness(1.25); }
 a[aria-current] { box-shadow: inset 0 0 0 2px #fff; }
 a[data-outcome="begun"] { background: #c9d6de; color: var(--ink); }
 a[data-outcome^="solved"] { background: var(--lamp); color: #2a1c05; font-weight: 700; }
-a[data-outcome="solved_alone"]::after { content: "★"; position: absolute; top: 1px; right: 2px; font-size: 0.65rem; line-height: 1; }
+
+a[data-outcome="solved_alone"]::after {
+  content: "★";
+  position: absolute;
+  top: 1px;
+  right: 2px;
+  font-size: 0.65rem;
+  line-height: 1;
+}
 
 @media (width < 40rem) {
   .nights { grid-template-columns: repeat(8, 1fr); }

@@ -1,9 +1,28 @@
 .notes { display: grid; grid-template-rows: auto 1fr; gap: 0.7rem; min-width: 0; }
 
-.pad { display: flex; flex-direction: column; overflow: hidden; border-radius: 10px; background: var(--panel); }
+.pad {
+  display: flex;
+  flex-direction: column;
+  overflow: hidden;
+  border-radius: 10px;
+  background: var(--panel);
+}
 
-.page { display: grid; align-content: start; justify-items: start; gap: 0.5rem; padding: 1rem 1.2rem; font: 1.08rem/1.45 var(--font-heading); }
-.page :global(h2) { margin: 0; font: italic 600 1.25rem/1.3 var(--font-heading); color: var(--paper); }
+.page {
+  display: grid;
+  align-content: start;
+  justify-items: start;
+  gap: 0.5rem;
+  padding: 1rem 1.2rem;
+  font: 1.08rem/1.45 var(--font-heading);
+}
+
+.page :global(h2) {
+  margin: 0;
+  font: italic 600 1.25rem/1.3 var(--font-heading);
+  color: var(--paper);
+}
+
 .page h2.alarm { color: #ff958b; }
 .page :global(p) { margin: 0; }
 .page :global(strong) { color: var(--lamp); }
@@ -11,12 +30,36 @@
 progress { width: 100%; }
 
 /* The town takes whatever room the words leave, and fades out under them. */
-.town { position: relative; flex: 1; overflow: hidden; mask-image: linear-gradient(#0000, #000 1.5rem); }
+.town {
+  position: relative;
+  flex: 1;
+  overflow: hidden;
+  mask-image: linear-gradient(#0000, #000 1.5rem);
+}
 
 /* On a small screen the tools and notes stay in reach at its foot, until the night is solved. */
 @media (width < 70rem) {
   .notes { gap: 0.4rem; padding: 0.5rem 0; background: var(--night); }
-  .notes:not(.solved) { position: sticky; bottom: 0; z-index: 1; display: flex; flex-direction: column-reverse; margin-inline: calc(-1 * var(--margin)); padding-inline: var(--margin); box-shadow: 0 -6px 14px #0008; }
-  .notes:not(.solved) .page { gap: 0.3rem; max-height: 35dvh; overflow-y: auto; padding: 0.5rem 0.75rem; font-size: 0.98rem; line-height: 1.3; }
+
+  .notes:not(.solved) {
+    position: sticky;
+    bottom: 0;
+    z-index: 1;
+    display: flex;
+    flex-direction: column-reverse;
+    margin-inline: calc(-1 * var(--margin));
+    padding-inline: var(--margin);
+    box-shadow: 0 -6px 14px #0008;
+  }
+
+  .notes:not(.solved) .page {
+    gap: 0.3rem;
+    max-height: 35dvh;
+    overflow-y: auto;
+    padding: 0.5rem 0.75rem;
+    font-size: 0.98rem;
+    line-height: 1.3;
+  }
+
   .notes:not(.solved) h2:not(.alarm) { display: none; }
 }
