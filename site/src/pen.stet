@@ -70,8 +70,8 @@ pub fn focus(spot: Spot) {
 pub fn press_key(spot: Spot, event: KeyEvent) {
   if event.ctrl or event.meta or event.alt { return }
   match event.key {
-    "x" | "X" => game.toggle(spot.hour, spot.square, :cross)
-    "b" | "B" => game.toggle(spot.hour, spot.square, :boat)
+    "x" | "X" if not event.repeat => game.toggle(spot.hour, spot.square, :cross)
+    "b" | "B" if not event.repeat => game.toggle(spot.hour, spot.square, :boat)
     "ArrowLeft" => go(spot, -1, 0)
     "ArrowRight" => go(spot, 1, 0)
     "ArrowUp" => go(spot, 0, -1)

@@ -102,3 +102,12 @@ test "H asks for a hint, and then marks it" {
   tab.press("ctrl+shift+z")
   expect showing(tab, 1, "boat") == "D2 E2 D3"
 }
+
+test "holding a key down marks a square once, and doesn't make it flicker" {
+  tab = open_tab("/")
+  tab.focus(at(0, "F4"))
+  tab.key_down("x")
+  tab.key_repeat("x")
+  tab.key_up("x")
+  expect showing(tab, 0, "cross") == "F4"
+}
