@@ -18,10 +18,6 @@ pub fn forward(charts: Charts) -> Charts {
 
   var narrowed = charts
   for hour in 1..hour_count {
-    invariant every voyage: Voyage {
-      if voyage.stays_in(charts) { voyage.stays_in(narrowed) }
-    }
-
     proof step_keeps_boats(narrowed, hour - 1, hour)
     narrowed[hour] = narrowed[hour].within(narrowed[hour - 1].reach())
   }
@@ -42,10 +38,6 @@ pub fn backward(charts: Charts) -> Charts {
 
   var narrowed = charts
   for hour in reverse 1..hour_count {
-    invariant every voyage: Voyage {
-      if voyage.stays_in(charts) { voyage.stays_in(narrowed) }
-    }
-
     proof step_keeps_boats(narrowed, hour, hour - 1)
     narrowed[hour - 1] = narrowed[hour - 1].within(narrowed[hour].reach())
   }

@@ -51,6 +51,7 @@ pub fn Puzzle.checked(
     if evidence.allows(other) { has_same_tracks(other, answer) }
   } by {
     prove every hour in 0..hour_count { other.boats_at(hour) == answer.boats_at(hour) } by {
+      // Both voyages are on the squares of the settled board.
       settled_is_exact(working.board, other, hour)
       settled_is_exact(working.board, answer, hour)
     }

@@ -86,6 +86,7 @@ pub fn work_out(evidence: Evidence) -> Working {
 
   var board = Board.of(evidence.fog), hardest = Technique.counting
   while not board.is_settled() {
+    // No step rules out a voyage that fits, so a settled board shows that only one does.
     invariant every voyage: Voyage {
       if evidence.allows(voyage) { board.admits(voyage) }
     }

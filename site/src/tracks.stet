@@ -42,7 +42,6 @@ pub proof fn squares_fix_tracks(other: Voyage, answer: Voyage) {
     }
   } by {
     spec start = other.fleets[0][boat]
-    prove other.boats_at(0).has(start)
     spec twin = boat_on(answer.fleets[0], start)
     prove every hour in 0..hour_count { other.fleets[hour][boat] == answer.fleets[hour][twin] } by {
       twins_stay_together(other, answer, boat, twin, hour)

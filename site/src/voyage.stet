@@ -113,9 +113,4 @@ pub proof fn boats_keep_the_rules(voyage: Voyage, hour: Hour, boat: Int, other: 
 pub proof fn boats_stay_in_reach(voyage: Voyage, hour: Hour, beside: Hour, area: Area) {
   require (hour - beside).abs() == 1
   claim count_in(voyage.fleets[beside], area.reach()) >= count_in(voyage.fleets[hour], area)
-
-  spec now = voyage.fleets[hour]
-  spec then = voyage.fleets[beside]
-  prove can_follow(now, then) or can_follow(then, now)
-  prove is_move(now[0], then[0]) and is_move(now[1], then[1]) and is_move(now[2], then[2])
 }
