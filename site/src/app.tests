@@ -1,5 +1,5 @@
 import test_tabs { css, open_tab, role }
-import ./page_helpers { at, drawn, solve_first_night }
+import ./page_helpers { at, drawn, is_over, solve_first_night }
 
 with test_tabs
 
@@ -19,6 +19,15 @@ test "a buoy is drawn where its four squares meet" {
   buoy = tab.bounding_box("Buoy B3–C4 at 4 am: 3 boats")
   expect (buoy.x + buoy.width / 2.0 - map.x - map.width / 3.0).abs() < 1.0
   expect (buoy.y + buoy.height / 2.0 - map.y - map.height / 2.0).abs() < 1.0
+}
+
+test "the fog and the boats are drawn over the squares that they're named for" {
+  tab = open_tab("/")
+  expect is_over(tab, "#chart-0 .puff.thick[data-square=E1]", 0, "E1")
+  expect is_over(tab, "#chart-2 .puff.thick[data-square=D5]", 2, "D5")
+  solve_first_night(tab)
+  expect is_over(tab, "#chart-0 .smuggler.curlew", 0, "E1")
+  expect is_over(tab, "#chart-3 .smuggler.nightjar", 3, "D5")
 }
 
 test "an address chooses the night, and a bad one gets the first" {

@@ -50,3 +50,11 @@ test "all three boats, with a report from the hour before" {
     "So cross out B1, A2 and B2 at 1 am.",
   ]
 }
+
+test "two clues that share a square" {
+  (west, east) = (report(2, "A1", 2), report(2, "B2", 2))
+  expect told(start, [west, east], :clear(:whole_chart, [:report(west), :report(east)]))[2..] == [
+    "That accounts for all three, even if a boat on B2 was counted twice.",
+    "So cross out C1, E5, F5, E6 and F6 at 1 am.",
+  ]
+}

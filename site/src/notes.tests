@@ -42,4 +42,15 @@ test "the progress counts carried crosses too" {
   // The charts have 9, 8, 8, 8, 10 and 10 squares of fog, of which 18 have boats. Those two crosses
   // clear F4 at 11 pm, and E5 and E6 at 1 am. That leaves D6 at 2 am with a way in, from D5.
   expect notes(tab) == "5 of the 35 empty squares of fog are ruled out."
+  expect tab.attribute(css("progress"), "max") == "35"
+    and tab.attribute(css("progress"), "value") == "5"
+}
+
+test "a hint that weighs two clues shows the squares that it rests on" {
+  tab = open_tab("/?night=murk-2")
+  for _ in 0..33 { tab.press("h") }
+  expect notes(tab).contains("an hour later there must be at least one boat on B2, C2 or C3.")
+  expect drawn(tab, "#chart-3 .ground") == "B2 C2 C3"
+    and drawn(tab, "#chart-3 .target") == "B1 C1 D1"
+  expect tab.name_of(css(".cited")) == "Buoy B3–C4 at 1 am: 1 boat"
 }

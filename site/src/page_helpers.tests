@@ -33,3 +33,10 @@ pub fn solve_first_night(tab: BrowserTab) {
     for name in boats.words() { tab.right_click(at(hour, name)) }
   }
 }
+
+// Whether the middle of something that's drawn lies in this square of a chart.
+pub fn is_over(tab: BrowserTab, selector: Str, hour: Int, name: Str) -> Bool {
+  (thing, square) = (tab.bounding_box(css(selector)), tab.bounding_box(at(hour, name)))
+  square.x < thing.x + thing.width / 2.0 < square.x + square.width
+    and square.y < thing.y + thing.height / 2.0 < square.y + square.height
+}
