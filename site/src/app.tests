@@ -1,5 +1,8 @@
 import test_tabs { css, open_tab, role }
-import ./page_helpers { at, drawn, is_over, solve_first_night }
+import ./night { Night, hour_name }
+import ./page_helpers { at, drawn, is_over, showing, solve_first_night }
+import ./samples { names }
+import ./setter { puzzle_for }
 
 with test_tabs
 
@@ -11,6 +14,20 @@ test "the first night shows its fog and its reports, hour by hour" {
   expect drawn(tab, "#chart-2 .puff.thick") == "C1 B2 C2 D2 D4 D5 E5 E6"
   expect tab.count(css(".buoy")) == 7 and tab.texts(css("#chart-0 .buoy")) == ["1", "1", "1"]
   expect tab.texts("Buoy D2–E3 at midnight: 3 boats") == ["3"]
+}
+
+// The tests that hold the puzzles fixed run as native code, and the page sets them in JavaScript.
+test "a night shows the fog and the reports that its puzzle has" {
+  night = Night { weather: each(:haze, :mist, :murk), number: each(2, 15, 30) }
+  evidence = puzzle_for(night).evidence
+  tab = open_tab("/?night={night.slug()}")
+  expect tab.count(css(".buoy")) == evidence.reports.size
+  for report in evidence.reports {
+    label = "Buoy {report.buoy.name()} at {hour_name(report.hour)}"
+    expect tab.texts(css("#chart-{report.hour} .buoy[aria-label^='{label}']")) == ["{report.boats}"]
+  }
+
+  for hour, bank in evidence.fog { expect showing(tab, hour, "fog") == names(bank) }
 }
 
 test "a buoy is drawn where its four squares meet" {

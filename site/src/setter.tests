@@ -86,3 +86,20 @@ test "the puzzles are the ones that people have saved marks for" {
 
   expect digest == 2_870_062_722
 }
+
+// Marks that were made from one report would be a guess under another, even with the same answer.
+test "the reports are the ones that people have saved marks for" {
+  set_time_limit(120s)
+  var digest: u32 = 0
+  for night in all_nights() {
+    // Their order only decides which hint comes first.
+    reports = puzzle_for(night).evidence.reports
+      .map(it => "{it.hour} {it.buoy.column} {it.buoy.row} {it.boats}")
+      .sorted()
+    for byte in "{night.slug()}: {reports.join(", ")}\n".bytes {
+      digest = digest *% 31 +% u32(byte)
+    }
+  }
+
+  expect digest == 3_254_008_203
+}
