@@ -1,5 +1,5 @@
 // What the clerk is given: where the fog lay, and what the buoys reported.
-import ./grid { Area, Square, name_of, only, side }
+import ./grid { Area, Square, column_of, name_of, only, row_of, side }
 import ./voyage { Charts, Fleet, Hour, Voyage, boat_count, count_in }
 
 type Gap = Int where 0 <= it < side - 1
@@ -20,6 +20,11 @@ fn Buoy.north_west(self) -> Square { @row * side + @column }
 
 // Returns the four squares that are beside the buoy.
 pub fn Buoy.squares(self) -> Area {
+  claim every square: Square {
+    result.has(square)
+      == (@column <= column_of(square) <= @column + 1 and @row <= row_of(square) <= @row + 1)
+  }
+
   corner = @north_west()
   only(corner).plus(only(corner + 1)).plus(only(corner + side)).plus(only(corner + side + 1))
 }
@@ -37,7 +42,11 @@ pub fn report_on(voyage: Voyage, hour: Hour, buoy: Buoy) -> Report {
   Report { hour, buoy, boats: count_in(voyage.fleets[hour], buoy.squares()) }
 }
 
-pub fn Report.matches(self, fleet: Fleet) -> Bool { count_in(fleet, @buoy.squares()) == @boats }
+pub fn Report.matches(self, fleet: Fleet) -> Bool {
+  claim result == (fleet.count(square => @buoy.squares().has(square)) == @boats)
+
+  count_in(fleet, @buoy.squares()) == @boats
+}
 
 pub fn Report.is_true_of(self, voyage: Voyage) -> Bool { @matches(voyage.fleets[@hour]) }
 

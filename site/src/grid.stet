@@ -17,6 +17,14 @@ pub fn column_letter(column: Int) -> Text { "{Char('A' + u8(column))}" }
 
 // In an hour a boat stays where it is, or sails one square north, south, east or west.
 pub fn is_move(from: Square, to: Square) -> Bool {
+  // Most other claims rest on this, so here are the five moves one by one.
+  claim result
+    == (to == from
+      or to == from - side
+      or to == from + side
+      or (to == from + 1 and to % side != 0)
+      or (to == from - 1 and from % side != 0))
+
   (column_of(from) - column_of(to)).abs() + (row_of(from) - row_of(to)).abs() <= 1
 }
 
@@ -100,14 +108,33 @@ pub fn Area.reach(self) -> Area {
 
 pub fn Area.first(self) -> Square? {
   claim if result is some(square) { @has(square) } else { @is_empty() }
+  claim every other: Square {
+    if result is some(square) and @has(other) { square <= other }
+  }
 
   Square.of(@bits.trailing_zeros())
 }
 
 // Returns the squares in reading order.
 pub fn Area.squares(self) -> List<Square> {
+  claim every square: Square { result.has(square) == @has(square) }
+  claim every later in 0..result.size {
+    every earlier in 0..later { result[earlier] < result[later] }
+  }
+
   var squares = List<Square>(), rest = self
   while rest.first() is some(square) {
+    invariant every at: Square { @has(at) == (squares.has(at) or rest.has(at)) }
+    invariant every at: Square {
+      if rest.has(at) {
+        every done in squares { done < at }
+      }
+    }
+
+    invariant every later in 0..squares.size {
+      every earlier in 0..later { squares[earlier] < squares[later] }
+    }
+
     squares.push(square)
     rest = rest.minus(only(square))
   }

@@ -38,6 +38,15 @@ pub fn Sheet.write(edit self, hour: Hour, squares: Area, mark: Mark?) {
 
 // Returns the crosses that are on a boat, and the boats that are on an empty square.
 pub fn Sheet.mistakes(self, hour: Hour, answer: Voyage) -> Area {
+  claim every square: Square {
+    result.has(square)
+      == if answer.fleets[hour].has(square) {
+        @crosses[hour].has(square)
+      } else {
+        @boats[hour].has(square)
+      }
+  }
+
   truth = answer.boats_at(hour)
   @crosses[hour].within(truth).plus(@boats[hour].minus(truth))
 }

@@ -60,6 +60,8 @@ pub fn Voyage.boats_at(self, hour: Hour) -> Area { squares_under(@fleets[hour]) 
 
 // Whether every boat is inside that hour's area at every hour.
 pub fn Voyage.stays_in(self, charts: Charts) -> Bool {
+  claim result == every hour: Hour { @fleets[hour].all(square => charts[hour].has(square)) }
+
   every hour in 0..hour_count { is_in(@fleets[hour], charts[hour]) }
 }
 
@@ -107,6 +109,27 @@ pub proof fn boats_keep_the_rules(voyage: Voyage, hour: Hour, boat: Int, other: 
     not (voyage.fleets[hour - 1][boat] == now[other]
       and voyage.fleets[hour - 1][other] == now[boat])
   }
+}
+
+// And there's no other rule. If a Voyage asked for more than the brief does, a claim about every
+// voyage would miss some, and a puzzle could have a second answer.
+pub proof fn lawful_tracks_make_a_voyage(fleets: [Fleet; hour_count]) {
+  require every hour in 0..hour_count {
+    every boat in 0..boat_count {
+      every other in 0..boat { fleets[hour][boat] != fleets[hour][other] }
+    }
+  }
+
+  require every hour in 1..hour_count {
+    every boat in 0..boat_count {
+      is_move(fleets[hour - 1][boat], fleets[hour][boat]) and every other in 0..boat {
+        not (fleets[hour - 1][boat] == fleets[hour][other]
+          and fleets[hour - 1][other] == fleets[hour][boat])
+      }
+    }
+  }
+
+  claim Voyage.of(fleets) is not none
 }
 
 // The boats in an area are within its reach an hour later, and were an hour before.
