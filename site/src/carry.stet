@@ -1,8 +1,30 @@
 // Carries what's been ruled out on one chart to the charts before and after it.
+import ./grid { Area, Square, is_move, only }
 import ./voyage { Charts, Hour, Voyage, boats_stay_in_reach, hour_count, is_in }
 
 pub fn are_inside(narrow: Charts, wide: Charts) -> Bool {
   every hour in 0..hour_count { narrow[hour].is_inside(wide[hour]) }
+}
+
+// Where one boat is at each hour.
+pub type Track = [Square; hour_count]
+
+pub spec fn can_sail(track: Track, charts: Charts) -> Bool {
+  (every hour in 0..hour_count { charts[hour].has(track[hour]) })
+    and every hour in 1..hour_count { is_move(track[hour - 1], track[hour]) }
+}
+
+// Whether a boat that's alone on the charts could pass through this square, and last the night.
+pub spec fn is_on_a_track(charts: Charts, hour: Hour, square: Square) -> Bool {
+  any track: Track { can_sail(track, charts) and track[hour] == square }
+}
+
+// Whether each square has a way in and a way out.
+spec fn has_no_dead_ends(charts: Charts) -> Bool {
+  every hour in 1..hour_count {
+    charts[hour].is_inside(charts[hour - 1].reach())
+      and charts[hour - 1].is_inside(charts[hour].reach())
+  }
 }
 
 // Takes away each square that no boat could have reached from the hour before.
@@ -61,6 +83,72 @@ pub fn both_ways(charts: Charts) -> Charts {
   }
 
   backward(forward(charts))
+}
+
+// Carrying keeps a square exactly when some track runs through it.
+pub proof fn keeps_just_the_tracks(charts: Charts, hour: Hour, square: Square) {
+  spec carried = both_ways(charts)
+  claim carried[hour].has(square) == is_on_a_track(charts, hour, square)
+
+  prove every track: Track {
+    if can_sail(track, charts) { carried[hour].has(track[hour]) }
+  } by {
+    keeps_track(charts, track)
+  }
+
+  if carried[hour].has(square) {
+    spec track: Track = [
+      walk(carried, hour, square, 0),
+      walk(carried, hour, square, 1),
+      walk(carried, hour, square, 2),
+      walk(carried, hour, square, 3),
+      walk(carried, hour, square, 4),
+      walk(carried, hour, square, 5),
+    ]
+    prove can_sail(track, charts) and track[hour] == square
+  }
+}
+
+proof fn keeps_track(charts: Charts, track: Track) {
+  require can_sail(track, charts)
+  claim can_sail(track, both_ways(charts))
+
+  forward_keeps_track(charts, track, hour_count - 1)
+  backward_keeps_track(forward(charts), track, 0)
+}
+
+proof fn forward_keeps_track(charts: Charts, track: Track, until: Hour) {
+  require can_sail(track, charts)
+  claim every hour in 0..=until { forward(charts)[hour].has(track[hour]) }
+
+  if until > 0 { forward_keeps_track(charts, track, until - 1) }
+}
+
+proof fn backward_keeps_track(charts: Charts, track: Track, from: Hour) {
+  require can_sail(track, charts)
+  decreases hour_count - from
+  claim every hour in from..hour_count { backward(charts)[hour].has(track[hour]) }
+
+  if from < hour_count - 1 { backward_keeps_track(charts, track, from + 1) }
+}
+
+// Sails from a square to an earlier or a later hour, by any way that's open.
+spec fn walk(charts: Charts, hour: Hour, square: Square, until: Hour) -> Square {
+  decreases (until - hour).abs()
+  claim if has_no_dead_ends(charts) and charts[hour].has(square) { charts[until].has(result) }
+
+  if until == hour { return square }
+  step_into(
+    charts[until],
+    walk(charts, hour, square, if until < hour { until + 1 } else { until - 1 }),
+  )
+}
+
+spec fn step_into(area: Area, from: Square) -> Square {
+  claim is_move(from, result) and is_move(result, from)
+  claim if area.reach().has(from) { area.has(result) }
+
+  only(from).reach().within(area).first() else from
 }
 
 proof fn step_keeps_boats(charts: Charts, from: Hour, to: Hour) {

@@ -2,7 +2,7 @@
 // brings back all that was carried from it.
 import json { Json }
 import ./board { Board, blank_charts, boats_fill_squares }
-import ./carry
+import ./carry { is_on_a_track }
 import ./grid { Area, Square }
 import ./voyage { Charts, Hour, Voyage, boat_count, hour_count, is_in }
 
@@ -55,8 +55,17 @@ pub fn Sheet.is_right(self, answer: Voyage) -> Bool {
   every hour in 0..hour_count { @mistakes(hour, answer).is_empty() }
 }
 
+// A square is struck off by its own cross, or by three boats that are marked on other squares.
+pub spec fn Sheet.strikes_off(self, hour: Hour, square: Square) -> Bool {
+  @crosses[hour].has(square) or (@boats[hour].size() >= boat_count and not @boats[hour].has(square))
+}
+
 // Returns the fog that the marks leave on one chart, before anything is carried.
 fn Sheet.uncrossed(self, hour: Hour, bank: Area) -> Area {
+  claim every square: Square {
+    result.has(square) == (bank.has(square) and not @strikes_off(hour, square))
+  }
+
   claim every voyage: Voyage {
     if @mistakes(hour, voyage).is_empty() and is_in(voyage.fleets[hour], bank) {
       is_in(voyage.fleets[hour], result)
@@ -71,14 +80,24 @@ fn Sheet.uncrossed(self, hour: Hour, bank: Area) -> Area {
 
 // A sheet laid over the fog. It keeps each stage of the narrowing, to say why a square has cleared.
 pub type Survey {
-  fog: Charts,
-  sheet: Sheet,
+  pub readonly fog: Charts,
+  pub readonly sheet: Sheet,
   uncrossed: Charts,
   reached: Charts,
   pub readonly board: Board,
 }
+  claim every hour: Hour {
+    every square: Square {
+      @uncrossed[hour].has(square)
+        == (@fog[hour].has(square) and not @sheet.strikes_off(hour, square))
+    }
+  }
+  claim @reached == carry.forward(@uncrossed) and @board.possible == carry.both_ways(@uncrossed)
+  claim @board.certain == @sheet.boats
 
 pub fn Survey.of(fog: Charts, sheet: Sheet) -> Survey {
+  claim result.fog == fog and result.sheet == sheet
+
   // If the player's marks are right, then so is all that the page works out from them.
   claim every voyage: Voyage {
     if voyage.stays_in(fog) and sheet.is_right(voyage) { result.board.admits(voyage) }
@@ -95,6 +114,14 @@ pub fn Survey.of(fog: Charts, sheet: Sheet) -> Survey {
 
   board = Board { possible: carry.both_ways(uncrossed), certain: sheet.boats }
   Survey { fog, sheet, uncrossed, reached: carry.forward(uncrossed), board }
+}
+
+// The fog on show is just the squares that a boat could pass through, in a night that keeps to the
+// fog and off all that the marks strike off.
+pub proof fn marks_narrow_every_chart(survey: Survey, hour: Hour, square: Square) {
+  claim survey.board.possible[hour].has(square) == is_on_a_track(survey.uncrossed, hour, square)
+
+  carry.keeps_just_the_tracks(survey.uncrossed, hour, square)
 }
 
 // The fog lifts when the true squares are all that's left, and no boat is marked anywhere else.
