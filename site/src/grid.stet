@@ -168,3 +168,7 @@ pub proof fn size_without(area: Area, square: Square) {
 pub proof fn same_squares(a: Area, b: Area) {
   claim (a == b) == (a.is_inside(b) and b.is_inside(a))
 }
+
+pub proof fn moves_go_both_ways(from: Square) {
+  claim every to: Square { is_move(from, to) == is_move(to, from) }
+}

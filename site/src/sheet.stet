@@ -3,7 +3,7 @@
 import json { Json }
 import ./board { Board, blank_charts, boats_fill_squares }
 import ./carry { is_on_a_track }
-import ./grid { Area, Square }
+import ./grid { Area, Square, is_move }
 import ./voyage { Charts, Hour, Voyage, boat_count, hour_count, is_in }
 
 pub type Mark = cross | boat
@@ -145,6 +145,25 @@ pub table Look | description: Str {
 }
 
 pub fn Survey.look(self, hour: Hour, square: Square) -> Look {
+  spec possible = @board.possible
+  spec is_foggy = @fog[hour].has(square)
+  claim (result == :water) == not is_foggy
+  claim (result is :fog | :boat) == possible[hour].has(square)
+  claim (result is :boat | :stranded) == (is_foggy and @sheet.mark_at(hour, square) == :boat)
+  claim (result == :cross) == (is_foggy and @sheet.mark_at(hour, square) == :cross)
+
+  // The reason that's given for a cleared square is true of the charts on show.
+  claim if result == :spare { @sheet.boats[hour].size() >= boat_count }
+  claim if result == :no_way_in {
+    hour > 0 and every from: Square { not (possible[hour - 1].has(from) and is_move(from, square)) }
+  }
+
+  claim if result == :no_way_out {
+    hour < hour_count - 1
+      and every to: Square { not (possible[hour + 1].has(to) and is_move(square, to)) }
+  }
+
+  proof grid.moves_go_both_ways(square)
   if not @fog[hour].has(square) { return :water }
   is_possible = @board.possible[hour].has(square)
   match @sheet.mark_at(hour, square) {
@@ -155,6 +174,13 @@ pub fn Survey.look(self, hour: Hour, square: Square) -> Look {
     none if not @reached[hour].has(square) => :no_way_in
     none => :no_way_out
   }
+}
+
+// Two squares never give each other as their reason, so a player who follows the reasons in either
+// direction doesn't go round in a circle.
+pub proof fn reasons_are_not_circular(survey: Survey, hour: Hour, from: Square, to: Square) {
+  require hour > 0 and is_move(from, to)
+  claim not (survey.look(hour - 1, from) == :no_way_out and survey.look(hour, to) == :no_way_in)
 }
 
 // Returns how many squares of fog have cleared, and how many have to.

@@ -10,6 +10,8 @@ pub fn place(hour: Hour, square: Square) -> Text { "{name_of(square)} at {hour_n
 
 // Says why a square takes no mark. Returns none if it does take one.
 pub fn why_clear(look: Look, hour: Hour, square: Square) -> Text? {
+  claim (result is none) == (look is :fog | :cross | :boat | :stranded)
+
   here = place(hour, square)
   match look {
     :fog | :cross | :boat | :stranded => none

@@ -13,3 +13,30 @@ test "each trouble names its own hour and place" {
   expect trouble_text(:no_passage(1))
     == "The boats can't get from midnight to 1 am without sharing a square."
 }
+
+// That each look is true of the charts is proved, which leaves its words.
+test "the reason for a cleared square names its own hour, and the right one beside it" {
+  hours = ["11 pm", "midnight", "1 am", "2 am", "3 am", "4 am"]
+  for hour, now in hours {
+    expect why_clear(:water, hour, square("B5"))
+      == "There was no fog over B5 at {now}, so no boat was there."
+    expect why_clear(:spare, hour, square("B5"))
+      == "All three boats are marked elsewhere, so B5 at {now} is clear."
+    if hour == 0 { continue }
+    expect why_clear(:no_way_in, hour, square("B5"))
+      == "No boat could have reached B5 at {now} from what's left at {hours[hour - 1]}."
+    expect why_clear(:no_way_out, hour - 1, square("B5"))
+      == "A boat on B5 at {hours[hour - 1]} would have had nowhere to go at {now}."
+  }
+}
+
+expect Look.all.map(look => "{look.name}: {look.description}") == [
+  "water: no fog",
+  "fog: fog",
+  "cross: crossed out",
+  "boat: boat",
+  "stranded: stranded boat",
+  "no_way_in: no way in",
+  "no_way_out: no way out",
+  "spare: all boats are elsewhere",
+]
