@@ -73,3 +73,9 @@ pub proof fn settled_is_exact(board: Board, voyage: Voyage, hour: Hour) {
   boats_fill_squares(voyage.fleets[hour], board.possible[hour])
   grid.same_squares(board.possible[hour], voyage.boats_at(hour))
 }
+
+pub proof fn boats_take_three_squares(voyage: Voyage, hour: Hour) {
+  claim voyage.boats_at(hour).size() == boat_count
+
+  boats_fill_squares(voyage.fleets[hour], voyage.boats_at(hour))
+}

@@ -16,7 +16,11 @@ fn follow_hints(puzzle: Puzzle, take sheet: Sheet) {
 
 test "hints alone solve every night" {
   set_time_limit(120s)
-  for night in all_nights() { follow_hints(puzzle_for(night), Sheet {}) }
+  for night in all_nights() {
+    puzzle = puzzle_for(night)
+    expect not Survey.of(puzzle.evidence.fog, Sheet {}).is_solved(puzzle.answer)
+    follow_hints(puzzle, Sheet {})
+  }
 }
 
 test "hints finish a night from any right marks" (night: Night, seed: u32) {

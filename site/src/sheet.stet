@@ -1,7 +1,9 @@
 // The player's own marks, and what follows from them. Only the marks are kept, so rubbing one out
 // brings back all that was carried from it.
 import json { Json }
-import ./board { Board, blank_charts, boats_fill_squares }
+import ./board {
+  Board, blank_charts, boats_fill_squares, boats_take_three_squares, settled_is_exact,
+}
 import ./carry { is_on_a_track }
 import ./grid { Area, Square, is_move }
 import ./voyage { Charts, Hour, Voyage, boat_count, hour_count, is_in }
@@ -13,6 +15,10 @@ pub Sheet is Json
 
 // Returns a sheet that marks the boats of a voyage, and nothing else.
 pub fn Sheet.of(voyage: Voyage) -> Sheet {
+  claim every hour: Hour {
+    result.boats[hour] == voyage.boats_at(hour) and result.crosses[hour].is_empty()
+  }
+
   var sheet = Sheet {}
   for hour in 0..hour_count { sheet.write(hour, voyage.boats_at(hour), :boat) }
   sheet
@@ -94,6 +100,10 @@ pub type Survey {
   }
   claim @reached == carry.forward(@uncrossed) and @board.possible == carry.both_ways(@uncrossed)
   claim @board.certain == @sheet.boats
+  // If the player's marks are right, then so is all that the page works out from them.
+  claim every voyage: Voyage {
+    if voyage.stays_in(@fog) and @sheet.is_right(voyage) { @board.admits(voyage) }
+  }
 
 pub fn Survey.of(fog: Charts, sheet: Sheet) -> Survey {
   claim result.fog == fog and result.sheet == sheet
@@ -126,9 +136,75 @@ pub proof fn marks_narrow_every_chart(survey: Survey, hour: Hour, square: Square
 
 // The fog lifts when the true squares are all that's left, and no boat is marked anywhere else.
 pub fn Survey.is_solved(self, answer: Voyage) -> Bool {
-  every hour in 0..hour_count {
+  // It lifts just when no mark is wrong and every chart is down to three squares.
+  claim result == (answer.stays_in(@fog) and @sheet.is_right(answer) and @board.is_settled())
+
+  // It never lifts while the marks leave a choice, which would give the answer away.
+  claim every other: Voyage {
+    if result and other.stays_in(@fog) and @sheet.is_right(other) {
+      every hour: Hour { other.boats_at(hour) == answer.boats_at(hour) }
+    }
+  }
+
+  is_solved = every hour in 0..hour_count {
     @board.possible[hour] == answer.boats_at(hour)
       and @board.certain[hour].is_inside(@board.possible[hour])
+  }
+
+  prove every hour: Hour {
+    if is_solved {
+      is_in(answer.fleets[hour], @fog[hour])
+        and @sheet.mistakes(hour, answer).is_empty()
+        and @board.possible[hour].size() == boat_count
+    }
+  } by {
+    boats_take_three_squares(answer, hour)
+    prove @board.possible[hour].is_inside(@uncrossed[hour])
+  }
+
+  prove every voyage: Voyage {
+    if @board.admits(voyage) and @board.is_settled() {
+      every hour: Hour { @board.possible[hour] == voyage.boats_at(hour) }
+    }
+  } by {
+    prove every hour: Hour { @board.possible[hour] == voyage.boats_at(hour) } by {
+      settled_is_exact(@board, voyage, hour)
+    }
+  }
+
+  is_solved
+}
+
+// A player who has made no mistake can finish each chart with boats alone, or with crosses alone.
+pub proof fn either_mark_solves(survey: Survey, answer: Voyage) {
+  require answer.stays_in(survey.fog) and survey.sheet.is_right(answer)
+  require every hour: Hour {
+    answer.boats_at(hour).is_inside(survey.sheet.boats[hour])
+      or survey.fog[hour].minus(answer.boats_at(hour)).is_inside(survey.sheet.crosses[hour])
+  }
+
+  claim survey.is_solved(answer)
+
+  prove carry.are_inside(survey.board.possible, survey.uncrossed)
+  prove every hour: Hour { survey.board.possible[hour].size() == boat_count } by {
+    spec (left, truth) = (survey.board.possible[hour], answer.boats_at(hour))
+    boats_take_three_squares(answer, hour)
+    grid.same_squares(survey.sheet.boats[hour], truth)
+    prove survey.sheet.mistakes(hour, answer).is_empty()
+    prove survey.sheet.boats[hour].is_inside(truth)
+    prove if truth.is_inside(survey.sheet.boats[hour]) {
+      survey.sheet.boats[hour].size() == boat_count
+    }
+
+    prove every square: Square {
+      if survey.uncrossed[hour].has(square) { truth.has(square) }
+    } by {
+      cases truth.is_inside(survey.sheet.boats[hour])
+    }
+
+    prove left.is_inside(survey.uncrossed[hour])
+    prove is_in(answer.fleets[hour], left)
+    grid.same_squares(left, truth)
   }
 }
 
