@@ -79,6 +79,24 @@ test "a buoy that forces nothing only says what it counted" {
   expect tab.is_disabled("Undo")
 }
 
+test "a wrong answer that's reached by crosses alone is pointed out" {
+  tab = open_tab("/")
+
+  // This is the true voyage, but for one boat that's on C5 at 3 am, and not on D4.
+  wrong = ["E1 D2 E3", "E2 D2 D3", "D2 C2 D4", "C2 B2 D5", "C3 B2 C5", "C3 B3 C4"]
+  for hour, boats in wrong {
+    for name in showing(tab, hour, "fog").words() {
+      if not boats.contains(name) { tab.click(at(hour, name)) }
+    }
+  }
+
+  expect notes(tab).starts_with(
+    "At 3 am the buoy at C5–D6 counted no boats, but too many of the last three squares are beside it."
+  )
+  expect tab.texts(css(".troubled h2")) == ["3 am"]
+  expect tab.name_of(css(".buoy[data-standing^=too]")) == "Buoy C5–D6 at 3 am: 0 boats"
+}
+
 test "a mark that contradicts a buoy is pointed out until it's rubbed out" {
   tab = open_tab("/")
   tab.click(at(1, "D3"))

@@ -6,7 +6,7 @@ import ./grid { Square }
 import ./voyage { Hour, Voyage, boat_count, fleets_in, hour_count, next_fleets }
 
 // How a report compares with the board. It's met once every square beside it is settled.
-pub type Standing = waiting | met | too_many | too_few
+pub type Standing = waiting | met | too_many | too_few | too_many_left
 
 pub fn standing_of(report: Report, board: Board) -> Standing {
   // A buoy never raises the alarm over marks that are right.
@@ -21,11 +21,18 @@ pub fn standing_of(report: Report, board: Board) -> Standing {
       voyage.fleets[report.hour],
       report.buoy.squares().within(board.possible[report.hour]),
     )
+    boats_fill_squares(voyage.fleets[report.hour], board.possible[report.hour])
   }
 
-  beside = report.buoy.squares()
+  (beside, left) = (report.buoy.squares(), board.possible[report.hour])
   if beside.within(board.certain[report.hour]).size() > report.boats { return :too_many }
-  if beside.within(board.possible[report.hour]).size() < report.boats { return :too_few }
+  if beside.within(left).size() < report.boats { return :too_few }
+
+  // The last three squares of a chart have a boat each, whether or not the player marks them.
+  if left.size() == boat_count and beside.within(left).size() > report.boats {
+    return :too_many_left
+  }
+
   if beside.within(board.open(report.hour)).is_empty() { :met } else { :waiting }
 }
 
@@ -35,6 +42,8 @@ pub type Trouble =
   | stranded(hour: Hour, square: Square)
   | crowded_buoy(Report)
   | starved_buoy(Report)
+  // The chart is down to three squares, and more are beside the buoy than it counted.
+  | hemmed_buoy(Report)
   // This chart and the next are down to three squares each, but the boats can't sail between them.
   | no_passage(Hour)
 
@@ -57,6 +66,7 @@ pub fn troubles(board: Board, evidence: Evidence) -> List<Trouble> {
     match standing_of(report, board) {
       :too_many => found.push(:crowded_buoy(report))
       :too_few => found.push(:starved_buoy(report))
+      :too_many_left => found.push(:hemmed_buoy(report))
       :waiting | :met => {}
     }
   }
@@ -80,6 +90,6 @@ pub fn Trouble.hour(self) -> Hour {
   match self {
     :too_many_boats(hour) | :too_few_squares(hour, _) | :stranded(hour, _) | :no_passage(hour) =>
       hour
-    :crowded_buoy(report) | :starved_buoy(report) => report.hour
+    :crowded_buoy(report) | :starved_buoy(report) | :hemmed_buoy(report) => report.hour
   }
 }

@@ -25,6 +25,13 @@ test "a buoy needs room for its boats, and no more of them than it reported" {
   expect after_marks("", "C1 D1", [one]) == [:crowded_buoy(one)]
 }
 
+test "a buoy can't have more of a chart's last three squares than it reported" {
+  one = report(2, "C1", 1)
+  expect after_marks("A1 A2", "", [one]).is_empty()
+  expect after_marks("A1 A2 B2", "", [one]) == [:hemmed_buoy(one)]
+  expect after_marks("A1 A2 D1", "", [one]).is_empty()
+}
+
 test "a boat with no way out is stranded" {
   var sheet = Sheet {}
   sheet.write(0, area("D1"), :boat)
@@ -50,5 +57,19 @@ test "a finished but wrong answer always shows some trouble" (night: Night) {
   for rival in puzzle.rivals {
     survey = Survey.of(puzzle.evidence.fog, Sheet.of(rival))
     expect not survey.is_solved(puzzle.answer) and troubles(survey.board, puzzle.evidence).size == 1
+  }
+}
+
+test "so does a wrong answer that's finished with crosses alone" (night: Night) {
+  puzzle = puzzle_for(night)
+  for rival in puzzle.rivals {
+    var sheet = Sheet {}
+    for hour, fog in puzzle.evidence.fog {
+      sheet.write(hour, fog.minus(rival.boats_at(hour)), :cross)
+    }
+
+    survey = Survey.of(puzzle.evidence.fog, sheet)
+    expect not survey.is_solved(puzzle.answer)
+    expect troubles(survey.board, puzzle.evidence).size == 1
   }
 }

@@ -60,6 +60,8 @@ pub fn trouble_text(trouble: Trouble) -> Text {
       "The boat on {place(hour, square)} is stranded. No track runs through it."
     :crowded_buoy(report) => "{reported(report)}, but you've marked more beside it."
     :starved_buoy(report) => "{reported(report)}, but there isn't enough fog left beside it."
+    :hemmed_buoy(report) =>
+      "{reported(report)}, but too many of the last three squares are beside it."
     :no_passage(hour) => "The boats can't get from {hour_name(hour)} to {hour_name(hour + 1)} without sharing a square."
   }
 }
