@@ -65,14 +65,42 @@ pub fn Voyage.stays_in(self, charts: Charts) -> Bool {
   every hour in 0..hour_count { is_in(@fleets[hour], charts[hour]) }
 }
 
+pub spec fn can_sail_to(fleet: Fleet, next: Fleet, area: Area) -> Bool {
+  is_in(next, area) and are_apart(next) and can_follow(fleet, next)
+}
+
 // Returns every position that the boats can take an hour later, within an area.
 pub fn next_fleets(fleet: Fleet, area: Area) -> List<Fleet> {
+  claim every next: Fleet { result.has(next) == can_sail_to(fleet, next, area) }
+
+  firsts = only(fleet[0]).reach().within(area).squares()
   seconds = only(fleet[1]).reach().within(area).squares()
   thirds = only(fleet[2]).reach().within(area).squares()
   var fleets = List<Fleet>()
-  for first in only(fleet[0]).reach().within(area).squares() {
-    for second in seconds {
-      for third in thirds {
+  for a, first in firsts {
+    invariant every it: Fleet {
+      fleets.has(it) == (can_sail_to(fleet, it, area) and firsts[..a].has(it[0]))
+    }
+
+    spec before_first = fleets
+    for b, second in seconds {
+      invariant every it: Fleet {
+        fleets.has(it)
+          == (before_first.has(it)
+            or (can_sail_to(fleet, it, area) and it[0] == first and seconds[..b].has(it[1])))
+      }
+
+      spec before_second = fleets
+      for c, third in thirds {
+        invariant every it: Fleet {
+          fleets.has(it)
+            == (before_second.has(it)
+              or (can_sail_to(fleet, it, area)
+                and it[0] == first
+                and it[1] == second
+                and thirds[..c].has(it[2])))
+        }
+
         next: Fleet = [first, second, third]
         if are_apart(next) and can_follow(fleet, next) { fleets.push(next) }
       }
@@ -82,14 +110,43 @@ pub fn next_fleets(fleet: Fleet, area: Area) -> List<Fleet> {
   fleets
 }
 
+pub spec fn is_lined_up_in(fleet: Fleet, area: Area) -> Bool {
+  is_in(fleet, area) and fleet[0] < fleet[1] < fleet[2]
+}
+
 // Returns each way to put the boats in an area, counting those that only differ in their order
 // once.
 pub fn fleets_in(area: Area) -> List<Fleet> {
+  claim every fleet: Fleet { result.has(fleet) == is_lined_up_in(fleet, area) }
+
   squares = area.squares()
   var fleets = List<Fleet>()
   for first in 0..squares.size {
+    invariant every it: Fleet {
+      fleets.has(it) == (is_lined_up_in(it, area) and squares[..first].has(it[0]))
+    }
+
+    spec before_first = fleets
     for second in first + 1..squares.size {
+      invariant every it: Fleet {
+        fleets.has(it)
+          == (before_first.has(it)
+            or (is_lined_up_in(it, area)
+              and it[0] == squares[first]
+              and squares[..second].has(it[1])))
+      }
+
+      spec before_second = fleets
       for third in second + 1..squares.size {
+        invariant every it: Fleet {
+          fleets.has(it)
+            == (before_second.has(it)
+              or (is_lined_up_in(it, area)
+                and it[0] == squares[first]
+                and it[1] == squares[second]
+                and squares[..third].has(it[2])))
+        }
+
         fleets.push([squares[first], squares[second], squares[third]])
       }
     }
