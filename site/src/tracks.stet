@@ -92,6 +92,6 @@ proof fn only_reading(before: Fleet, after: Fleet, reading: Fleet) {
   claim reading[0] == after[0] and reading[1] == after[1] and reading[2] == after[2]
 }
 
-spec fn boat_on(fleet: Fleet, square: Int) -> Int {
+pub spec fn boat_on(fleet: Fleet, square: Int) -> Int {
   if square == fleet[0] { 0 } else if square == fleet[1] { 1 } else { 2 }
 }

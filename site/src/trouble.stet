@@ -3,12 +3,20 @@
 import ./board { Board, boats_fill_squares }
 import ./evidence { Evidence, Report }
 import ./grid { Square }
-import ./voyage { Hour, Voyage, boat_count, fleets_in, hour_count, next_fleets }
+import ./passage { has_passage, is_blocked }
+import ./voyage { Hour, Voyage, are_apart, boat_count, can_sail_to, hour_count, is_in }
 
 // How a report compares with the board. It's met once every square beside it is settled.
 pub type Standing = waiting | met | too_many | too_few | too_many_left
 
 pub fn standing_of(report: Report, board: Board) -> Standing {
+  spec marked = report.buoy.squares().within(board.certain[report.hour]).size()
+  spec foggy = report.buoy.squares().within(board.possible[report.hour]).size()
+  spec is_settled = board.possible[report.hour].size() == boat_count
+  claim (result == :too_many) == (marked > report.boats)
+  claim (result == :too_few) == (marked <= report.boats and foggy < report.boats)
+  claim (result == :too_many_left) == (is_settled and marked <= report.boats < foggy)
+
   // A buoy never raises the alarm over marks that are right.
   claim every voyage: Voyage {
     if board.admits(voyage) and report.is_true_of(voyage) { result is :waiting | :met }
@@ -47,22 +55,81 @@ pub type Trouble =
   // This chart and the next are down to three squares each, but the boats can't sail between them.
   | no_passage(Hour)
 
+// Whether the board shows this trouble, as its sentence describes it.
+pub spec fn Trouble.is_on(self, board: Board, evidence: Evidence) -> Bool {
+  spec (left, marked) = (board.possible[@hour()], board.certain[@hour()])
+  match self {
+    :too_many_boats(_) => marked.size() > boat_count
+    :too_few_squares(_, count) => count == left.size() and count < boat_count
+    :stranded(_, square) => marked.has(square) and not left.has(square)
+    :crowded_buoy(report) =>
+      evidence.reports.has(report) and standing_of(report, board) == :too_many
+    :starved_buoy(report) => evidence.reports.has(report) and standing_of(report, board) == :too_few
+    :hemmed_buoy(report) =>
+      evidence.reports.has(report) and standing_of(report, board) == :too_many_left
+    :no_passage(hour) => hour < hour_count - 1
+      and left.size() == boat_count
+      and board.possible[hour + 1].size() == boat_count
+      and not has_passage(left, board.possible[hour + 1])
+  }
+}
+
 // Returns every trouble, with the plainest first.
 pub fn troubles(board: Board, evidence: Evidence) -> List<Trouble> {
+  claim every trouble: Trouble { result.has(trouble) == trouble.is_on(board, evidence) }
+
+  // No warning of any kind is raised over marks that are right.
+  claim every voyage: Voyage {
+    if evidence.allows(voyage) and board.admits(voyage) { result.is_empty() }
+  } by {
+    if result.first() is some(trouble) { trouble_means_a_mistake(trouble, board, evidence, voyage) }
+  }
+
   var found = List<Trouble>()
   for hour in 0..hour_count {
+    invariant every it: Trouble {
+      found.has(it)
+        == (it.is_on(board, evidence)
+          and it is :too_many_boats(_) | :too_few_squares(_, _)
+          and it.hour() < hour)
+    }
+
     if board.certain[hour].size() > boat_count { found.push(:too_many_boats(hour)) }
     left = board.possible[hour].size()
     if left < boat_count { found.push(:too_few_squares(hour, left)) }
   }
 
+  spec miscounts = found
   for hour in 0..hour_count {
-    for square in board.certain[hour].minus(board.possible[hour]).squares() {
+    invariant every it: Trouble {
+      found.has(it)
+        == (miscounts.has(it)
+          or (it.is_on(board, evidence) and it is :stranded(_, _) and it.hour() < hour))
+    }
+
+    spec earlier = found
+    squares = board.certain[hour].minus(board.possible[hour]).squares()
+    for at, square in squares {
+      invariant every it: Trouble {
+        found.has(it)
+          == (earlier.has(it)
+            or (it is :stranded(when, stuck) and when == hour and squares[..at].has(stuck)))
+      }
+
       found.push(:stranded(hour, square))
     }
   }
 
-  for report in evidence.reports {
+  spec before_buoys = found
+  for at, report in evidence.reports {
+    invariant every it: Trouble {
+      found.has(it)
+        == (before_buoys.has(it)
+          or (it.is_on(board, evidence)
+            and it is :crowded_buoy(broken) | :starved_buoy(broken) | :hemmed_buoy(broken)
+            and evidence.reports[..at].has(broken)))
+    }
+
     match standing_of(report, board) {
       :too_many => found.push(:crowded_buoy(report))
       :too_few => found.push(:starved_buoy(report))
@@ -71,7 +138,14 @@ pub fn troubles(board: Board, evidence: Evidence) -> List<Trouble> {
     }
   }
 
+  spec before_passages = found
   for hour in 0..hour_count - 1 {
+    invariant every it: Trouble {
+      found.has(it)
+        == (before_passages.has(it)
+          or (it.is_on(board, evidence) and it is :no_passage(_) and it.hour() < hour))
+    }
+
     if is_blocked_after(hour, board) { found.push(:no_passage(hour)) }
   }
 
@@ -80,9 +154,7 @@ pub fn troubles(board: Board, evidence: Evidence) -> List<Trouble> {
 
 fn is_blocked_after(hour: Hour, board: Board) -> Bool {
   (now, next) = (board.possible[hour], board.possible[hour + 1])
-  now.size() == boat_count
-    and next.size() == boat_count
-    and fleets_in(now).all(fleet => next_fleets(fleet, next).is_empty())
+  now.size() == boat_count and next.size() == boat_count and is_blocked(now, next)
 }
 
 // Returns the chart to look at.
@@ -91,5 +163,25 @@ pub fn Trouble.hour(self) -> Hour {
     :too_many_boats(hour) | :too_few_squares(hour, _) | :stranded(hour, _) | :no_passage(hour) =>
       hour
     :crowded_buoy(report) | :starved_buoy(report) | :hemmed_buoy(report) => report.hour
+  }
+}
+
+proof fn trouble_means_a_mistake(
+  trouble: Trouble,
+  board: Board,
+  evidence: Evidence,
+  voyage: Voyage,
+) {
+  require evidence.allows(voyage) and board.admits(voyage)
+  claim not trouble.is_on(board, evidence)
+
+  spec hour = trouble.hour()
+  spec fleet = voyage.fleets[hour]
+  prove is_in(fleet, board.possible[hour]) and board.certain[hour].is_inside(voyage.boats_at(hour))
+  boats_fill_squares(fleet, board.certain[hour])
+  boats_fill_squares(fleet, board.possible[hour])
+  if hour < hour_count - 1 {
+    prove are_apart(fleet) and can_sail_to(fleet, voyage.fleets[hour + 1], board.possible[hour + 1])
+    prove has_passage(board.possible[hour], board.possible[hour + 1])
   }
 }
