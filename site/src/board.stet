@@ -2,7 +2,7 @@
 import ./carry
 import ./grid { Area, nowhere, only, size_without }
 import ./voyage {
-  Charts, Fleet, Hour, Voyage, are_apart, boat_count, count_in, hour_count, squares_under,
+  Charts, Fleet, Hour, Voyage, are_apart, boat_count, count_in, hour_count, is_in, squares_under,
 }
 
 pub const blank_charts: Charts = [nowhere; hour_count]
@@ -78,4 +78,12 @@ pub proof fn boats_take_three_squares(voyage: Voyage, hour: Hour) {
   claim voyage.boats_at(hour).size() == boat_count
 
   boats_fill_squares(voyage.fleets[hour], voyage.boats_at(hour))
+}
+
+pub proof fn three_squares_are_full(fleet: Fleet, area: Area) {
+  require are_apart(fleet) and is_in(fleet, area) and area.size() == boat_count
+  claim area == squares_under(fleet)
+
+  boats_fill_squares(fleet, area)
+  grid.same_squares(area, squares_under(fleet))
 }

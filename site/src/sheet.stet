@@ -134,6 +134,16 @@ pub proof fn marks_narrow_every_chart(survey: Survey, hour: Hour, square: Square
   carry.keeps_just_the_tracks(survey.uncrossed, hour, square)
 }
 
+// A square that's crossed out, or that never had fog, is never left open.
+pub proof fn marks_only_clear_fog(survey: Survey) {
+  claim carry.are_inside(survey.board.possible, survey.fog)
+  claim every hour: Hour {
+    survey.board.possible[hour].within(survey.sheet.crosses[hour]).is_empty()
+  }
+
+  prove carry.are_inside(survey.board.possible, survey.uncrossed)
+}
+
 // The fog lifts when the true squares are all that's left, and no boat is marked anywhere else.
 pub fn Survey.is_solved(self, answer: Voyage) -> Bool {
   // It lifts just when no mark is wrong and every chart is down to three squares.
