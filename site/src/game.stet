@@ -14,7 +14,7 @@ import ./trouble { troubles }
 import ./voyage { Hour }
 import ./wording
 
-live saved = storage.slot("boats-inside-the-fog", Logbook {}, on.outside_change: forget_steps())
+live saved = storage.slot("boats-inside-the-fog", Logbook(), on.outside_change: forget_steps())
 pub live book = @saved.value
 
 pub live tonight = Night.from_slug(router.query("night") else @book.last_opened) else first_night
@@ -55,8 +55,8 @@ task open_night {
   restart on @tonight, router.query("night")
 
   forget_steps()
-  slug = @tonight.slug()
-  @saved.change(it => it.last_opened = copy slug)
+  (opened, slug) = (@tonight, @tonight.slug())
+  @saved.change(it => it.open(opened))
 
   // The address always names the night, so that it can be sent to a friend.
   if router.query("night") != slug { router.replace("?night={slug}") }

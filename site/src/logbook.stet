@@ -1,6 +1,6 @@
 // What's saved between visits.
 import json { Json }
-import ./night { Night, all_nights }
+import ./night { Night, all_nights, slugs_read_back }
 import ./sheet { Sheet }
 
 pub data Entry is Json { marks: Sheet = Sheet {}, was_solved: Bool = false, had_hint: Bool = false }
@@ -13,6 +13,9 @@ pub table Outcome | description: Str {
 }
 
 pub fn Entry.outcome(self) -> Outcome {
+  claim (result is :solved | :solved_alone) == @was_solved
+  claim (result == :solved_alone) == (@was_solved and not @had_hint)
+
   if @was_solved {
     return if @had_hint { :solved } else { :solved_alone }
   }
@@ -21,18 +24,51 @@ pub fn Entry.outcome(self) -> Outcome {
 }
 
 // The keys are the nights' slugs.
-pub data Logbook is Json { entries: Map<Text, Entry> = Map(), last_opened: Text = "" }
+// The entries are private, so every change to one has to keep the claim below.
+pub type Logbook { entries: Map<Text, Entry> = Map(), pub readonly last_opened: Text = "" }
+  // A night that's solved stays solved, and neither gains nor loses its star.
+  claim every method {
+    every night: Night {
+      if old @entry(night).was_solved { @entry(night).outcome() == old @entry(night).outcome() }
+    }
+  }
+
+pub Logbook is Json
+
+pub fn Logbook.new() -> Logbook {
+  claim every night: Night { result.entry(night).outcome() == :unopened }
+
+  Logbook {}
+}
 
 pub fn Logbook.entry(self, night: Night) -> Entry { @entries.get(night.slug()) else Entry {} }
 
+pub fn Logbook.open(edit self, night: Night) {
+  claim Night.from_slug(@last_opened) == night
+  claim every other: Night { @entry(other) == old @entry(other) }
+
+  proof slugs_read_back()
+  @last_opened = night.slug()
+}
+
 // A night stays solved even if it's played again.
 pub fn Logbook.save_marks(edit self, night: Night, marks: Sheet, is_solved: Bool) {
+  claim @entry(night).marks == marks and @entry(night).had_hint == old @entry(night).had_hint
+  claim @entry(night).was_solved == (is_solved or old @entry(night).was_solved)
+  claim every other: Night { other == night or @entry(other) == old @entry(other) }
+
+  proof slugs_read_back()
   before = @entry(night)
   @entries[night.slug()] = Entry { ..before, marks, was_solved: before.was_solved or is_solved }
 }
 
 // A hint only counts against a night that hasn't been solved yet.
 pub fn Logbook.note_hint(edit self, night: Night) {
+  spec was = old @entry(night)
+  claim @entry(night) == Entry { ..was, had_hint: was.had_hint or not was.was_solved }
+  claim every other: Night { other == night or @entry(other) == old @entry(other) }
+
+  proof slugs_read_back()
   before = @entry(night)
   if not before.was_solved { @entries[night.slug()] = Entry { ..before, had_hint: true } }
 }

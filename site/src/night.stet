@@ -38,6 +38,11 @@ pub fn Night.from_slug(slug: Str) -> Night? {
   }
 }
 
+// So no two nights share an address, or an entry in the logbook.
+pub proof fn slugs_read_back() {
+  claim every night: Night { Night.from_slug(night.slug()) == night }
+}
+
 const hour_names: List<Text> = ["11 pm", "midnight", "1 am", "2 am", "3 am", "4 am"]
 
 pub fn hour_name(hour: Hour) -> Str { hour_names[hour] }
