@@ -24,6 +24,11 @@ pub fn Deduction.is_true_of(self, voyage: Voyage) -> Bool {
   if @argument is :fill(_) { @squares.is_inside(boats) } else { @squares.within(boats).is_empty() }
 }
 
+// Whether it settles at least one square, and only squares that were in doubt.
+pub spec fn Deduction.is_news_to(self, board: Board) -> Bool {
+  not @squares.is_empty() and @squares.is_inside(board.open(@hour))
+}
+
 // Whether this could be the true voyage, given the evidence and what's on the board.
 pub spec fn may_be(voyage: Voyage, board: Board, evidence: Evidence) -> Bool {
   evidence.allows(voyage) and board.admits(voyage)
@@ -73,6 +78,8 @@ pub fn deduce(board: Board, evidence: Evidence, hour: Hour, take argument: Argum
     if may_be(voyage, board, evidence) and result is some(found) { found.is_true_of(voyage) }
   }
 
+  claim if result is some(found) { found.is_news_to(board) }
+
   squares = match argument {
     :fill(clue) => filled_squares(board, evidence, hour, clue)
     :clear(limit, others) => cleared_squares(board, evidence, hour, limit, others)
@@ -85,6 +92,8 @@ fn filled_squares(board: Board, evidence: Evidence, hour: Hour, clue: Clue) -> A
   claim every voyage: Voyage {
     if may_be(voyage, board, evidence) { result.is_inside(voyage.boats_at(hour)) }
   }
+
+  claim result.is_inside(board.open(hour))
 
   if not clue.is_known(hour, board, evidence) { return nowhere }
   need = clue.need(hour, board)
@@ -111,6 +120,8 @@ fn cleared_squares(
     if may_be(voyage, board, evidence) { count_in(voyage.fleets[hour], result) == 0 }
   }
 
+  claim result.is_inside(board.open(hour))
+
   if not limit.is_known(hour, board, evidence) or not limit.is_exact_at(hour) { return nowhere }
   var room = limit.need(hour, board)
   prove every voyage: Voyage {
@@ -120,6 +131,7 @@ fn cleared_squares(
   }
 
   for other in others {
+    invariant room.squares.is_inside(board.open(hour))
     invariant every voyage: Voyage {
       if may_be(voyage, board, evidence) {
         count_in(voyage.fleets[hour], room.squares) <= room.boats

@@ -2,10 +2,9 @@
 import router
 import storage
 import extra/undo
-import ./deduction { Deduction, deduce }
 import ./evidence { Report }
 import ./grid { Area, Square, nowhere, only }
-import ./hint { hint_for }
+import ./hint { Hint, forced_by, hint_for }
 import ./logbook { Logbook }
 import ./night { Night, first_night }
 import ./setter
@@ -105,10 +104,8 @@ pub fn put_aside_away() { @aside = none }
 
 // Makes the marks that a report forces by itself, to save making them one by one.
 fn follow_report(report: Report) {
-  forced = deduce(@survey.board, @puzzle.evidence, report.hour, :clear(:report(report), []))
-    else deduce(@survey.board, @puzzle.evidence, report.hour, :fill(:report(report)))
-  if forced is some(found) {
-    write_down(found)
+  if forced_by(report, @survey.board, @puzzle.evidence) is some(forced) {
+    write_down(forced)
   } else {
     @aside = :remark(wording.forces_nothing(report))
   }
@@ -121,15 +118,11 @@ pub fn ask_for_hint() {
 }
 
 pub fn take_hint() {
-  given = @advice else return
-  match given {
-    :mistake(hour, square) => write(hour, only(square), none)
-    :step(found) => write_down(found)
-  }
+  if @advice is some(given) { write_down(given) }
 }
 
-fn write_down(found: Deduction) {
-  write(found.hour, found.squares, if found.argument is :fill(_) { :boat } else { :cross })
+fn write_down(given: Hint) {
+  write(given.hour(), given.targets(given.hour()), given.mark())
 }
 
 // Marks some squares as one step, which Undo takes back. All of a drag is a single step.

@@ -37,6 +37,18 @@ pub fn Sheet.write(edit self, hour: Hour, squares: Area, mark: Mark?) {
     }
   }
 
+  // No old mark is left hidden under a new one.
+  claim every at: Hour {
+    every square: Square {
+      (@crosses[at].has(square), @boats[at].has(square))
+        == if at == hour and squares.has(square) {
+          (mark == :cross, mark == :boat)
+        } else {
+          (old @crosses[at].has(square), old @boats[at].has(square))
+        }
+    }
+  }
+
   (crosses, boats) = (@crosses[hour], @boats[hour])
   @crosses[hour] = if mark == :cross { crosses.plus(squares) } else { crosses.minus(squares) }
   @boats[hour] = if mark == :boat { boats.plus(squares) } else { boats.minus(squares) }

@@ -65,6 +65,8 @@ pub fn next_deduction(board: Board, evidence: Evidence) -> Deduction? {
     if may_be(voyage, board, evidence) and result is some(found) { found.is_true_of(voyage) }
   }
 
+  claim if result is some(found) { found.is_news_to(board) }
+
   for technique in Technique.all {
     for hour in 0..hour_count {
       for argument in take arguments(board, evidence, hour, technique) {
