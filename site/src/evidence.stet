@@ -8,6 +8,8 @@ type Gap = Int where 0 <= it < side - 1
 pub data Buoy { column: Gap, row: Gap }
 
 pub fn all_buoys() -> List<Buoy> {
+  claim every buoy: Buoy { result.has(buoy) }
+
   var buoys = List<Buoy>()
   for row in 0..side - 1 {
     for column in 0..side - 1 { buoys.push(Buoy { column, row }) }
@@ -59,6 +61,8 @@ pub fn Evidence.allows(self, voyage: Voyage) -> Bool {
 
 // Returns the buoys that have something to report at any hour.
 pub fn Evidence.buoys(self) -> List<Buoy> {
+  claim every report in @reports { result.has(report.buoy) }
+
   all_buoys().filter(buoy => @reports.any(report => report.buoy == buoy))
 }
 

@@ -64,6 +64,26 @@ pub fn Puzzle.checked(
 
 // Returns the rival of one of this puzzle's reports, or else the answer.
 pub fn Puzzle.voyage_without(self, lost: Report?) -> Voyage {
+  claim if lost is none { result == @answer }
+
+  // The tracks that a buoy shows fit the fog and every other report, and don't fit its own.
+  claim result.stays_in(@evidence.fog)
+  claim every report in @evidence.reports { report.is_true_of(result) == (lost != report) }
+
   at = @evidence.reports.find_where(report => lost == report) else return @answer
+  prove every other, report in @evidence.reports {
+    other == at or report != @evidence.reports[at]
+  } by {
+    prove breaks_only(@rivals[at], @evidence, at)
+  }
+
   @rivals[at]
+}
+
+// A chart draws one report for each buoy. That hides none, since no buoy reports twice in an hour.
+pub proof fn every_report_is_found(puzzle: Puzzle, report: Report) {
+  require puzzle.evidence.reports.has(report)
+  claim puzzle.evidence.report_from(report.buoy, report.hour) == report
+
+  prove report.is_true_of(puzzle.answer)
 }
