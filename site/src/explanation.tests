@@ -58,3 +58,12 @@ test "two clues that share a square" {
     "So cross out C1, E5, F5, E6 and F6 at 1 am.",
   ]
 }
+
+test "three clues, of which the first and the last share a square" {
+  (west, south, east) = (report(2, "A1", 1), report(2, "E5", 1), report(2, "B2", 2))
+  argument = Argument.clear(:whole_chart, [:report(west), :report(south), :report(east)])
+  expect told(start, [west, south, east], argument)[3..] == [
+    "That accounts for all three, even if a boat on B2 was counted twice.",
+    "So cross out C1 at 1 am.",
+  ]
+}

@@ -1,16 +1,20 @@
 import ./explanation
 import ./night { Night, all_nights }
+import ./proofreader { Verdict, names_in, proofread }
 import ./samples { area, some_right_marks, square }
 import ./setter { puzzle_for }
 
-// Follows hints until the fog lifts. Each has to be a step that can be put into words.
+// Follows hints until the fog lifts. Each has to be a step whose every sentence is true.
 fn follow_hints(puzzle: Puzzle, take sheet: Sheet) {
   while not Survey.of(puzzle.evidence.fog, sheet).is_solved(puzzle.answer) {
     some(:step(found)) = hint_for(puzzle, sheet) else panic("the player would be stuck")
-    board = Survey.of(puzzle.evidence.fog, sheet).board
-    expect found.squares.is_inside(board.open(found.hour))
-    expect not explanation.reasons(found, board).is_empty()
-    sheet.write(found.hour, found.squares, if found.argument is :fill(_) { :boat } else { :cross })
+    survey = Survey.of(puzzle.evidence.fog, sheet)
+    expect found.squares.is_inside(survey.board.open(found.hour))
+    reasons = explanation.reasons(found, survey.board)
+    has_boats = found.argument is :fill(_)
+    expect proofread(reasons, explanation.conclusion(found), puzzle, survey)
+      == Verdict { hour: found.hour, squares: names_in(found.squares), has_boats }
+    sheet.write(found.hour, found.squares, if has_boats { :boat } else { :cross })
   }
 }
 
