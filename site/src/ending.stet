@@ -35,7 +35,6 @@ pub proof fn a_finished_sheet_gets_a_verdict(puzzle: Puzzle, survey: Survey) {
       if sails_until(fleets, board.possible, hour_count - 1) { survey.is_solved(puzzle.answer) }
     } by {
       if sails_until(fleets, board.possible, hour_count - 1) {
-        voyage.lawful_tracks_make_a_voyage(fleets)
         if Voyage.of(fleets) is some(sailed) { only_the_answer_is_quiet(puzzle, survey, sailed) }
       }
     }
@@ -85,9 +84,6 @@ proof fn same_tracks_same_squares(one: Voyage, other: Voyage, hour: Hour) {
     any twin in 0..boat_count { one.fleets[hour][boat] == other.fleets[hour][twin] }
   }
 
-  prove every boat in 0..boat_count { other.boats_at(hour).has(one.fleets[hour][boat]) }
-  prove is_in(one.fleets[hour], other.boats_at(hour))
-
   boats_take_three_squares(other, hour)
   three_squares_are_full(one.fleets[hour], other.boats_at(hour))
 }
@@ -121,7 +117,6 @@ proof fn passages_join_up(charts: Charts, until: Hour) {
   claim any fleets: [Fleet; hour_count] { sails_until(fleets, charts, until) }
 
   if until == 0 {
-    prove has_passage(charts[0], charts[1])
     prove every start: Fleet {
       if are_apart(start) and is_in(start, charts[0]) {
         sails_until([start, start, start, start, start, start], charts, 0)

@@ -131,10 +131,6 @@ pub fn Area.squares(self) -> List<Square> {
       }
     }
 
-    invariant every later in 0..squares.size {
-      every earlier in 0..later { squares[earlier] < squares[later] }
-    }
-
     squares.push(square)
     rest = rest.minus(only(square))
   }

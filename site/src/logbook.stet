@@ -47,7 +47,6 @@ pub fn Logbook.open(edit self, night: Night) {
   claim Night.from_slug(@last_opened) == night
   claim every other: Night { @entry(other) == old @entry(other) }
 
-  proof slugs_read_back()
   @last_opened = night.slug()
 }
 
@@ -57,7 +56,7 @@ pub fn Logbook.save_marks(edit self, night: Night, marks: Sheet, is_solved: Bool
   claim @entry(night).was_solved == (is_solved or old @entry(night).was_solved)
   claim every other: Night { other == night or @entry(other) == old @entry(other) }
 
-  proof slugs_read_back()
+  proof slugs_read_back()  // So no other night is kept under this key.
   before = @entry(night)
   @entries[night.slug()] = Entry { ..before, marks, was_solved: before.was_solved or is_solved }
 }
@@ -68,7 +67,6 @@ pub fn Logbook.note_hint(edit self, night: Night) {
   claim @entry(night) == Entry { ..was, had_hint: was.had_hint or not was.was_solved }
   claim every other: Night { other == night or @entry(other) == old @entry(other) }
 
-  proof slugs_read_back()
   before = @entry(night)
   if not before.was_solved { @entries[night.slug()] = Entry { ..before, had_hint: true } }
 }

@@ -20,10 +20,7 @@ pub fn is_blocked(now: Area, next: Area) -> Bool {
       every after: Fleet { not can_sail_to(tried, after, next) }
     }
 
-    if next_fleets(fleet, next).first() is some(after) {
-      prove fleets.has(fleet) and can_sail_to(fleet, after, next)
-      return false
-    }
+    if not next_fleets(fleet, next).is_empty() { return false }
   }
 
   // Only boats in reading order were tried, which loses nothing.

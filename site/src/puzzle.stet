@@ -71,12 +71,6 @@ pub fn Puzzle.voyage_without(self, lost: Report?) -> Voyage {
   claim every report in @evidence.reports { report.is_true_of(result) == (lost != report) }
 
   at = @evidence.reports.find_where(report => lost == report) else return @answer
-  prove every other, report in @evidence.reports {
-    other == at or report != @evidence.reports[at]
-  } by {
-    prove breaks_only(@rivals[at], @evidence, at)
-  }
-
   @rivals[at]
 }
 
@@ -84,6 +78,4 @@ pub fn Puzzle.voyage_without(self, lost: Report?) -> Voyage {
 pub proof fn every_report_is_found(puzzle: Puzzle, report: Report) {
   require puzzle.evidence.reports.has(report)
   claim puzzle.evidence.report_from(report.buoy, report.hour) == report
-
-  prove report.is_true_of(puzzle.answer)
 }

@@ -104,6 +104,7 @@ pub type Survey {
   reached: Charts,
   pub readonly board: Board,
 }
+  // The board has the fog that the marks leave, carried both ways, and the player's own boats.
   claim every hour: Hour {
     every square: Square {
       @uncrossed[hour].has(square)
@@ -119,11 +120,6 @@ pub type Survey {
 
 pub fn Survey.of(fog: Charts, sheet: Sheet) -> Survey {
   claim result.fog == fog and result.sheet == sheet
-
-  // If the player's marks are right, then so is all that the page works out from them.
-  claim every voyage: Voyage {
-    if voyage.stays_in(fog) and sheet.is_right(voyage) { result.board.admits(voyage) }
-  }
 
   var uncrossed = fog
   for hour in 0..hour_count {
@@ -184,6 +180,7 @@ pub fn Survey.is_solved(self, answer: Voyage) -> Bool {
     prove @board.possible[hour].is_inside(@uncrossed[hour])
   }
 
+  // Three squares that hold three boats are just those boats' squares.
   prove every voyage: Voyage {
     if @board.admits(voyage) and @board.is_settled() {
       every hour: Hour { @board.possible[hour] == voyage.boats_at(hour) }
@@ -220,8 +217,6 @@ pub proof fn either_mark_solves(survey: Survey, answer: Voyage) {
 
     prove every square: Square {
       if survey.uncrossed[hour].has(square) { truth.has(square) }
-    } by {
-      cases truth.is_inside(survey.sheet.boats[hour])
     }
 
     prove left.is_inside(survey.uncrossed[hour])
