@@ -95,6 +95,17 @@ test "a wrong answer that's reached by crosses alone is pointed out" {
   )
   expect tab.texts(css(".troubled h2")) == ["3 am"]
   expect tab.name_of(css(".buoy[data-standing^=too]")) == "Buoy C5–D6 at 3 am: 0 boats"
+  tab.click("Haze, night 1")
+  expect tab.is_visible("Haze, night 1, begun")
+}
+
+test "of several contradictions, the plainest is the one that's told" {
+  tab = open_tab("/")
+
+  // That leaves two squares, and so the buoy that counted three is short of fog too.
+  click_all(tab, 1, "C2 C3 D3 D4 E4 E5")
+  expect tab.attribute(css("#chart-1 .buoy"), "data-standing") == "too_few"
+  expect notes(tab).starts_with("The chart for midnight has room for only two boats.")
 }
 
 test "a mark that contradicts a buoy is pointed out until it's rubbed out" {

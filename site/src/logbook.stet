@@ -82,6 +82,7 @@ test "the next night skips those that are solved, and goes round" {
   var book = Logbook {}
   (first, second, last) = (all_nights()[0], all_nights()[1], all_nights()[89])
   expect book.next_unsolved(first) == second
+  expect book.next_unsolved(all_nights()[29]) == Night { weather: :mist, number: 1 }
   book.save_marks(first, Sheet {}, true)
   expect book.next_unsolved(last) == second
   for night in all_nights() { book.save_marks(night, Sheet {}, true) }

@@ -17,6 +17,19 @@ test "each night keeps its own marks, and Undo doesn't reach across nights" {
   expect showing(tab, 0, "cross") == "F4"
 }
 
+test "Undo and Redo change only the night that's open" {
+  tab = open_tab("/")
+  tab.click(at(0, "F4"))
+  tab.visit("/?night=mist-1")
+  tab.click(at(0, "C2"))
+  tab.click("Undo")
+  expect showing(tab, 0, "cross") == ""
+  tab.click("Redo")
+  expect showing(tab, 0, "cross") == "C2"
+  tab.visit("/?night=haze-1")
+  expect showing(tab, 0, "cross") == "F4"
+}
+
 test "a later visit opens the same night, with its marks" {
   tab = open_tab("/?night=mist-1")
   tab.click(at(0, "C2"))

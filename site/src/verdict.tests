@@ -60,6 +60,10 @@ test "a buoy shows the tracks that only it ruled out" {
   expect drawn(tab, "#chart-4 .target") is "C5" | "D5"
   expect tab.name_of(css(".buoy[data-standing^=too]")) == "Buoy C5–D6 at 3 am: 0 boats"
 
+  // The tracks that are listed are the ones that are drawn.
+  expect tab.texts(css(".route")).map(it => it.replace(" → ", " "))
+    == ["curlew", "samphire", "nightjar"].map(boat => drawn_track(tab, boat))
+
   tab.click("Back to the true tracks")
   expect tab.count(css(".target")) == 0 and drawn_track(tab, "nightjar") == "E3 D3 D4 D5 D4 C4"
 }

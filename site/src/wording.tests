@@ -10,6 +10,8 @@ test "each trouble names its own hour and place" {
     == "The boat on B5 at 1 am is stranded. No track runs through it."
   expect trouble_text(:crowded_buoy(report(3, "A2", 0)))
     == "At 2 am the buoy at A2–B3 counted no boats, but you've marked more beside it."
+  expect trouble_text(:hemmed_buoy(report(4, "C5", 1)))
+    == "At 3 am the buoy at C5–D6 counted one boat, but too many of the last three squares are beside it."
   expect trouble_text(:no_passage(1))
     == "The boats can't get from midnight to 1 am without sharing a square."
 }
