@@ -33,21 +33,45 @@ The brief left some things open, and this is how they were settled.
 - A mark doesn't say which boat it is. Crosses alone or boats alone can solve a night.
 - A report is needed only if a second set of tracks would fit without it. It isn't enough that the
   page's own solver would get stuck.
-- A night's puzzle never changes, since people have saved marks for it. A test holds it fixed.
+- The last three squares of a chart count as boats, marked or not, when a buoy's report is judged.
+- A night's puzzle never changes, since people have saved marks for it. Tests hold its fog, its
+  reports and its answer fixed.
 
 ### Proved
 
-- **Boats keep the rules of the sea.** In every voyage, each moves at most one square an hour, and no
-  two share a square or swap places. (voyage.stet)
-- **Carrying a cross never removes a true position,** forward or backward. It never brings a square
-  back, and each square that it leaves has a way in and a way out. (carry.stet)
-- **If your marks are right, so is every square that the page clears from them,** and no buoy's
-  report is judged to be broken. (sheet.stet, trouble.stet)
-- **A hint's marks are right,** and a mark that it calls wrong is wrong. The sentences that explain
-  it are only tested. (deduction.stet, hint.stet)
+These are about the functions that work out what to show and save, for calls that return. That the
+page passes them the right night and draws their answers is only tested, and so are all its sentences.
+
+- **Boats keep the rules of the sea, and no others.** In every voyage, each moves at most one square
+  an hour, and no two share a square or swap places. Any three tracks that keep those rules are a
+  voyage. A move is one of the five above, and a buoy counts just its four squares. (voyage.stet,
+  grid.stet, evidence.stet)
 - **A puzzle has just one set of tracks.** This follows from two checks that each puzzle has to pass:
   that deduction settles every chart, and that the squares join up in only one way. (puzzle.stet,
   tracks.stet)
+- **Carrying a cross never removes a true position,** forward or backward. So if your marks are
+  right, so is every square that the page clears from them. (carry.stet, sheet.stet)
+- **A cross narrows the other charts as far as it can for a lone boat.** A square stays foggy exactly
+  when a boat could pass through it and last the night, keeping to the fog, off your crosses, and on
+  your boats wherever you've marked three. (carry.stet, sheet.stet)
+- **The reason for a cleared square is true of the charts on show.** With "no way in" or "no way
+  out", no square is left within a move on that side, and two squares never give each other as their
+  reason. With "all boats are elsewhere", at least three are marked on other squares. (sheet.stet)
+- **The fog lifts exactly when no mark is wrong and every chart is down to three squares.** It never
+  lifts while your marks leave a choice, and boats alone or crosses alone will do. (sheet.stet)
+- **No warning is raised over right marks.** A warning is listed exactly when the charts show its
+  contradiction. Which one is told first is only tested. (trouble.stet, passage.stet)
+- **Once every chart is down to three squares, either the fog lifts or there's a warning.** Before
+  that, a wrong mark can go unnoticed until you ask for a hint. (ending.stet)
+- **A hint names a wrong mark exactly when you have one.** Any other hint is about squares that are
+  still in doubt, and its marks are right. If your marks are right, so are those that a click on a
+  buoy makes. That there's always a hint to give is only tested. (deduction.stet, hint.stet)
+- **A buoy's other tracks fit the fog and every report but its own,** and no report is hidden behind
+  another from the same buoy. (puzzle.stet, evidence.stet)
+- **A mark or a hint on one night leaves every other night's entry alone.** A solved night stays
+  solved, and neither gains nor loses its star. This stops at the browser's storage: if two tabs
+  save within a few milliseconds, one save can be lost, and a logbook that can't be read is
+  replaced by an empty one. (logbook.stet, night.stet)
 
 ### Checked each time a puzzle is set
 
@@ -64,11 +88,15 @@ made.
 
 - That the setter finds a puzzle for each of the ninety nights. A separate, plain count finds just
   one voyage for each, and for six of them it finds more when any report is taken away.
-- That hints can finish every night, and can do so from a random choice of right marks.
-- The other warnings, such as a stranded boat, and when a night counts as solved.
-- What "one square" and "beside a buoy" mean, since the claims share those definitions with the code.
-- All that's drawn and said, the pointer, touch and keys, Undo, saving, two tabs at once, and the
-  layout at three sizes.
+- That the ninety puzzles don't change. Their digests are taken from native code, and nine nights
+  are compared with what the page shows.
+- That hints can finish every night, and can do so from a random choice of right marks. Each of those
+  hints is proofread from its words alone: its counts, squares and hours have to be true of the
+  charts, and its conclusion has to follow from them. (proofreader.tests)
+- The words for warnings and cleared squares, the count of fog that's ruled out, and which night is
+  offered next.
+- Saving, a logbook from the first version, and two tabs that take turns on two nights.
+- All that's drawn, the pointer, touch and keys, Undo, and the layout at three sizes.
 
 ## The code
 
@@ -77,7 +105,7 @@ It's all in site/src, with each file's tests and styles beside it.
 | For | Files |
 |-|-|
 | The rules | grid, voyage, tracks, carry, evidence, board |
-| Deduction | deduction, solver, hint, trouble |
+| Deduction | deduction, solver, hint, trouble, passage, ending |
 | Setting a puzzle | night, fog, rival, setter, puzzle |
 | The player's marks | sheet, logbook |
 | Words | wording, explanation |
