@@ -72,11 +72,10 @@ pub fn Hint.hour(self) -> Hour {
 // Returns the squares of one chart that the hint says to change.
 pub fn Hint.targets(self, hour: Hour) -> Area {
   claim every square: Square {
-    result.has(square)
-      == match self {
-        :mistake(at, wrong) => at == hour and wrong == square
-        :step(found) => found.hour == hour and found.squares.has(square)
-      }
+    result.has(square) == match self {
+      :mistake(at, wrong) => at == hour and wrong == square
+      :step(found) => found.hour == hour and found.squares.has(square)
+    }
   }
 
   if hour != @hour() { return nowhere }
