@@ -131,3 +131,13 @@ test "a hint counts only against its own night, and only until that's solved" wi
     ].map(((is_second_tab, move)) => Turn { is_second_tab, move })
   )
 }
+
+test "Start over can be taken back after another night is opened in a new tab" with test_tabs {
+  tab = open_tab("/")
+  tab.click(at(0, "F4"))
+  tab.click("Start over")
+  _ = open_tab("/?night=mist-1")
+  expect tab.is_enabled("Undo")
+  tab.click("Undo")
+  expect showing(tab, 0, "cross") == "F4"
+}
