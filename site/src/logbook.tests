@@ -90,16 +90,31 @@ fn play(tab: BrowserTab, night: Night, move: Move, edit record: Record) {
   }
 }
 
+// What a tab has besides the logbook. It lasts until the tab leaves its night, or that night's
+// marks change.
+data Desk { can_undo: Bool = false, shows_hint: Bool = false }
+
 // Two tabs begin on different nights, and both are read back after each turn.
 fn take_turns(turns: [Turn]) {
   tabs = [open_tab("/?night=haze-1"), open_tab("/?night=haze-2")]
-  var opened = [0, 1], records = [Record {}; 2]
+  var opened = [0, 1], records = [Record {}; 2], desks = [Desk {}; 2]
   for turn in turns {
     who = Int(turn.is_second_tab)
+    before = copy records[opened[who]]
     play(tabs[who], nights[opened[who]], turn.move, edit records[opened[who]])
+    after = records[opened[who]]
+    if (after.is_crossed, after.has_lifted) != (before.is_crossed, before.has_lifted) {
+      desks[who] = Desk { can_undo: true }
+      if opened[0] == opened[1] { desks[1 - who] = Desk {} }
+    }
+
+    if turn.move == :hint { desks[who].shows_hint = not after.has_lifted }
+    if turn.move is :change_night | :reload { desks[who] = Desk {} }
     if turn.move == :change_night { opened[who] = 1 - opened[who] }
     for which, tab in tabs {
       record = records[opened[which]]
+      expect Desk { can_undo: tab.is_enabled("Undo"), shows_hint: tab.is_visible("Mark it") }
+        == desks[which]
       expect tab.count(css(".notes.solved")) == Int(record.has_lifted)
       expect tab.count(css("[data-look=cross]")) == Int(record.is_crossed and not record.has_lifted)
     }
