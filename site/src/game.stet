@@ -13,7 +13,7 @@ import ./trouble { troubles }
 import ./voyage { Hour }
 import ./wording
 
-live saved = storage.slot("boats-inside-the-fog", Logbook(), on.outside_change: forget_steps())
+live saved = storage.slot("boats-inside-the-fog", Logbook())
 pub live book = @saved.value
 
 pub live tonight = Night.from_slug(router.query("night") else @book.last_opened) else first_night
@@ -43,6 +43,10 @@ pub type Aside = remark(Text) | hint | doubt(Report)
 pub var aside: Aside? = none
 var history = undo.History<Sheet>.new()
 
+// The sheet that the history leads up to. If the marks differ from it, another tab has changed
+// them.
+var own_marks = Sheet {}
+
 pub live advice = if @aside == :hint and not @is_solved { hint_for(@puzzle, @marks) } else { none }
 pub live doubted = if @is_solved and @aside is some(:doubt(report)) { some(report) } else { none }
 pub live shown_voyage = @puzzle.voyage_without(@doubted)
@@ -61,9 +65,16 @@ task open_night {
   if router.query("night") != slug { router.replace("?night={slug}") }
 }
 
+task heed_other_tabs {
+  restart on @marks
+
+  if @marks != @own_marks { forget_steps() }
+}
+
 // Undo mustn't bring back a sheet from another night, or from before another tab's marks.
 fn forget_steps() {
   @history.clear()
+  @own_marks = @marks
   @aside = none
 }
 
@@ -154,5 +165,6 @@ fn replace_marks(next: Sheet) {
   opened = @tonight
   is_done = Survey.of(@puzzle.evidence.fog, next).is_solved(@puzzle.answer)
   @saved.change(it => it.save_marks(opened, next, is_done))
+  @own_marks = next
   @aside = none
 }
