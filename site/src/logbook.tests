@@ -41,6 +41,13 @@ test "a mark keeps what another tab has just saved, before this one has heard" w
   expect tab.is_visible("Haze, night 1, solved without hints")
 }
 
+test "it keeps them on the same night too, and Undo can't erase them" with test_tabs {
+  tab = open_tab("/?night=mist-1")
+  tab.store(:local, storage_key, first_version, is_heard: false)
+  tab.click(at(0, "D2"))
+  expect showing(tab, 0, "cross") == "C2 D2" and tab.is_disabled("Undo")
+}
+
 type Move = cross | hint | solve | start_over | change_night | reload
 data Turn { is_second_tab: Bool, move: Move }
 
