@@ -162,9 +162,8 @@ pub fn step_forward() {
 }
 
 fn replace_marks(next: Sheet) {
-  opened = @tonight
-  is_done = Survey.of(@puzzle.evidence.fog, next).is_solved(@puzzle.answer)
-  @saved.change(it => it.save_marks(opened, next, is_done))
+  (opened, its_puzzle, seen) = (@tonight, @puzzle, @marks)
+  @saved.change(it => it.save_marks(opened, its_puzzle, seen, next))
   @own_marks = next
   @aside = none
 }

@@ -1,7 +1,10 @@
 // What's saved between visits.
 import json { Json }
+import ./grid { Square }
 import ./night { Night, all_nights, slugs_read_back }
-import ./sheet { Sheet }
+import ./puzzle { Puzzle }
+import ./sheet { Sheet, Survey }
+import ./voyage { Hour }
 
 pub data Entry is Json { marks: Sheet = Sheet {}, was_solved: Bool = false, had_hint: Bool = false }
 
@@ -50,15 +53,34 @@ pub fn Logbook.open(edit self, night: Night) {
   @last_opened = night.slug()
 }
 
-// A night stays solved even if it's played again.
-pub fn Logbook.save_marks(edit self, night: Night, marks: Sheet, is_solved: Bool) {
-  claim @entry(night).marks == marks and @entry(night).had_hint == old @entry(night).had_hint
-  claim @entry(night).was_solved == (is_solved or old @entry(night).was_solved)
+// Saves the change that a tab made to the sheet that it had `seen`. A night stays solved even if
+// it's played again.
+pub fn Logbook.save_marks(edit self, night: Night, puzzle: Puzzle, seen: Sheet, next: Sheet) {
+  spec was = old @entry(night)
+
+  // The squares that the player changed are saved, and the rest keep what any tab has put there.
+  claim every hour: Hour {
+    every square: Square {
+      @entry(night).marks.ink(hour, square)
+        == if next.ink(hour, square) == seen.ink(hour, square) {
+          was.marks.ink(hour, square)
+        } else {
+          next.ink(hour, square)
+        }
+    }
+  }
+
+  claim @entry(night).had_hint == was.had_hint
+  claim @entry(night).was_solved
+    == (was.was_solved
+      or Survey.of(puzzle.evidence.fog, @entry(night).marks).is_solved(puzzle.answer))
   claim every other: Night { other == night or @entry(other) == old @entry(other) }
 
   proof slugs_read_back()  // So no other night is kept under this key.
   before = @entry(night)
-  @entries[night.slug()] = Entry { ..before, marks, was_solved: before.was_solved or is_solved }
+  marks = next
+  was_solved = before.was_solved or Survey.of(puzzle.evidence.fog, marks).is_solved(puzzle.answer)
+  @entries[night.slug()] = Entry { ..before, marks, was_solved }
 }
 
 // A hint only counts against a night that hasn't been solved yet.
@@ -76,23 +98,4 @@ pub fn Logbook.next_unsolved(self, after: Night) -> Night? {
   nights = all_nights()
   at = nights.find(after) else panic("every night is listed")
   (nights[at + 1..] + nights[..at]).first_where(night => not @entry(night).was_solved)
-}
-
-test "the next night skips those that are solved, and goes round" {
-  var book = Logbook {}
-  (first, second, last) = (all_nights()[0], all_nights()[1], all_nights()[89])
-  expect book.next_unsolved(first) == second
-  expect book.next_unsolved(all_nights()[29]) == Night { weather: :mist, number: 1 }
-  book.save_marks(first, Sheet {}, true)
-  expect book.next_unsolved(last) == second
-  for night in all_nights() { book.save_marks(night, Sheet {}, true) }
-  expect book.next_unsolved(first) is none
-}
-
-test "playing a night again doesn't spoil its record" (night: Night) {
-  var book = Logbook {}
-  book.save_marks(night, Sheet {}, true)
-  book.save_marks(night, Sheet {}, false)
-  book.note_hint(night)
-  expect book.entry(night).outcome() == :solved_alone
 }

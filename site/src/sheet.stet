@@ -28,6 +28,11 @@ pub fn Sheet.mark_at(self, hour: Hour, square: Square) -> Mark? {
   if @boats[hour].has(square) { :boat } else if @crosses[hour].has(square) { :cross } else { none }
 }
 
+// Whether a square has a cross, and whether it has a boat.
+pub spec fn Sheet.ink(self, hour: Hour, square: Square) -> (Bool, Bool) {
+  (@crosses[hour].has(square), @boats[hour].has(square))
+}
+
 // Puts a mark on some squares in place of what they had. With none, it rubs them out.
 pub fn Sheet.write(edit self, hour: Hour, squares: Area, mark: Mark?) {
   claim every at: Hour {
