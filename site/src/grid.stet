@@ -84,6 +84,9 @@ pub fn Area.within(self, other: Area) -> Area {
   Area { bits: @bits & other.bits }
 }
 
+// Returns the squares that are in just one of the two.
+pub fn Area.differences(self, other: Area) -> Area { @minus(other).plus(other.minus(self)) }
+
 // Returns every square that's at most one move from this area.
 pub fn Area.reach(self) -> Area {
   claim every to: Square {

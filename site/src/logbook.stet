@@ -78,7 +78,7 @@ pub fn Logbook.save_marks(edit self, night: Night, puzzle: Puzzle, seen: Sheet, 
 
   proof slugs_read_back()  // So no other night is kept under this key.
   before = @entry(night)
-  marks = next
+  marks = before.marks.with_change(seen, next)
   was_solved = before.was_solved or Survey.of(puzzle.evidence.fog, marks).is_solved(puzzle.answer)
   @entries[night.slug()] = Entry { ..before, marks, was_solved }
 }

@@ -59,6 +59,25 @@ pub fn Sheet.write(edit self, hour: Hour, squares: Area, mark: Mark?) {
   @boats[hour] = if mark == :boat { boats.plus(squares) } else { boats.minus(squares) }
 }
 
+// Returns this sheet, with the marks of `to` on each square where that differs from `from`.
+pub fn Sheet.with_change(self, from: Sheet, to: Sheet) -> Sheet {
+  claim every hour: Hour {
+    every square: Square {
+      result.ink(hour, square)
+        == if to.ink(hour, square) == from.ink(hour, square) { @ink(hour, square) } else { to.ink(hour, square) }
+    }
+  }
+
+  var sheet = self
+  for hour in 0..hour_count {
+    changed = from.crosses[hour].differences(to.crosses[hour]).plus(from.boats[hour].differences(to.boats[hour]))
+    sheet.crosses[hour] = @crosses[hour].minus(changed).plus(to.crosses[hour].within(changed))
+    sheet.boats[hour] = @boats[hour].minus(changed).plus(to.boats[hour].within(changed))
+  }
+
+  sheet
+}
+
 // Returns the crosses that are on a boat, and the boats that are on an empty square.
 pub fn Sheet.mistakes(self, hour: Hour, answer: Voyage) -> Area {
   claim every square: Square {
