@@ -1,5 +1,5 @@
 import random
-import test_tabs { BrowserTab, css, open_tab }
+import test_tabs { BrowserTab, css, open_blank_tab, open_tab }
 import ./grid { name_of }
 import ./page_helpers { at, showing }
 import ./setter { puzzle_for }
@@ -72,6 +72,14 @@ test "it keeps them on the same night too, and Undo can't erase them" with test_
   tab.store(:local, storage_key, first_version, is_heard: false)
   tab.click(at(0, "D2"))
   expect showing(tab, 0, "cross") == "C2 D2" and tab.is_disabled("Undo")
+}
+
+// A browser has no lock on its storage, so any save can undo one that another tab is making.
+test "a tab that's opening doesn't save the logbook over another tab's mark" with test_tabs {
+  tab = open_blank_tab()
+  tab.store(:local, storage_key, first_version)
+  tab.visit("/?night=murk-7")
+  expect tab.stored(:local, storage_key) == first_version
 }
 
 type Move = cross | hint | solve | start_over | change_night | reload
