@@ -82,6 +82,32 @@ test "a tab that's opening doesn't save the logbook over another tab's mark" wit
   expect tab.stored(:local, storage_key) == first_version
 }
 
+test "looking around saves nothing to the logbook, even one that can't be read" with test_tabs {
+  set_time_limit(120s)
+
+  // Any save would drop the space, even if it changed nothing else.
+  text = each("{first_version} ", "not a logbook")
+  tab = open_blank_tab()
+  tab.store(:local, storage_key, text)
+  tab.visit("/?night=haze-2")
+  always(
+    () => tab.stored(:local, storage_key) == text,
+    () => {
+      for target in ["Boat", at(0, "A1"), "Pause", "Haze, night 2", "Murk, night 7, not begun"] {
+        tab.click(target)
+      }
+
+      tab.back()
+      tab.reload()
+      for address in ["/", "/?night=haze-1", "/?night=rain-1"] {
+        tab.visit(address)
+        open_tab(address).close()
+      }
+    },
+  )
+  expect tab.stored(:local, storage_key) == text
+}
+
 type Move = cross | hint | solve | start_over | change_night | reload
 data Turn { is_second_tab: Bool, move: Move }
 
