@@ -16,7 +16,11 @@ import ./wording
 live saved = storage.slot("boats-inside-the-fog", Logbook())
 pub live book = @saved.value
 
-pub live tonight = Night.from_slug(router.query("night") else @book.last_opened) else first_night
+// This is saved by every tab that opens, so in the logbook it could undo another tab's mark.
+live bookmark = storage.slot("boats-inside-the-fog-bookmark", "")
+live last_opened = @bookmark.found else @book.last_opened
+
+pub live tonight = Night.from_slug(router.query("night") else @last_opened) else first_night
 pub live puzzle = setter.puzzle_for(@tonight)
 pub live marks = @book.entry(@tonight).marks
 live marked_survey = Survey.of(@puzzle.evidence.fog, @marks)
@@ -58,8 +62,8 @@ task open_night {
   restart on @tonight, router.query("night")
 
   forget_steps()
-  (opened, slug) = (@tonight, @tonight.slug())
-  @saved.change(it => it.open(opened))
+  slug = @tonight.slug()
+  @bookmark.set(slug)
 
   // The address always names the night, so that it can be sent to a friend.
   if router.query("night") != slug { router.replace("?night={slug}") }

@@ -26,7 +26,7 @@ pub fn Entry.outcome(self) -> Outcome {
   if @marks == Sheet {} { :unopened } else { :begun }
 }
 
-// The keys are the nights' slugs.
+// The keys are the nights' slugs. Only an older logbook has `last_opened`, which is now kept apart.
 // The entries are private, so every change to one has to keep the claim below.
 pub type Logbook { entries: Map<Text, Entry> = Map(), pub readonly last_opened: Text = "" }
   // A night that's solved stays solved, and neither gains nor loses its star.
@@ -45,13 +45,6 @@ pub fn Logbook.new() -> Logbook {
 }
 
 pub fn Logbook.entry(self, night: Night) -> Entry { @entries.get(night.slug()) else Entry {} }
-
-pub fn Logbook.open(edit self, night: Night) {
-  claim Night.from_slug(@last_opened) == night
-  claim every other: Night { @entry(other) == old @entry(other) }
-
-  @last_opened = night.slug()
-}
 
 // Saves the change that a tab made to the sheet that it had `seen`. A night stays solved even if
 // it's played again.

@@ -45,7 +45,7 @@ const first_version = [
 ].join("")
 
 test "a logbook from the first version still has its marks and its record" with test_tabs {
-  tab = open_tab("/")
+  tab = open_blank_tab()
   tab.store(:local, storage_key, first_version)
   tab.visit("/")
   tab.click("Haze, night 2")

@@ -64,13 +64,18 @@ pub fn Sheet.with_change(self, from: Sheet, to: Sheet) -> Sheet {
   claim every hour: Hour {
     every square: Square {
       result.ink(hour, square)
-        == if to.ink(hour, square) == from.ink(hour, square) { @ink(hour, square) } else { to.ink(hour, square) }
+        == if to.ink(hour, square) == from.ink(hour, square) {
+          @ink(hour, square)
+        } else {
+          to.ink(hour, square)
+        }
     }
   }
 
   var sheet = self
   for hour in 0..hour_count {
-    changed = from.crosses[hour].differences(to.crosses[hour]).plus(from.boats[hour].differences(to.boats[hour]))
+    changed = from.crosses[hour].differences(to.crosses[hour])
+      .plus(from.boats[hour].differences(to.boats[hour]))
     sheet.crosses[hour] = @crosses[hour].minus(changed).plus(to.crosses[hour].within(changed))
     sheet.boats[hour] = @boats[hour].minus(changed).plus(to.boats[hour].within(changed))
   }
