@@ -120,3 +120,11 @@ test "a mark that contradicts a buoy is pointed out until it's rubbed out" {
   tab.click(at(1, "D3"))
   expect tab.count(css(".troubled")) == 0
 }
+
+test "a click on the buoy that's in trouble leaves the warning on show" {
+  tab = open_tab("/")
+  tab.click(at(1, "D3"))
+  tab.click("Buoy D2–E3 at midnight: 3 boats")
+  expect notes(tab).contains("but there isn't enough fog left beside it.")
+  expect notes(tab).contains("counted three boats in the four squares around it.")
+}
