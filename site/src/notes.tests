@@ -1,4 +1,6 @@
+import random
 import test_tabs { css, open_tab }
+import ./grid { everywhere, name_of }
 import ./page_helpers { at, click_all, drawn, notes, showing }
 
 with test_tabs
@@ -53,4 +55,28 @@ test "a hint that weighs two clues shows the squares that it rests on" {
   expect drawn(tab, "#chart-3 .ground") == "B2 C2 C3"
     and drawn(tab, "#chart-3 .target") == "B1 C1 D1"
   expect tab.name_of(css(".cited")) == "Buoy B3–C4 at 1 am: 1 boat"
+}
+
+test "whatever is clicked, a chart that's outlined in red has its warning in the notes" {
+  set_time_limit(120s)
+  var rng = random.new(each(1, 2, 3)), warnings = 0
+  tab = open_tab("/")
+  tab.click(at(1, "D3"))
+  for _ in 0..25 {
+    square = at(rng.below(6), name_of(everywhere.squares()[rng.below(36)]))
+    match rng.below(5) {
+      0 => tab.click("Buoy D2–E3 at midnight: 3 boats")
+      1 => tab.right_click(square)
+      2 => tab.click("Hint")
+      else => tab.click(square)
+    }
+
+    // A hint takes the warning's place, and names the wrong mark.
+    is_troubled = tab.count(css(".troubled")) > 0
+    if tab.is_visible("Rub it out") { continue }
+    expect notes(tab).contains("Undo a mark, or click one to rub it out.") == is_troubled
+    warnings += Int(is_troubled)
+  }
+
+  expect warnings > 0
 }
