@@ -26,11 +26,12 @@ view Entry() {
     <Verdict/>
   } else if game.advice is some(advice) {
     <Advice advice={advice}/>
-  } else if game.aside is some(:remark(remark)) {
-    <p>{remark}</p>
   } else if game.first_trouble is some(trouble) {
     <h2 class="alarm">"That can't be right"</h2>
     <p>"{trouble_text(trouble)} Undo a mark, or click one to rub it out."</p>
+    if game.aside is some(:remark(remark)) { <p>{remark}</p> }
+  } else if game.aside is some(:remark(remark)) {
+    <p>{remark}</p>
   } else if game.has_marks {
     <Progress/>
   } else {
