@@ -128,3 +128,19 @@ test "a click on the buoy that's in trouble leaves the warning on show" {
   expect notes(tab).contains("but there isn't enough fog left beside it.")
   expect notes(tab).contains("counted three boats in the four squares around it.")
 }
+
+test "with four boats marked, a cleared square doesn't speak of three" {
+  tab = open_tab("/")
+  tab.click(at(1, "C2"))
+  for name in "D2 E2 D3 C2".words() { tab.right_click(at(1, name)) }
+  tab.click(at(1, "D4"))
+  expect notes(tab)
+    .ends_with("More than three boats are marked elsewhere, so D4 at midnight is clear.")
+}
+
+test "a buoy with all three boats doesn't deny that the rest of its chart is empty" {
+  tab = open_tab("/")
+  tab.click("Buoy B3–C4 at 4 am: 3 boats")
+  expect notes(tab)
+    == "At 4 am the buoy at B3–C4 counted three boats in the four squares around it. By itself, that forces no new mark on those squares."
+}
