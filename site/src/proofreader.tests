@@ -1,5 +1,5 @@
-// Reads a hint as a doubting player would. It has only the sentences, the charts and the reports,
-// and shares no words, moves or counts with the code that writes hints.
+// Reads a hint or a remark as a doubting player would. It has only the sentences, the charts and
+// the reports, and shares no words, moves or counts with the code that writes them.
 import ./evidence { Report }
 import ./grid { Area }
 import ./puzzle { Puzzle }
@@ -20,19 +20,22 @@ type Reader {
   premises: List<Premise> = [],
 }
 
+fn Reader.new(puzzle: Puzzle, survey: Survey, hour: Int) -> Reader {
+  Reader {
+    reports: puzzle.evidence.reports,
+    left: survey.board.possible.map(names_in),
+    marked: survey.sheet.boats.map(names_in),
+    hour,
+  }
+}
+
 // What a hint's last sentence tells the player to mark.
 pub data Verdict { hour: Int, squares: Names, has_boats: Bool }
 
 // Expects each sentence to be true, and the last to follow from the others.
 pub fn proofread(reasons: [Text], conclusion: Str, puzzle: Puzzle, survey: Survey) -> Verdict {
   verdict = read_conclusion(conclusion)
-  var reader = Reader {
-    reports: puzzle.evidence.reports,
-    left: survey.board.possible.map(names_in),
-    marked: survey.sheet.boats.map(names_in),
-    hour: verdict.hour,
-  }
-
+  var reader = Reader(puzzle, survey, verdict.hour)
   expect not reasons.is_empty()
   for sentence in reasons { reader.read(sentence) }
 
@@ -40,6 +43,52 @@ pub fn proofread(reasons: [Text], conclusion: Str, puzzle: Puzzle, survey: Surve
   expect placings.has(names_in(puzzle.answer.boats_at(verdict.hour)))
   expect placings.all(boats => verdict.squares.all(it => boats.has(it) == verdict.has_boats))
   verdict
+}
+
+// Expects what's said of a cleared square to be true of the charts.
+pub fn proofread_reason(sentence: Str, puzzle: Puzzle, survey: Survey) {
+  if blanks(sentence, "There was no fog over _ at _, so no boat was there.")
+      is some([square, hour]) {
+    expect not names_in(puzzle.evidence.fog[hour_named(hour)]).has(square)
+  } else if blanks(sentence, "_ three boats are marked elsewhere, so _ at _ is clear.")
+      is some([how_many, square, hour]) {
+    marked = names_in(survey.sheet.boats[hour_named(hour)])
+    expect marked.size >= 3 and not marked.has(square)
+    expect how_many == if marked.size == 3 { "All" } else { "More than" }
+  } else if blanks(sentence, "No boat could have reached _ at _ from what's left at _.")
+      is some([square, hour, before]) {
+    expect hour_named(before) == hour_named(hour) - 1
+    expect Reader(puzzle, survey, hour_named(before)).in_reach_of([square]).is_empty()
+  } else if blanks(sentence, "A boat on _ at _ would have had nowhere to go at _.")
+      is some([square, hour, after]) {
+    expect hour_named(after) == hour_named(hour) + 1
+    expect Reader(puzzle, survey, hour_named(after)).in_reach_of([square]).is_empty()
+  } else {
+    unreadable(sentence)
+  }
+}
+
+// Expects a buoy that's said to force nothing to leave each unmarked square that it speaks of in
+// doubt.
+pub fn proofread_shrug(remark: Str, puzzle: Puzzle, survey: Survey) {
+  some([hour, buoy, count, rest]) = blanks(
+    remark,
+    "At _ the buoy at _ counted _ in the four squares around it. _",
+  ) else unreadable(remark)
+  var reader = Reader(puzzle, survey, hour_named(hour))
+  boats = number(count)
+  expect reader.counted_by(buoy, reader.hour) == boats
+  reader.premises.push(Premise { squares: beside(buoy), least: boats, most: boats })
+  spoken_of = match rest {
+    "That forces no new mark by itself." => all_names()
+    "By itself, that forces no new mark on those squares." => beside(buoy)
+    else => unreadable(rest)
+  }
+
+  placings = reader.placings()
+  for square in without(common(spoken_of, reader.left[reader.hour]), reader.marked[reader.hour]) {
+    expect 0 < placings.count(it => it.has(square)) < placings.size
+  }
 }
 
 fn read_conclusion(sentence: Str) -> Verdict {

@@ -1,4 +1,11 @@
-import ./samples { report, square }
+import random
+import ./grid { everywhere, only }
+import ./hint { forced_by }
+import ./night { Night }
+import ./proofreader { proofread_reason, proofread_shrug }
+import ./samples { report, some_right_marks, square }
+import ./setter { puzzle_for }
+import ./sheet { Mark, Sheet, Survey }
 
 test "each trouble names its own hour and place" {
   expect trouble_text(:too_many_boats(0))
@@ -42,3 +49,37 @@ expect Look.all.map(look => "{look.name}: {look.description}") == [
   "no_way_out: no way out",
   "spare: all boats are elsewhere",
 ]
+
+test "the reason for a cleared square is true over any marks, right or wrong" (
+  night: Night,
+  seed: u32,
+) {
+  set_time_limit(120s)
+  puzzle = puzzle_for(night)
+  var rng = random.new(seed), sheet = Sheet {}
+  share = rng.float() / 2.0
+  for hour, bank in puzzle.evidence.fog {
+    for marked in bank.squares() {
+      if rng.chance(share) { sheet.write(hour, only(marked), Mark.all[rng.below(2)]) }
+    }
+  }
+
+  survey = Survey.of(puzzle.evidence.fog, sheet)
+  for hour in 0..6 {
+    for clicked in everywhere.squares() {
+      reason = why_clear(survey.look(hour, clicked), hour, clicked) else continue
+      proofread_reason(reason, puzzle, survey)
+    }
+  }
+}
+
+test "a buoy that says that it forces nothing is right" (night: Night, seed: u32) {
+  set_time_limit(120s)
+  puzzle = puzzle_for(night)
+  survey = Survey.of(puzzle.evidence.fog, some_right_marks(puzzle, seed))
+  for clicked in puzzle.evidence.reports {
+    if forced_by(clicked, survey.board, puzzle.evidence) is none {
+      proofread_shrug(forces_nothing(clicked), puzzle, survey)
+    }
+  }
+}
