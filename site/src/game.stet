@@ -100,7 +100,8 @@ pub fn other_tool() -> Mark {
 // Makes a mark, or rubs it out if it's there already.
 pub fn toggle(hour: Hour, square: Square, mark: Mark) {
   if @is_solved { return }
-  if wording.why_clear(@survey.look(hour, square), hour, square) is some(reason) {
+  marked = @marks.boats[hour].size()
+  if wording.why_clear(@survey.look(hour, square), hour, square, marked) is some(reason) {
     @aside = :remark(reason)
   } else {
     write(hour, only(square), if @marks.mark_at(hour, square) == mark { none } else { mark })

@@ -68,8 +68,7 @@ pub fn proofread_reason(sentence: Str, puzzle: Puzzle, survey: Survey) {
   }
 }
 
-// Expects a buoy that's said to force nothing to leave each unmarked square that it speaks of in
-// doubt.
+// Expects a buoy that's said to force nothing to leave each unmarked square beside it in doubt.
 pub fn proofread_shrug(remark: Str, puzzle: Puzzle, survey: Survey) {
   some([hour, buoy, count, rest]) = blanks(
     remark,
@@ -79,14 +78,13 @@ pub fn proofread_shrug(remark: Str, puzzle: Puzzle, survey: Survey) {
   boats = number(count)
   expect reader.counted_by(buoy, reader.hour) == boats
   reader.premises.push(Premise { squares: beside(buoy), least: boats, most: boats })
-  spoken_of = match rest {
-    "That forces no new mark by itself." => all_names()
-    "By itself, that forces no new mark on those squares." => beside(buoy)
-    else => unreadable(rest)
-  }
+  expect rest == "By itself, that forces no new mark on those squares."
 
   placings = reader.placings()
-  for square in without(common(spoken_of, reader.left[reader.hour]), reader.marked[reader.hour]) {
+  for square in without(
+    common(beside(buoy), reader.left[reader.hour]),
+    reader.marked[reader.hour],
+  ) {
     expect 0 < placings.count(it => it.has(square)) < placings.size
   }
 }

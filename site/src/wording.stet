@@ -4,18 +4,21 @@ import ./grid { Square, name_of }
 import ./night { hour_name }
 import ./sheet { Look }
 import ./trouble { Trouble }
-import ./voyage { Hour }
+import ./voyage { Hour, boat_count }
 
 pub fn place(hour: Hour, square: Square) -> Text { "{name_of(square)} at {hour_name(hour)}" }
 
-// Says why a square takes no mark. Returns none if it does take one.
-pub fn why_clear(look: Look, hour: Hour, square: Square) -> Text? {
+// Says why a square takes no mark, on a chart with this many boats marked. Returns none if it does
+// take one.
+pub fn why_clear(look: Look, hour: Hour, square: Square, marked: Int) -> Text? {
   claim (result is none) == (look is :fog | :cross | :boat | :stranded)
 
   here = place(hour, square)
   match look {
     :fog | :cross | :boat | :stranded => none
     :water => "There was no fog over {here}, so no boat was there."
+    :spare if marked > boat_count =>
+      "More than three boats are marked elsewhere, so {here} is clear."
     :spare => "All three boats are marked elsewhere, so {here} is clear."
     :no_way_in => "No boat could have reached {here} from what's left at {hour_name(hour - 1)}."
     :no_way_out => "A boat on {here} would have had nowhere to go at {hour_name(hour + 1)}."
@@ -46,7 +49,7 @@ pub fn reported(report: Report) -> Text {
 }
 
 pub fn forces_nothing(report: Report) -> Text {
-  "{reported(report)} in the four squares around it. That forces no new mark by itself."
+  "{reported(report)} in the four squares around it. By itself, that forces no new mark on those squares."
 }
 
 pub fn trouble_text(trouble: Trouble) -> Text {

@@ -27,14 +27,14 @@ test "each trouble names its own hour and place" {
 test "the reason for a cleared square names its own hour, and the right one beside it" {
   hours = ["11 pm", "midnight", "1 am", "2 am", "3 am", "4 am"]
   for hour, now in hours {
-    expect why_clear(:water, hour, square("B5"))
+    expect why_clear(:water, hour, square("B5"), 3)
       == "There was no fog over B5 at {now}, so no boat was there."
-    expect why_clear(:spare, hour, square("B5"))
+    expect why_clear(:spare, hour, square("B5"), 3)
       == "All three boats are marked elsewhere, so B5 at {now} is clear."
     if hour == 0 { continue }
-    expect why_clear(:no_way_in, hour, square("B5"))
+    expect why_clear(:no_way_in, hour, square("B5"), 3)
       == "No boat could have reached B5 at {now} from what's left at {hours[hour - 1]}."
-    expect why_clear(:no_way_out, hour - 1, square("B5"))
+    expect why_clear(:no_way_out, hour - 1, square("B5"), 3)
       == "A boat on B5 at {hours[hour - 1]} would have had nowhere to go at {now}."
   }
 }
@@ -67,7 +67,8 @@ test "the reason for a cleared square is true over any marks, right or wrong" (
   survey = Survey.of(puzzle.evidence.fog, sheet)
   for hour in 0..6 {
     for clicked in everywhere.squares() {
-      reason = why_clear(survey.look(hour, clicked), hour, clicked) else continue
+      reason =
+        why_clear(survey.look(hour, clicked), hour, clicked, sheet.boats[hour].size()) else continue
       proofread_reason(reason, puzzle, survey)
     }
   }
