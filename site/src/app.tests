@@ -1,10 +1,16 @@
-import test_tabs { css, open_tab, role }
+import test_tabs { BrowserTab, css, open_tab, role }
 import ./night { Night, hour_name }
 import ./page_helpers { at, drawn, is_over, showing, solve_first_night }
 import ./samples { names }
 import ./setter { puzzle_for }
 
 with test_tabs
+
+// Whether every match is in the window, above the notes that stick to its foot.
+fn is_in_sight(tab: BrowserTab, target: Str) -> Bool {
+  foot = tab.bounding_box(css(".notes")).y
+  tab.bounding_boxes(target).all(box => box.y >= 0.0 and box.y + box.height <= foot)
+}
 
 test "the first night shows its fog and its reports, hour by hour" {
   tab = open_tab("/")
@@ -75,6 +81,16 @@ test "on a phone, a hint brings its chart out from behind the notes" {
   tab.click("Hint")
   (target, notes) = (tab.bounding_boxes(css(".target"))[0], tab.bounding_box(css(".notes")))
   expect target.y >= 0.0 and not target.overlaps(notes)
+}
+
+test "in a narrow window, the arrow keys bring a square out from behind the notes" {
+  tab = open_tab("/")
+  tab.resize(1024, 700)
+  tab.focus(at(3, "A1"))
+  for _ in 0..5 {
+    tab.press("down")
+    expect is_in_sight(tab, css(":focus"))
+  }
 }
 
 test "the keys are listed, and don't work behind their dialog" {
