@@ -93,6 +93,34 @@ test "in a narrow window, the arrow keys bring a square out from behind the note
   }
 }
 
+test "the notes never hide what a key or a hint has led to, even at their tallest" {
+  set_time_limit(120s)
+  (width, height) = each((360, 640), (390, 844), (640, 400), (1024, 700))
+
+  // The eighth hint of this night is the longest that hints alone lead to.
+  tab = open_tab("/?night=murk-28")
+  tab.resize(width, height)
+  for _ in 0..14 { tab.press("h") }
+  tab.focus(at(0, "A1"))
+  tab.press("h")
+  expect drawn(tab, "#chart-3 .target") == "E3 F3 E4 F4" and is_in_sight(tab, css(".target"))
+
+  for hour in [0, 3, 5] {
+    tab.focus(at(hour, "A1"))
+    for _ in 0..5 {
+      tab.press("down")
+      expect is_in_sight(tab, css(":focus"))
+    }
+  }
+
+  // From the first square, Tab stops at every buoy.
+  tab.focus(at(0, "A1"))
+  for _ in 0..tab.count(css(".buoy")) {
+    tab.press("tab")
+    expect is_in_sight(tab, css(":focus"))
+  }
+}
+
 test "the keys are listed, and don't work behind their dialog" {
   tab = open_tab("/")
   tab.click("Keys")
