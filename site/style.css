@@ -67,6 +67,8 @@ html, body { background: var(--night); }
 
 /* On a smaller screen the row folds, and reads like lines of text. */
 @media (width < 70rem) {
+  /* The notes cover the foot of the window, so what's scrolled into view has to clear them. */
+  .harbor { --words-height: 35dvh; --clearance: calc(var(--words-height) + 4.25rem); }
   .charts { grid-template-columns: repeat(3, 1fr); }
   .desk { display: contents; }
   .harbor main { grid-template-columns: 1fr 1fr; gap: 0.5rem 2rem; }

@@ -8,7 +8,7 @@
   background: var(--paper);
   color: var(--ink);
   box-shadow: 0 6px 18px #0007;
-  scroll-margin-block: 0.5rem min(17rem, 45dvh);
+  scroll-margin-block: 0.5rem var(--clearance, 0.5rem);
   user-select: none;
   -webkit-user-select: none;
 }
@@ -68,6 +68,7 @@ h2 { margin: 0; font: italic 600 1.1rem/1.5 var(--font-heading); color: inherit;
   color: #2a1c05;
   font: 700 6.4cqw/1 var(--font-sans);
   box-shadow: 0 0 8px 1px #ffc24d99;
+  scroll-margin-bottom: var(--clearance, 0);
   transition: background 0.3s, box-shadow 0.3s, color 0.3s;
 }
 

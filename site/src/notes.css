@@ -54,7 +54,7 @@ progress { width: 100%; }
 
   .notes:not(.solved) .page {
     gap: 0.3rem;
-    max-height: 35dvh;
+    max-height: var(--words-height);
     overflow-y: auto;
     padding: 0.5rem 0.75rem;
     font-size: 0.98rem;

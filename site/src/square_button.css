@@ -5,6 +5,7 @@
   min-height: 0;
   padding: 0;
   border-radius: 0;
+  scroll-margin-bottom: var(--clearance, 0);
   touch-action: manipulation;
 }
 
