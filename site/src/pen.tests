@@ -111,3 +111,11 @@ test "holding a key down marks a square once, and doesn't make it flicker" {
   tab.key_up("x")
   expect showing(tab, 0, "cross") == "F4"
 }
+
+test "holding T switches the tool once" {
+  tab = open_tab("/")
+  tab.key_down("t")
+  tab.key_repeat("t")
+  tab.key_up("t")
+  expect tab.attribute("Boat", "aria-pressed") == "true"
+}
