@@ -119,3 +119,16 @@ test "holding T switches the tool once" {
   tab.key_up("t")
   expect tab.attribute("Boat", "aria-pressed") == "true"
 }
+
+test "only Undo, Redo and the keys that move do more when they're held" {
+  key = each("x", "b", "t", "h")
+  had_hint = each(false, true)
+  tab = open_tab("/")
+  tab.click("Pause")
+  tab.focus(at(0, "F4"))
+  if had_hint { tab.press("h") }
+  tab.key_down(key)
+  pressed = tab.screen()
+  tab.key_repeat(key)
+  expect tab.screen() == pressed
+}
