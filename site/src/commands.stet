@@ -16,13 +16,10 @@ var listener = shortcuts.Listener()
 
 pub fn press_key(event: KeyEvent) {
   shortcut = @listener.press(event, all) else return
+  if event.repeat and shortcut is not :undo | :redo { return }
   pen.lift()
   match shortcut {
-    :hint => if game.advice is none {
-      game.ask_for_hint()
-    } else if not event.repeat {
-      game.take_hint()
-    }
+    :hint => if game.advice is none { game.ask_for_hint() } else { game.take_hint() }
     :switch_tool => game.choose_tool(game.other_tool())
     :undo => game.step_back()
     :redo => game.step_forward()
