@@ -132,3 +132,14 @@ test "only Undo, Redo and the keys that move do more when they're held" {
   tab.key_repeat(key)
   expect tab.screen() == pressed
 }
+
+test "a drag doesn't go on into another night" {
+  tab = open_tab("/?night=haze-2")
+  tab.click("Haze, night 2")
+  tab.click("Haze, night 1, not begun")
+  draw_through(tab, 0, "D2 E2")
+  tab.back()
+  tab.hover(at(0, "D3"))
+  tab.pointer_up()
+  expect showing(tab, 0, "cross") == ""
+}
