@@ -143,3 +143,22 @@ test "a drag doesn't go on into another night" {
   tab.pointer_up()
   expect showing(tab, 0, "cross") == ""
 }
+
+type Interruption = going_back | another_tab | key
+
+test "a drag ends when anything else changes the sheet under it" {
+  set_time_limit(120s)
+  tab = open_tab("/?night=haze-2")
+  tab.click("Haze, night 2")
+  tab.click("Haze, night 1, not begun")
+  draw_through(tab, 0, each("D2", "D2 E2"))
+  match each(Interruption.all) {
+    :going_back => tab.back()
+    :another_tab => open_tab("/?night=haze-1").click(at(4, "B5"))
+    :key => tab.press("b")
+  }
+
+  tab.hover(at(0, "D3"))
+  tab.pointer_up()
+  expect tab.attribute(at(0, "D3"), "data-look") == "fog"
+}
