@@ -1,13 +1,15 @@
 // The pointer and the keyboard, as they move over the squares.
 import ./game
 import ./grid { Area, Square, column_of, nowhere, only, row_of, side }
-import ./sheet { Mark }
+import ./night { Night }
+import ./sheet { Mark, Sheet }
 import ./voyage { Hour }
 
 pub data Spot { hour: Hour, square: Square }
 
-// A drag across one chart. It crosses squares out, or rubs crosses out if it began on one.
-data Stroke { start: Spot, mark: Mark?, has_written: Bool = false }
+// A drag across one chart. It crosses squares out, or rubs crosses out if it began on one. It's
+// over if anything else changes the night or its sheet.
+data Stroke { night: Night, sheet: Sheet, start: Spot, mark: Mark?, has_written: Bool = false }
 
 var stroke: Stroke? = none
 
@@ -25,11 +27,13 @@ pub fn press(spot: Spot, event: PointerEvent) {
   @was_dragged = false
   if event.touch or event.button != 0 or game.tool != :cross { return }
   is_crossed = game.marks.mark_at(spot.hour, spot.square) == :cross
-  @stroke = Stroke { start: spot, mark: if is_crossed { none } else { :cross } }
+  mark: Mark? = if is_crossed { none } else { :cross }
+  @stroke = Stroke { night: game.tonight, sheet: game.marks, start: spot, mark }
 }
 
 pub fn enter(spot: Spot) {
   @pointed = spot
+  if @stroke is some(it) and (it.night != game.tonight or it.sheet != game.marks) { lift() }
   start = @stroke?.start else return
   if spot.hour != start.hour or spot == start { return }
   if not @was_dragged { draw_on(start) }
@@ -54,7 +58,7 @@ fn draw_on(spot: Spot) {
   look = game.survey.look(spot.hour, spot.square)
   if look != (if drawing.mark is none { :cross } else { :fog }) { return }
   game.write(spot.hour, only(spot.square), drawing.mark, joins_last_step: drawing.has_written)
-  @stroke = Stroke { ..drawing, has_written: true }
+  @stroke = Stroke { ..drawing, sheet: game.marks, has_written: true }
 }
 
 pub fn click(spot: Spot, event: PointerEvent) {
