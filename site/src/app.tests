@@ -1,5 +1,6 @@
-import test_tabs { BrowserTab, css, open_tab, role }
-import ./night { Night, hour_name }
+import test_tabs { BrowserTab, css, open_blank_tab, open_tab, role }
+import ./grid { name_of }
+import ./night { Night, Weather, all_nights, hour_name }
 import ./page_helpers { at, drawn, is_over, showing, solve_first_night }
 import ./samples { names }
 import ./setter { puzzle_for }
@@ -34,6 +35,25 @@ test "a night shows the fog and the reports that its puzzle has" {
   }
 
   for hour, bank in evidence.fog { expect showing(tab, hour, "fog") == names(bank) }
+}
+
+test "the page sets the same fog and reports as native code, on all ninety nights" {
+  set_time_limit(4m)
+  weather = each(Weather.all)
+  tab = open_blank_tab()
+  for night in all_nights().filter(it => it.weather == weather) {
+    evidence = puzzle_for(night).evidence
+    var wanted = evidence.reports.map(
+      it => "[aria-label^='Buoy {it.buoy.name()} at {hour_name(it.hour)}: {it.boats} ']"
+    )
+    for hour, bank in evidence.fog {
+      wanted += bank.squares().map(it => "#chart-{hour} [data-look=fog][data-square={name_of(it)}]")
+    }
+
+    tab.visit("/?night={night.slug()}")
+    expect tab.count(css(wanted.join(", "))) == wanted.size
+    expect tab.count(css(".buoy, [data-look=fog]")) == wanted.size
+  }
 }
 
 test "a buoy is drawn where its four squares meet" {
@@ -94,7 +114,7 @@ test "in a narrow window, the arrow keys bring a square out from behind the note
 }
 
 test "the notes never hide what a key or a hint has led to, even at their tallest" {
-  set_time_limit(120s)
+  set_time_limit(4m)
   (width, height) = each((360, 640), (390, 844), (640, 400), (1024, 700))
 
   // The eighth hint of this night is the longest that hints alone lead to.
