@@ -19,6 +19,8 @@ pub type Puzzle {
   claim every other: Voyage {
     if @evidence.allows(other) { has_same_tracks(other, @answer) }
   }
+  // Deduction settles every chart, and the fog parts and closes up again.
+  claim work_out(@evidence).board.is_settled() and splits_and_rejoins(@evidence.fog)
   // Every report is needed.
   claim @rivals.size == @evidence.reports.size
   claim every at, rival in @rivals { breaks_only(rival, @evidence, at) }
@@ -34,11 +36,7 @@ pub fn Puzzle.checked(
   answer: Voyage,
   take rivals: List<Voyage>,
 ) -> Puzzle? {
-  claim if result is some(puzzle) {
-    puzzle.evidence == evidence
-      and work_out(evidence).board.is_settled()
-      and splits_and_rejoins(evidence.fog)
-  }
+  claim if result is some(puzzle) { puzzle.evidence == evidence }
 
   are_all_needed = rivals.size == evidence.reports.size
     and every at, rival in rivals { breaks_only(rival, evidence, at) }
