@@ -77,3 +77,14 @@ test "the game can be played when what's saved is unreadable, or nothing can be 
   tab.click(at(0, "E4"))
   expect showing(tab, 0, "cross") == "E4 F4"
 }
+
+test "marks that couldn't be saved are saved with the next one that can" {
+  tab = open_tab("/")
+  tab.click(at(0, "D4"))
+  tab.set_storage_full(true)
+  tab.click(at(0, "F4"))
+  tab.set_storage_full(false)
+  tab.click(at(0, "E4"))
+  tab.reload()
+  expect showing(tab, 0, "cross") == "D4 E4 F4"
+}
