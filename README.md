@@ -12,14 +12,26 @@ It's written in Stet, whose pages are experimental. It has only been tried in Ch
     stet prove          # proves the claims
     stet release        # writes the site to site/dist
 
+## Questions for the owner
+
+- **Should marks outlast a browser's crash?** One that's killed can lose its last minute of marks,
+  and a night that was solved in it. Stet's `:unsent` storage would keep them, but the logbook would
+  have to move there, and going back to an earlier version would then hide all later progress.
+- **Should a damaged logbook be salvaged?** If any part of it can't be read, all ninety nights show as
+  not begun, and the player isn't told. The next mark or hint starts a new one, and keeps the old text
+  under "boats-inside-the-fog.unread". The page could instead keep the nights that it can read.
+- **Should Start over ask first?** Undo takes it back, but not after a reload or a change of night.
+- **Should a buoy that counted three clear the rest of its chart when it's clicked?** It only marks
+  its own four squares. Clearing the rest would take some of Mist's harder steps for the player.
+
 ## How to play
 
 - **Click** a foggy square to cross it out, or drag a mouse over several. Click again to rub it out.
 - **Right-click** to mark a boat, or choose Boat. A third boat clears the rest of its chart.
 - **Point** at a square to see its reach an hour before and after. Click one that has cleared to
   learn why it did.
-- **Click a buoy** to make the marks that its report forces. Once the night is solved, that shows
-  the other tracks that would have fitted without the report.
+- **Click a buoy** to make the marks that its report forces on its four squares. Once the night is
+  solved, that shows the other tracks that would have fitted without the report.
 - **Hint** explains the next step, or names a wrong mark. **Keys** lists the keyboard's controls.
 - The logbook, at the top, lists the nights. Marks are kept in the browser, and the address names
   the night, so a friend who opens it gets the same puzzle.
@@ -34,6 +46,9 @@ The brief left some things open, and this is how they were settled.
 - A report is needed only if a second set of tracks would fit without it. It isn't enough that the
   page's own solver would get stuck.
 - The last three squares of a chart count as boats, marked or not, when a buoy's report is judged.
+- A warning stays in the notes for as long as it's true, unless a hint is naming the wrong mark.
+- Undo and a hint last until you leave the night, or another tab changes that night's marks.
+- Only a mark or a hint saves the logbook. Which night was last opened is kept apart from it.
 - A night's puzzle never changes, since people have saved marks for it. Tests hold its fog, its
   reports and its answer fixed.
 
@@ -68,10 +83,12 @@ page passes them the right night and draws their answers is only tested, and so 
   buoy makes. That there's always a hint to give is only tested. (deduction.stet, hint.stet)
 - **A buoy's other tracks fit the fog and every report but its own,** and no report is hidden behind
   another from the same buoy. (puzzle.stet, evidence.stet)
-- **A mark or a hint on one night leaves every other night's entry alone.** A solved night stays
-  solved, and neither gains nor loses its star. This stops at the browser's storage: if two tabs
-  save within a few milliseconds, one save can be lost, and a logbook that can't be read is
-  replaced by an empty one. (logbook.stet, night.stet)
+- **A save changes only the squares that you changed,** even if another tab has marked that night
+  unseen. A mark or a hint on one night leaves every other night's entry alone. A night is logged as
+  solved just when a sheet that solves it is saved, and then it stays solved, and neither gains nor
+  loses its star. This stops at the browser's storage: if you mark in two tabs within a few
+  milliseconds, one mark can be lost, and see the first two questions above. (logbook.stet,
+  night.stet)
 
 ### Checked each time a puzzle is set
 
@@ -88,15 +105,18 @@ made.
 
 - That the setter finds a puzzle for each of the ninety nights. A separate, plain count finds just
   one voyage for each, and for six of them it finds more when any report is taken away.
-- That the ninety puzzles don't change. Their digests are taken from native code, and nine nights
-  are compared with what the page shows.
+- That the ninety puzzles don't change. Their digests are taken from native code, and each night's
+  fog and reports are compared with what the page shows.
 - That hints can finish every night, and can do so from a random choice of right marks. Each of those
   hints is proofread from its words alone: its counts, squares and hours have to be true of the
   charts, and its conclusion has to follow from them. (proofreader.tests)
-- The words for warnings and cleared squares, the count of fog that's ruled out, and which night is
-  offered next.
+- What's said of a cleared square, and that a buoy which makes no mark has none to make. Those
+  remarks are proofread too.
+- The words for warnings, that they stay on show, the count of fog that's ruled out, and which night
+  is offered next.
 - Saving, a logbook from the first version, and two tabs that take turns on two nights.
-- All that's drawn, the pointer, touch and keys, Undo, and the layout at three sizes.
+- All that's drawn, the pointer, touch and keys, Undo, the layout at three sizes, and that the notes
+  don't hide the square that you're on.
 
 ## The code
 
