@@ -12,18 +12,6 @@ It's written in Stet, whose pages are experimental. It has only been tried in Ch
     stet prove          # proves the claims
     stet release        # writes the site to site/dist
 
-## Questions for the owner
-
-- **Should marks outlast a browser's crash?** One that's killed can lose its last minute of marks,
-  and a night that was solved in it. Stet's `:unsent` storage would keep them, but the logbook would
-  have to move there, and going back to an earlier version would then hide all later progress.
-- **Should a damaged logbook be salvaged?** If any part of it can't be read, all ninety nights show as
-  not begun, and the player isn't told. The next mark or hint starts a new one, and keeps the old text
-  under "boats-inside-the-fog.unread". The page could instead keep the nights that it can read.
-- **Should Start over ask first?** Undo takes it back, but not after a reload or a change of night.
-- **Should a buoy that counted three clear the rest of its chart when it's clicked?** It only marks
-  its own four squares. Clearing the rest would take some of Mist's harder steps for the player.
-
 ## How to play
 
 - **Click** a foggy square to cross it out, or drag a mouse over several. Click again to rub it out.
@@ -47,10 +35,18 @@ The brief left some things open, and this is how they were settled.
   page's own solver would get stuck.
 - The last three squares of a chart count as boats, marked or not, when a buoy's report is judged.
 - A warning stays in the notes for as long as it's true, unless a hint is naming the wrong mark.
+- A click on a buoy marks only its own four squares, even if it counted all three boats.
+- Start over asks first, unless the fog has lifted. Keeping the marks is the default, and Escape
+  keeps them. Undo takes it back.
 - Undo and a hint last until you leave the night, or another tab changes that night's marks.
 - Only a mark or a hint saves the logbook. Which night was last opened is kept apart from it.
 - A night's puzzle never changes, since people have saved marks for it. Tests hold its fog, its
   reports and its answer fixed.
+
+### Limits
+
+- A browser that's killed may lose its last minute of marks, and a night that was solved in it.
+- If two tabs are marked within a few milliseconds, one of the marks may be lost.
 
 ### Proved
 
@@ -86,8 +82,7 @@ page passes them the right night and draws their answers is only tested, and so 
 - **A save changes only the squares that you changed,** even if another tab has marked that night
   unseen. A mark or a hint on one night leaves every other night's entry alone. A night is logged as
   solved just when a sheet that solves it is saved, and then it stays solved, and neither gains nor
-  loses its star. This stops at the browser's storage: if you mark in two tabs within a few
-  milliseconds, one mark can be lost, and see the first two questions above. (logbook.stet,
+  loses its star. This stops at the browser's storage, which has the limits above. (logbook.stet,
   night.stet)
 
 ### Checked each time a puzzle is set
