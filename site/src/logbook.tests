@@ -1,7 +1,7 @@
 import random
 import test_tabs { BrowserTab, css, open_blank_tab, open_tab }
 import ./grid { name_of }
-import ./page_helpers { at, showing }
+import ./page_helpers { at, notes, showing, solve_first_night, storage_key }
 import ./setter { puzzle_for }
 
 fn solve(edit book: Logbook, night: Night) {
@@ -29,8 +29,6 @@ test "playing a night again doesn't spoil its record" (night: Night) {
   book.note_hint(night)
   expect book.entry(night).outcome() == :solved_alone
 }
-
-const storage_key = "boats-inside-the-fog"
 
 // This is what the page's first version saved.
 const first_version = [
@@ -222,4 +220,45 @@ test "Start over can be taken back after another night is opened in a new tab" w
   expect tab.is_enabled("Undo")
   tab.click("Undo")
   expect showing(tab, 0, "cross") == "F4"
+}
+
+test "a damaged entry costs only its own night, and the page says which" with test_tabs {
+  set_time_limit(120s)
+  tab = open_tab("/")
+  solve_first_night(tab)
+  tab.visit("/?night=haze-2")
+  tab.click(at(0, "D2"))
+  tab.visit("/?night=haze-3")
+  tab.click(at(0, "C4"))
+  whole = tab.stored(:local, storage_key) else panic("nothing was saved")
+  third = whole.find_bytes("haze-3") else panic("Haze 3 wasn't saved")
+  damaged = whole[..third] + whole[third..].replace(`"was_solved":false`, `"was_solved":"yes"`)
+  tab.store(:local, storage_key, damaged)
+  tab.reload()
+  expect showing(tab, 0, "cross") == ""
+  tab.click("Haze, night 3")
+  expect tab.is_visible("Haze, night 1, solved without hints")
+  expect tab.is_visible("Haze, night 3, not begun")
+  tab.click("Haze, night 2, begun")
+  expect showing(tab, 0, "cross") == "D2"
+  expect notes(tab).contains("Haze 3 couldn't be read")
+  expect tab.stored(:local, storage_key) == damaged
+
+  tab.click(at(0, "D3"))
+  expect not notes(tab).contains("couldn't be read")
+  tab.reload()
+  expect showing(tab, 0, "cross") == "D2 D3" and not notes(tab).contains("couldn't be read")
+  tab.click("Haze, night 2")
+  expect tab.is_visible("Haze, night 1, solved without hints")
+  expect tab.stored(:local, "{storage_key}.unread") == damaged
+}
+
+test "the page says so if nothing can be read, but not on a first visit" with test_tabs {
+  tab = open_tab("/")
+  expect not notes(tab).contains("couldn't be read")
+  tab.store(:local, storage_key, `{"entries":`)
+  tab.reload()
+  expect notes(tab).starts_with("The logbook couldn't be read, so no night is begun.")
+  tab.click("Haze, night 1")
+  expect tab.count(css("[data-outcome=unopened]")) == 90
 }

@@ -2,6 +2,8 @@
 import test_tabs { BrowserTab, css }
 import ./grid { everywhere, name_of }
 
+pub const storage_key = "boats-inside-the-fog"
+
 // Names the squares on which something that matches the selector is drawn.
 pub fn drawn(tab: BrowserTab, selector: Str) -> Text {
   everywhere.squares()
