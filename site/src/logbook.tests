@@ -1,7 +1,9 @@
 import random
 import test_tabs { BrowserTab, css, open_blank_tab, open_tab }
+import ./damage { spoiled }
 import ./grid { name_of }
 import ./page_helpers { at, notes, showing, solve_first_night, storage_key }
+import ./samples { some_right_marks }
 import ./setter { puzzle_for }
 
 fn solve(edit book: Logbook, night: Night) {
@@ -261,4 +263,29 @@ test "the page says so if nothing can be read, but not on a first visit" with te
   expect notes(tab).starts_with("The logbook couldn't be read, so no night is begun.")
   tab.click("Haze, night 1")
   expect tab.count(css("[data-outcome=unopened]")) == 90
+}
+
+test "whatever spoils one entry, the other nights show and are saved as they were" with test_tabs {
+  set_time_limit(120s)
+  seed = u32(each(0..12))
+  var rng = random.new(seed), entries = List<(Night, Entry)>()
+  for night in rng.sample(all_nights()[1..], 4) {
+    marks = some_right_marks(puzzle_for(night), seed)
+    entries.push((night, Entry { marks, was_solved: rng.chance(0.7), had_hint: rng.chance(0.3) }))
+  }
+
+  victim = entries[rng.below(entries.size)].0
+  others = entries.filter(it => it.0 != victim)
+  tab = open_tab("/")
+
+  // The page may meet the damage as it opens, hear of it later, or not know until it saves.
+  tab.store(:local, storage_key, spoiled(entries, victim, seed), is_heard: seed % 3 == 1)
+  if seed % 3 == 0 { tab.reload() }
+  tab.click(if seed % 2 == 0 { "Hint" } else { at(0, "F4") })
+  tab.click("Haze, night 1")
+  saved = json.decode<Logbook>(tab.stored(:local, storage_key) else panic("nothing was saved"))
+  for (night, entry) in others {
+    expect tab.is_visible("{night.title()}, {entry.outcome().description}")
+    expect saved.entry(night) == entry
+  }
 }
