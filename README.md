@@ -40,6 +40,9 @@ The brief left some things open, and this is how they were settled.
   keeps them. Undo takes it back.
 - Undo and a hint last until you leave the night, or another tab changes that night's marks.
 - Only a mark or a hint saves the logbook. Which night was last opened is kept apart from it.
+- A damaged logbook keeps every night that can be read, with its marks and its star, even if the
+  text is no longer JSON. A night that can't be read is not begun. The notes say what was lost until
+  the next save, which keeps the old text under "boats-inside-the-fog.unread".
 - A night's puzzle never changes, since people have saved marks for it. Tests hold its fog, its
   reports and its answer fixed.
 
@@ -47,6 +50,9 @@ The brief left some things open, and this is how they were settled.
 
 - A browser that's killed may lose its last minute of marks, and a night that was solved in it.
 - If two tabs are marked within a few milliseconds, one of the marks may be lost.
+- Damage that leaves a readable logbook, such as a changed digit, isn't noticed. If it turns one
+  night's name into another's, nothing says which entry is that night's, and the one that got further
+  is kept.
 
 ### Proved
 
@@ -110,6 +116,7 @@ made.
 - The words for warnings, that they stay on show, the count of fog that's ruled out, and which night
   is offered next.
 - Saving, a logbook from the first version, and two tabs that take turns on two nights.
+- That damage to one night's entry costs no other night anything, then or at the next save.
 - All that's drawn, the pointer, touch and keys, Undo, the layout at three sizes, and that the notes
   don't hide the square that you're on.
 
@@ -122,7 +129,7 @@ It's all in site/src, with each file's tests and styles beside it.
 | The rules | grid, voyage, tracks, carry, evidence, board |
 | Deduction | deduction, solver, hint, trouble, passage, ending |
 | Setting a puzzle | night, fog, rival, setter, puzzle |
-| The player's marks | sheet, logbook |
+| The player's marks | sheet, logbook, salvage |
 | Words | wording, explanation |
 | State and input | game, pen, commands |
 | Views | app, chart, square_button, scenery, symbols, smugglers, lookout, notes, verdict, toolbar, guide, night_picker, skyline |

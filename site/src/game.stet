@@ -7,14 +7,23 @@ import ./grid { Area, Square, nowhere, only }
 import ./hint { Hint, forced_by, hint_for }
 import ./logbook { Logbook }
 import ./night { Night, first_night }
+import ./salvage { Salvage, read_whole }
 import ./setter
 import ./sheet { Mark, Sheet, Survey }
 import ./trouble { troubles }
 import ./voyage { Hour }
 import ./wording
 
-live saved = storage.slot("boats-inside-the-fog", Logbook())
+const logbook_key = "boats-inside-the-fog"
+
+// While the saved text is damaged, what can be salvaged from it stands in for the logbook. At the
+// next save, the slot keeps that text aside.
+live saved_text = storage.slot<Text>(logbook_key, "", from_text: as_written)
+pub live salvaged = Salvage.of(try @saved_text.found)
+live saved = storage.slot(logbook_key, @salvaged?.book else Logbook(), from_text: read_whole)
 pub live book = @saved.value
+
+fn as_written(text: Str) -> Text? { text }
 
 // This is saved by every tab that opens, so in the logbook it could undo another tab's mark.
 live bookmark = storage.slot("boats-inside-the-fog-bookmark", "")
@@ -130,7 +139,7 @@ fn follow_report(report: Report) {
 pub fn ask_for_hint() {
   @aside = :hint
   opened = @tonight
-  @saved.change(it => it.note_hint(opened))
+  save(it => it.note_hint(opened))
 }
 
 pub fn take_hint() {
@@ -168,7 +177,12 @@ pub fn step_forward() {
 
 fn replace_marks(next: Sheet) {
   (opened, its_puzzle, seen) = (@tonight, @puzzle, @marks)
-  @saved.change(it => it.save_marks(opened, its_puzzle, seen, next))
+  save(it => it.save_marks(opened, its_puzzle, seen, next))
   @own_marks = next
   @aside = none
+}
+
+fn save(change: pure fn(edit Logbook)) {
+  @saved_text.read_again()  // The text may have been damaged without this tab hearing of it.
+  @saved.change(change)
 }

@@ -44,6 +44,10 @@ pub fn Logbook.new() -> Logbook {
   Logbook {}
 }
 
+pub fn Logbook.of(take entries: Map<Text, Entry>) -> Logbook { Logbook { entries } }
+
+pub fn Logbook.is_empty(self) -> Bool { @entries.is_empty() }
+
 pub fn Logbook.entry(self, night: Night) -> Entry { @entries.get(night.slug()) else Entry {} }
 
 // Saves the change that a tab made to the sheet that it had `seen`. A night stays solved even if

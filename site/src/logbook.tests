@@ -289,3 +289,21 @@ test "whatever spoils one entry, the other nights show and are saved as they wer
     expect saved.entry(night) == entry
   }
 }
+
+test "each tab tells of damage until a save succeeds, and that keeps the old text" with test_tabs {
+  damaged = first_version.replace(`"had_hint":true`, `"had_hint":tru`)
+  (tab, other) = (open_tab("/?night=haze-2"), open_tab("/?night=haze-1"))
+  tab.store(:local, storage_key, damaged)
+  other.reload()
+  tab.set_storage_full(true)
+  tab.click(at(0, "D2"))
+  expect showing(tab, 0, "cross") == "D2" and tab.stored(:local, storage_key) == damaged
+  expect [tab, other].all(it => notes(it).contains("Mist 1 couldn't be read"))
+
+  tab.set_storage_full(false)
+  tab.click("Hint")
+  expect [tab, other].all(it => not notes(it).contains("couldn't be read"))
+  expect tab.stored(:local, "{storage_key}.unread") == damaged
+  tab.reload()
+  expect showing(tab, 0, "cross") == "D2" and other.is_visible("The fog lifts")
+}

@@ -23,7 +23,7 @@
   color: var(--paper);
 }
 
-.page h2.alarm { color: #ff958b; }
+.page :is(h2, p).alarm { color: #ff958b; }
 .page :global(p) { margin: 0; }
 .page :global(strong) { color: var(--lamp); }
 .page :global(:is(button, .button)) { font: 600 0.9rem var(--font-sans); }

@@ -5,7 +5,7 @@ import ./hint { Hint }
 import ./skyline { Skyline }
 import ./toolbar { Toolbar }
 import ./verdict { Alibi, Verdict }
-import ./wording { place, trouble_text }
+import ./wording { place, trouble_text, what_was_lost }
 
 pub view Notes() {
   (cleared, empty) = game.survey.progress()
@@ -13,7 +13,10 @@ pub view Notes() {
   <section class="notes" class.solved={game.is_solved} aria-label="The clerk's notes">
     <Toolbar/>
     <div class="pad">
-      <div class="page" id="notes" role="status" tabindex="-1"><Entry/></div>
+      <div class="page" id="notes" role="status" tabindex="-1">
+        if game.salvaged is some(salvaged) { <p class="alarm">{what_was_lost(salvaged)}</p> }
+        <Entry/>
+      </div>
       <div class="town"><Skyline mist={max(1.0 - F64(cleared) / F64(empty), 0.0)}/></div>
     </div>
   </section>

@@ -1,7 +1,8 @@
-// The sentences that explain a chart to the player.
+// The sentences that explain a chart or the logbook to the player.
 import ./evidence { Report }
 import ./grid { Square, name_of }
 import ./night { hour_name }
+import ./salvage { Salvage }
 import ./sheet { Look }
 import ./trouble { Trouble }
 import ./voyage { Hour, boat_count }
@@ -66,5 +67,16 @@ pub fn trouble_text(trouble: Trouble) -> Text {
     :hemmed_buoy(report) =>
       "{reported(report)}, but too many of the last three squares are beside it."
     :no_passage(hour) => "The boats can't get from {hour_name(hour)} to {hour_name(hour + 1)} without sharing a square."
+  }
+}
+
+pub fn what_was_lost(salvaged: Salvage) -> Text {
+  nights = listed(salvaged.lost.map(it => "{it.weather.label} {it.number}"))
+  match (salvaged.book.is_empty(), salvaged.lost.size) {
+    (true, 0) => "The logbook couldn't be read, so no night is begun."
+    (true, _) => "The logbook couldn't be read, so no night is begun. It had {nights} in it."
+    (false, 0) => "Part of the logbook couldn't be read. Any night in that part is not begun."
+    (false, 1) => "The logbook was damaged. {nights} couldn't be read, so it's not begun."
+    (false, _) => "The logbook was damaged. {nights} couldn't be read, so they're not begun."
   }
 }

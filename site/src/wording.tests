@@ -1,4 +1,5 @@
 import random
+import ./damage { bound }
 import ./grid { everywhere, only }
 import ./hint { forced_by }
 import ./night { Night }
@@ -83,4 +84,23 @@ test "a buoy that says that it forces nothing is right" (night: Night, seed: u32
       proofread_shrug(forces_nothing(clicked), puzzle, survey)
     }
   }
+}
+
+test "what's said of a damaged logbook names every night that's known to be lost" {
+  (entries, said) = each(
+    (`"haze-3":7`, "The logbook couldn't be read, so no night is begun. It had Haze 3 in it."),
+    (
+      `"haze-1":{},"hzae-3":7`,
+      "Part of the logbook couldn't be read. Any night in that part is not begun.",
+    ),
+    (
+      `"haze-1":{},"haze-3":7`,
+      "The logbook was damaged. Haze 3 couldn't be read, so it's not begun.",
+    ),
+    (
+      `"murk-30":7,"haze-1":{},"haze-3":7`,
+      "The logbook was damaged. Haze 3 and Murk 30 couldn't be read, so they're not begun.",
+    ),
+  )
+  expect Salvage.of(bound([entries])).map(it => what_was_lost(it)) == said
 }

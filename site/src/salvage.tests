@@ -1,0 +1,103 @@
+import ./damage { blots, bound, spoiled, written }
+import ./samples { some_right_marks }
+import ./setter { puzzle_for }
+
+// The first night has a star, the second was solved with hints, and the third is only begun.
+fn three_nights() -> List<(Night, Entry)> {
+  all_nights()[..3].map(
+    night => (
+      night,
+      Entry {
+        marks: some_right_marks(puzzle_for(night), 1),
+        was_solved: night.number < 3,
+        had_hint: night.number == 2,
+      },
+    )
+  )
+}
+
+fn texts_of(entries: [(Night, Entry)]) -> List<Text> { entries.map(it => written(it.0, it.1)) }
+
+fn salvaged(text: Str) -> Salvage { Salvage.of(text) else panic("it isn't damaged") }
+
+fn opened(text: Str) -> Logbook { read_whole(text) else salvaged(text).book }
+
+test "a logbook that can be read is left as it is" (entries: Map<Night, Entry>) {
+  text = bound(entries.map((night, entry) => written(night, entry)))
+  expect Salvage.of(text) is none
+  expect json.encode(opened(text)) == text
+}
+
+test "damage to one entry costs no other" (entries: Map<Night, Entry>, seed: u32) {
+  set_time_limit(120s)
+  if entries.is_empty() { return }
+  victim = entries.keys()[Int(seed) % entries.size]
+  book = opened(spoiled(entries.map((night, entry) => (night, entry)), victim, seed))
+  for night, entry in entries { expect night == victim or book.entry(night) == entry }
+}
+
+test "nor does any blot, before or over any letter of an entry" {
+  set_time_limit(120s)
+  (entries, victim, width) = (three_nights(), each(0..3), each(0, 1))
+  var texts = texts_of(entries)
+  whole = copy texts[victim]
+  for at in 0..whole.size {
+    for blot in blots {
+      texts[victim] = whole[..at] + blot + whole[at + width..]
+      book = opened(bound(texts))
+      for which, (night, entry) in entries { expect which == victim or book.entry(night) == entry }
+    }
+  }
+}
+
+test "a stray brace leaves an entry as it was, or else it's named as lost" {
+  set_time_limit(120s)
+  (night, entry) = three_nights()[1]
+  whole = written(night, entry)
+  for at in `"haze-2"`.size..whole.size {
+    var texts = [`{`, `}`].map(brace => whole[..at] + brace + whole[at..])
+    if whole[at] is '{' | '}' { texts.push(whole[..at] + whole[at + 1..]) }
+    for text in texts {
+      found = Salvage.of(bound([text])) else continue
+      expect found.book.entry(night) == if found.lost == [night] { Entry {} } else { entry }
+    }
+  }
+}
+
+test "a text that's cut short keeps the entries before the cut" {
+  set_time_limit(120s)
+  entries = three_nights()
+  whole = bound(texts_of(entries))
+  for size in 0..whole.size {
+    found = salvaged(whole[..size])
+    for (night, entry) in entries {
+      is_whole = whole[..size].contains(written(night, entry))
+      expect found.book.entry(night) == if is_whole { entry } else { Entry {} }
+      expect found.lost.has(night) == (not is_whole and whole[..size].contains("{night.slug()}\""))
+    }
+  }
+}
+
+test "an entry that was written by hand is read as it would be in a whole logbook" {
+  found = salvaged(`{"entries": {"haze-1" : { "was_solved": true }, "murk-30": null}}`)
+  expect found.book.entry(all_nights()[0]).outcome() == :solved_alone
+  expect found.lost == [all_nights()[89]]
+}
+
+test "damage outside the entries loses none of them" {
+  whole = bound(texts_of(three_nights()))
+  (word, blot) = each(("entries", "entrees"), (`"last_opened":""`, `"last_opened":7`))
+  expect Salvage.of(whole.replace(word, blot)) == Salvage { book: opened(whole), lost: [] }
+}
+
+test "a name that's spoiled into another night's doesn't take its star" {
+  entries = three_nights()
+  texts = each(texts_of(entries), texts_of(entries).reversed())
+  expect opened(bound(texts).replace("haze-3", "haze-1")).entry(entries[0].0) == entries[0].1
+}
+
+test "the night that an older logbook had last opened isn't taken for a lost entry" {
+  text = `{"entries":{},"last_opened":"haze-2"}`
+  expect Salvage.of(text) is none
+  expect salvaged(text[..text.size - 1]).lost.is_empty()
+}
