@@ -162,3 +162,17 @@ test "a drag ends when anything else changes the sheet under it" {
   tab.pointer_up()
   expect tab.attribute(at(0, "D3"), "data-look") == "fog"
 }
+
+test "a flick crosses out the squares that it jumps, as one step, and spares a boat" {
+  tab = open_tab("/")
+  draw_through(tab, 5, "A4 D4")
+  tab.pointer_up()
+  expect showing(tab, 5, "cross") == "A4 B4 C4 D4"
+  tab.click("Undo")
+  expect showing(tab, 5, "cross") == "" and tab.is_disabled("Undo")
+
+  tab.right_click(at(5, "C4"))
+  draw_through(tab, 5, "A4 D4")
+  tab.pointer_up()
+  expect showing(tab, 5, "cross") == "A4 B4 D4" and showing(tab, 5, "boat") == "C4"
+}
