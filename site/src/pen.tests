@@ -1,3 +1,4 @@
+import random
 import test_tabs { BrowserTab, css, open_blank_tab, open_tab }
 import ./page_helpers { at, drawn, showing }
 
@@ -175,4 +176,45 @@ test "a flick crosses out the squares that it jumps, as one step, and spares a b
   draw_through(tab, 5, "A4 D4")
   tab.pointer_up()
   expect showing(tab, 5, "cross") == "A4 B4 D4" and showing(tab, 5, "boat") == "C4"
+}
+
+// Drags along a straight line on the last chart, in equal moves. Its ends are measured in squares.
+fn drag_line(tab: BrowserTab, from: (F64, F64), to: (F64, F64), moves: Int) {
+  chart = css("#chart-5 .squares")
+  unit = tab.bounding_box(chart).width / 6.0
+  for move in 0..=moves {
+    share = F64(move) / F64(moves)
+    (x, y) = (from.0 + (to.0 - from.0) * share, from.1 + (to.1 - from.1) * share)
+    tab.point_at(chart, x * unit, y * unit)
+    if move == 0 { tab.pointer_down() }
+  }
+
+  tab.pointer_up()
+}
+
+test "a straight drag makes the same marks at any speed, wherever it ends" {
+  set_time_limit(4m)
+  var rng = random.new(each(1, 2, 3, 4))
+  tab = open_tab("/?night=murk-7")
+
+  // Each line begins in B2 or C5, and runs through the fog. The longer ones leave the chart, and
+  // some leave the window.
+  for length in [1.0, 2.0, 6.0] {
+    (x, y) = if rng.chance(0.5) { (1.3, 1.3) } else { (2.3, 4.3) }
+    from = (x + rng.float() * 0.4, y + rng.float() * 0.4)
+    via = (2.0 + rng.float() * 2.0, 2.2 + rng.float() * 0.6)
+    to = (from.0 + (via.0 - from.0) * length, from.1 + (via.1 - from.1) * length)
+    drag_line(tab, from, to, 20)
+    slowly = showing(tab, 5, "cross")
+    expect slowly.words().list().size >= 2
+
+    // The same line now begins on a cross, so it rubs out.
+    drag_line(tab, from, to, 1)
+    expect tab.count(css("[data-look=cross]")) == 0
+    drag_line(tab, from, to, 1)
+    expect showing(tab, 5, "cross") == slowly
+    expect tab.count(css(".chart:not(#chart-5) [data-look=cross]")) == 0
+    tab.click("Undo")
+    expect tab.count(css("[data-look=cross]")) == 0
+  }
 }
