@@ -35,6 +35,9 @@ The brief left some things open, and this is how they were settled.
   page's own solver would get stuck.
 - The last three squares of a chart count as boats, marked or not, when a buoy's report is judged.
 - A warning stays in the notes for as long as it's true, unless a hint is naming the wrong mark.
+- A drag takes every square on the straight line from one position of the pointer to the next, but
+  not one whose corner it only grazes. It keeps to the chart where it began, leaves boats alone, and is
+  one step for Undo. One that begins on a cross rubs out.
 - A click on a buoy marks only its own four squares, even if it counted all three boats.
 - Start over asks first, unless the fog has lifted. Keeping the marks is the default, and Escape
   keeps them. Undo takes it back.
@@ -117,6 +120,7 @@ made.
   is offered next.
 - Saving, a logbook from the first version, and two tabs that take turns on two nights.
 - That damage to one night's entry costs no other night anything, then or at the next save.
+- That a drag makes the same marks along a straight path, however fast it goes.
 - All that's drawn, the pointer, touch and keys, Undo, the layout at three sizes, and that the notes
   don't hide the square that you're on.
 
@@ -131,7 +135,7 @@ It's all in site/src, with each file's tests and styles beside it.
 | Setting a puzzle | night, fog, rival, setter, puzzle |
 | The player's marks | sheet, logbook, salvage |
 | Words | wording, explanation |
-| State and input | game, pen, commands |
+| State and input | game, pen, line, commands |
 | Views | app, chart, square_button, scenery, symbols, smugglers, lookout, notes, verdict, toolbar, guide, night_picker, skyline |
 
 It uses Stet's look, icons, dialog, shortcuts and undo. It leaves out these parts:

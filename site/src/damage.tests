@@ -10,9 +10,7 @@ pub const blots: List<Text> = ["", `"`, `{`, `}`, `}}`, `[`, `]`, `,`, `:`, `\`,
 // Writes an entry under its night's name, as the page saves it.
 pub fn written(night: Night, entry: Entry) -> Text { "\"{night.slug()}\":{json.encode(entry)}" }
 
-pub fn bound(entries: [Text]) -> Text {
-  `{"entries":{` + entries.join(",") + `},"last_opened":""}`
-}
+pub fn bound(entries: [Text]) -> Text { `{"entries":{` + entries.join(",") + `},"last_opened":""}` }
 
 // Returns a logbook's text, with a blot over a random stretch of one night's entry.
 pub fn spoiled(entries: [(Night, Entry)], victim: Night, seed: u32) -> Text {

@@ -1,15 +1,28 @@
 // The pointer and the keyboard, as they move over the squares.
+import browser
+import page
 import ./game
-import ./grid { Area, Square, column_of, nowhere, only, row_of, side }
+import ./grid { Area, Square, area_of, column_of, nowhere, only, row_of, side }
+import ./line { Point, squares_along }
 import ./night { Night }
-import ./sheet { Mark, Sheet }
+import ./sheet { Look, Mark, Sheet }
 import ./voyage { Hour }
 
 pub data Spot { hour: Hour, square: Square }
 
 // A drag across one chart. It crosses squares out, or rubs crosses out if it began on one. It's
 // over if anything else changes the night or its sheet.
-data Stroke { night: Night, sheet: Sheet, start: Spot, mark: Mark?, has_written: Bool = false }
+data Stroke {
+  night: Night,
+  sheet: Sheet,
+  start: Spot,
+  pointer: Point,
+  // The browser can give a square a press that's up to a pixel outside it. The whole drag is moved
+  // by this much, so that it begins inside that square.
+  nudge: Point,
+  mark: Mark?,
+  has_written: Bool = false,
+}
 
 var stroke: Stroke? = none
 
@@ -28,22 +41,33 @@ pub fn press(spot: Spot, event: PointerEvent) {
   if event.touch or event.button != 0 or game.tool != :cross { return }
   is_crossed = game.marks.mark_at(spot.hour, spot.square) == :cross
   mark: Mark? = if is_crossed { none } else { :cross }
-  @stroke = Stroke { night: game.tonight, sheet: game.marks, start: spot, mark }
+  (x, y) = (event.x / event.width, event.y / event.height)
+  nudge = Point { x: x.clamp(0.001, 0.999) - x, y: y.clamp(0.001, 0.999) - y }
+  pointer = Point {
+    x: F64(column_of(spot.square)) + x + nudge.x,
+    y: F64(row_of(spot.square)) + y + nudge.y,
+  }
+
+  @stroke = Stroke { night: game.tonight, sheet: game.marks, start: spot, pointer, nudge, mark }
 }
 
-pub fn enter(spot: Spot) {
+pub fn enter(spot: Spot, event: PointerEvent) {
   @pointed = spot
-  if @stroke is some(it) and (it.night != game.tonight or it.sheet != game.marks) { lift() }
-  start = @stroke?.start else return
-  if spot.hour != start.hour or spot == start { return }
-  if not @was_dragged { draw_on(start) }
-  @was_dragged = true
-  draw_on(spot)
+
+  // The page may have scrolled under a pointer that hasn't moved.
+  drag_to(event.client_x, event.client_y)
 }
 
 pub fn leave() { @pointed = none }
 
 pub fn lift() { @stroke = none }
+
+// The pointer can be dragged anywhere, even outside the window.
+task follow_pointer {
+  run while @stroke is not none
+
+  browser.window.on_pointermove(event => drag_to(event.client_x, event.client_y))
+}
 
 // The button can be let go anywhere, even outside the window.
 task watch_for_release {
@@ -53,11 +77,32 @@ task watch_for_release {
   }
 }
 
-fn draw_on(spot: Spot) {
+// A quick pointer jumps, so this draws along the whole line from where it last was.
+fn drag_to(window_x: F64, window_y: F64) {
   drawing = @stroke else return
-  look = game.survey.look(spot.hour, spot.square)
-  if look != (if drawing.mark is none { :cross } else { :fog }) { return }
-  game.write(spot.hour, only(spot.square), drawing.mark, joins_last_step: drawing.has_written)
+  if drawing.night != game.tonight or drawing.sheet != game.marks { return lift() }
+  start = drawing.start
+  chart = page.rect("#chart-{start.hour} .squares") else panic("every hour has a chart")
+  pointer = Point {
+    x: (window_x - chart.x) / chart.width * F64(side) + drawing.nudge.x,
+    y: (window_y - chart.y) / chart.height * F64(side) + drawing.nudge.y,
+  }
+
+  passed = squares_along(drawing.pointer, pointer).plus(only(start.square))
+  @stroke = Stroke { ..drawing, pointer }
+
+  // Until it reaches a second square, it may still be a click.
+  if passed.size() == 1 { return }
+  @was_dragged = true
+  draw_on(start.hour, passed)
+}
+
+fn draw_on(hour: Hour, passed: Area) {
+  drawing = @stroke else return
+  wanted: Look = if drawing.mark is none { :cross } else { :fog }
+  squares = area_of(passed.squares().filter(square => game.survey.look(hour, square) == wanted))
+  if squares.is_empty() { return }
+  game.write(hour, squares, drawing.mark, joins_last_step: drawing.has_written)
   @stroke = Stroke { ..drawing, sheet: game.marks, has_written: true }
 }
 

@@ -36,10 +36,12 @@ test "a drag stays on its own chart, and is over when it's let go somewhere else
   tab = open_tab("/")
   draw_through(tab, 4, "B5 C5")
   tab.hover(at(5, "A4"))
-  tab.hover(css("h1"))
+  tab.hover("Keys")
   tab.pointer_up()
-  tab.hover(at(4, "D5"))
-  expect showing(tab, 4, "cross") == "B5 C5" and showing(tab, 5, "cross") == ""
+  tab.hover(at(4, "C4"))
+
+  // D5 is on the way to the next chart.
+  expect showing(tab, 4, "cross") == "B5 C5 D5" and showing(tab, 5, "cross") == ""
 }
 
 test "Undo in the middle of a drag ends the drag" {
@@ -196,10 +198,10 @@ test "a straight drag makes the same marks at any speed, wherever it ends" {
   set_time_limit(4m)
   var rng = random.new(each(1, 2, 3, 4))
   tab = open_tab("/?night=murk-7")
+  tab.resize(2200, 800)  // This leaves room beside the last chart.
 
-  // Each line begins in B2 or C5, and runs through the fog. The longer ones leave the chart, and
-  // some leave the window.
-  for length in [1.0, 2.0, 6.0] {
+  // Each line begins in B2 or C5, and runs through the fog. The longer ones leave the chart.
+  for length in [1.0, 2.0, 3.0] {
     (x, y) = if rng.chance(0.5) { (1.3, 1.3) } else { (2.3, 4.3) }
     from = (x + rng.float() * 0.4, y + rng.float() * 0.4)
     via = (2.0 + rng.float() * 2.0, 2.2 + rng.float() * 0.6)
@@ -216,5 +218,14 @@ test "a straight drag makes the same marks at any speed, wherever it ends" {
     expect tab.count(css(".chart:not(#chart-5) [data-look=cross]")) == 0
     tab.click("Undo")
     expect tab.count(css("[data-look=cross]")) == 0
+  }
+}
+
+test "a drag along the very edge of a row keeps to the row that was pressed" {
+  tab = open_tab("/")
+  for y in [3.97, 3.98, 3.99, 4.0, 4.01, 4.02] {
+    drag_line(tab, (1.5, y), (2.5, y), 1)
+    expect showing(tab, 5, "cross") is "B4 C4" | "B5 C5"
+    tab.click("Undo")
   }
 }

@@ -22,7 +22,7 @@ pub view SquareButton(spot: Spot, is_target: Bool, is_ground: Bool, is_in_reach:
     on.click={pen.click(spot, event)}
     on.contextmenu.prevent={game.toggle(spot.hour, spot.square, game.other_tool())}
     on.pointerdown={pen.press(spot, event)}
-    on.pointerenter={pen.enter(spot)}
+    on.pointerenter={pen.enter(spot, event)}
     on.pointerleave={pen.leave()}
     on.focus={pen.focus(spot)}
     on.blur={pen.leave()}
