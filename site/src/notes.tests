@@ -80,3 +80,13 @@ test "whatever is clicked, a chart that's outlined in red has its warning in the
 
   expect warnings > 0
 }
+
+test "a hint says which of a buoy's boats are marked already" {
+  set_time_limit(120s)
+  tab = open_tab("/?night=murk-7")
+  for _ in 0..31 { tab.press("h") }
+  expect notes(tab).starts_with(
+    "At 1 am the buoy at D2–E3 counted two boats, and one is marked already, so the other must be on D2 or E2."
+  )
+  expect notes(tab).ends_with("So cross out C1, C2 and D5 at 1 am.")
+}
