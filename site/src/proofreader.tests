@@ -114,9 +114,9 @@ fn Reader.read(edit self, sentence: Str) {
   } else if blanks(sentence, "Only three squares are left at _, and there were three boats.")
       is some([hour]) {
     expect hour_named(hour) == @hour and @left[@hour].size == 3
-  } else if blanks(sentence, "_ beside the buoy at _, which has only _ left to find.")
-      is some([which, buoy, count]) {
-    @read_comparison(which, buoy, number(count))
+  } else if blanks(sentence, "_ beside the buoy at _, which has only _ left to find_.")
+      is some([which, buoy, count, why]) {
+    @read_comparison(which, buoy, number(count), why)
   } else if blanks(sentence, "_ accounts for all three_") is some([opening, caveat]) {
     @read_sum(opening, caveat)
   } else {
@@ -132,11 +132,23 @@ fn Reader.read_report(edit self, hour: Int, around: Names, boats: Int, rest: Str
   found = common(room, @marked[@hour])
   most = if is_now { boats } else { 3 }
 
+  if blanks(rest, ", and _ marked already_, _.") is some([marked, whereabouts, ending]) {
+    expect how_many_marked(marked) == found.size
+    expect whereabouts == if is_now { "" } else { " within reach {@seen_from(hour)}" }
+    others = Premise { squares: without(room, found), least: boats - found.size, most: most - found.size }
+    read_the_others(ending, others, is_now)
+    @premises.push(others)
+    return
+  }
+
+  // The reader takes no boat off a count unless the sentence says that it's marked.
+  expect found.is_empty() or rest.contains("you've marked")
+
   if blanks(rest, ", so _there must be _.") is some([when, need]) {
     expect when == if is_now { "" } else { "{@seen_from(hour)} " }
     expect need.starts_with("at least ") == not is_now
     (count, squares) = read_need(need.strip_prefix("at least ") else need)
-    expect squares == without(room, found) and count == boats - found.size
+    expect squares == room and count == boats
     @premises.push(Premise { squares, least: count, most: if is_now { count } else { 3 } })
     return
   }
@@ -156,6 +168,21 @@ fn Reader.read_report(edit self, hour: Int, around: Names, boats: Int, rest: Str
   @premises.push(Premise { squares: room, least: boats, most })
 }
 
+// Reads what a sentence says of the boats that a buoy counted, besides those that are marked.
+fn read_the_others(words: Str, others: Premise, is_now: Bool) {
+  them = ["the other", "the other two"][others.least - 1]
+  if words == "which leaves only just enough fog for {them}" {
+    expect others.squares.size == others.least
+    return
+  }
+
+  count = ["one", "two"][others.least - 1]
+  opening = if is_now { "so {them} must be" } else { "so there must then be at least {count} more" }
+  (preposition, conjunction) = if others.least == 1 { ("on", "or") } else { ("among", "and") }
+  squares = words.strip_prefix("{opening} {preposition} ") else unreadable(words)
+  expect list(squares, conjunction) == others.squares
+}
+
 // Reads "one boat on A1 or B1", or "two boats among A1, B1 and C1".
 fn read_need(words: Str) -> (Int, Names) {
   if blanks(words, "one boat on _") is some([squares]) { return (1, list(squares, "or")) }
@@ -171,7 +198,7 @@ fn Reader.boat_went_to(edit self, square: Str, hour: Int, when: Str) -> Names {
   squares
 }
 
-fn Reader.read_comparison(edit self, which: Str, buoy: Str, to_find: Int) {
+fn Reader.read_comparison(edit self, which: Str, buoy: Str, to_find: Int, why: Str) {
   [those] = @premises[..] else panic("\"those squares\" could mean more than one list")
   outside = without(those.squares, beside(buoy))
   if blanks(which, "All of those squares but _ are") is some([squares]) {
@@ -182,6 +209,13 @@ fn Reader.read_comparison(edit self, which: Str, buoy: Str, to_find: Int) {
 
   unmarked = without(beside(buoy), @marked[@hour])
   expect to_find == @counted_by(buoy, @hour) - (4 - unmarked.size)
+  if blanks(why, ", since it counted _ and _ marked already") is some([count, marked]) {
+    expect number("{count} boats") == @counted_by(buoy, @hour)
+    expect how_many_marked(marked) == 4 - unmarked.size
+  } else {
+    expect why == "" and to_find == @counted_by(buoy, @hour)
+  }
+
   expect to_find == those.least - outside.size
   @premises.push(Premise { squares: unmarked, least: to_find, most: to_find })
 }
@@ -278,6 +312,10 @@ fn hour_named(words: Str) -> Int {
 
 fn number(words: Str) -> Int {
   ["no boats", "one boat", "two boats", "three boats"].find(words) else unreadable(words)
+}
+
+fn how_many_marked(words: Str) -> Int {
+  1 + (["one is", "two are"].find(words) else unreadable(words))
 }
 
 // Returns the words that stand for each _ of the pattern, if the text fits it.
