@@ -34,6 +34,8 @@ The brief left some things open, and this is how they were settled.
 - A report is needed only if a second set of tracks would fit without it. It isn't enough that the
   page's own solver would get stuck.
 - The last three squares of a chart count as boats, marked or not, when a buoy's report is judged.
+- Wherever a hint goes from a buoy's count to a smaller number, that sentence says that the rest are
+  marked already.
 - A warning stays in the notes for as long as it's true, unless a hint is naming the wrong mark.
 - A drag takes every square on the straight line from one position of the pointer to the next, but
   not one whose corner it only grazes. It keeps to the chart where it began, leaves boats alone, and is

@@ -67,3 +67,18 @@ test "three clues, of which the first and the last share a square" {
     "So cross out C1 at 1 am.",
   ]
 }
+
+test "each sentence that lowers a buoy's count says how many are marked" {
+  var board = start
+  board.certain[2] = area("C1")
+  (east, middle, west) = (report(2, "C1", 2), report(2, "B1", 3), report(2, "A1", 3))
+  (earlier, pair, south) = (report(1, "C1", 2), report(2, "B1", 2), report(2, "E5", 1))
+  expect told(board, [east], :fill(:report(east)))[0]
+    == "At 1 am the buoy at C1–D2 counted two boats, and one is marked already, which leaves only just enough fog for the other."
+  expect told(board, [middle], :clear(:whole_chart, [:report(middle)]))[0]
+    == "At 1 am the buoy at B1–C2 counted three boats, and one is marked already, so the other two must be among B1, B2 and C2."
+  expect told(board, [earlier, south], :clear(:whole_chart, [:report(earlier), :report(south)]))[0]
+    == "At midnight the buoy at C1–D2 counted two boats, and one is marked already within reach an hour later, so there must then be at least one more on B1, B2 or C2."
+  expect told(board, [west, pair], :clear(:report(pair), [:report(west)]))[1]
+    == "All of those squares but A1 and A2 are beside the buoy at B1–C2, which has only one boat left to find, since it counted two and one is marked already."
+}

@@ -35,13 +35,17 @@ pub fn listed(words: [Text], conjunction: Str = "and") -> Text {
   }
 }
 
-pub fn boats(count: Int) -> Text {
+pub fn number(count: Int) -> Str {
   match count {
-    0 => "no boats"
-    1 => "one boat"
-    2 => "two boats"
-    else => "three boats"
+    0 => "no"
+    1 => "one"
+    2 => "two"
+    else => "three"
   }
+}
+
+pub fn boats(count: Int) -> Text {
+  "{number(count)} {if count == 1 { "boat" } else { "boats" }}"
 }
 
 // Says what a buoy reported, without a full stop.
