@@ -144,3 +144,9 @@ test "a buoy with all three boats doesn't deny that the rest of its chart is emp
   expect notes(tab)
     == "At 4 am the buoy at B3–C4 counted three boats in the four squares around it. By itself, that forces no new mark on those squares."
 }
+
+test "crossing out all of one chart's fog frames that chart" {
+  tab = open_tab("/")
+  click_all(tab, 2, "C1 B2 C2 D2 D4 D5 E5 E6")
+  expect tab.texts(css(".troubled h2")) == ["1 am"]
+}
