@@ -135,7 +135,12 @@ fn Reader.read_report(edit self, hour: Int, around: Names, boats: Int, rest: Str
   if blanks(rest, ", and _ marked already_, _.") is some([marked, whereabouts, ending]) {
     expect how_many_marked(marked) == found.size
     expect whereabouts == if is_now { "" } else { " within reach {@seen_from(hour)}" }
-    others = Premise { squares: without(room, found), least: boats - found.size, most: most - found.size }
+    others = Premise {
+      squares: without(room, found),
+      least: boats - found.size,
+      most: most - found.size,
+    }
+
     read_the_others(ending, others, is_now)
     @premises.push(others)
     return
