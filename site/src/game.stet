@@ -10,7 +10,7 @@ import ./night { Night, first_night }
 import ./salvage { Salvage, read_whole }
 import ./setter
 import ./sheet { Mark, Sheet, Survey }
-import ./trouble { troubles }
+import ./trouble { trouble_to_tell }
 import ./voyage { Hour }
 import ./wording
 
@@ -42,7 +42,7 @@ pub live survey = if @is_solved {
   @marked_survey
 }
 
-pub live first_trouble = troubles(@survey.board, @puzzle.evidence).first()
+pub live first_trouble = trouble_to_tell(@survey, @puzzle.evidence)
 
 // The mark that a plain click makes.
 pub var tool = Mark.cross

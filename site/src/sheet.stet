@@ -129,7 +129,7 @@ fn Sheet.uncrossed(self, hour: Hour, bank: Area) -> Area {
 pub type Survey {
   pub readonly fog: Charts,
   pub readonly sheet: Sheet,
-  uncrossed: Charts,
+  pub readonly uncrossed: Charts,
   reached: Charts,
   pub readonly board: Board,
 }

@@ -4,6 +4,7 @@ import ./board { Board, boats_fill_squares }
 import ./evidence { Evidence, Report }
 import ./grid { Square }
 import ./passage { has_passage, is_blocked }
+import ./sheet { Survey }
 import ./voyage { Hour, Voyage, are_apart, boat_count, can_sail_to, hour_count, is_in }
 
 // How a report compares with the board. It's met once every square beside it is settled.
@@ -72,6 +73,29 @@ pub spec fn Trouble.is_on(self, board: Board, evidence: Evidence) -> Bool {
       and board.possible[hour + 1].size() == boat_count
       and not has_passage(left, board.possible[hour + 1])
   }
+}
+
+// Returns the trouble to warn of, whose chart gets the red frame.
+pub fn trouble_to_tell(survey: Survey, evidence: Evidence) -> Trouble? {
+  spec board = survey.board
+  claim if result is some(told) {
+    told.is_on(board, evidence)
+  } else {
+    every trouble: Trouble { not trouble.is_on(board, evidence) }
+  }
+
+  // Of several charts that are short of squares, it's the one whose own marks leave it the fewest,
+  // and on a tie, the earliest.
+  claim every one: Hour {
+    every other: Hour {
+      if one != other and board.possible[one].size() < 3 and board.possible[other].size() < 3 {
+        result is some(:too_few_squares(told, _))
+          and (survey.uncrossed[told].size(), told) <= (survey.uncrossed[one].size(), one)
+      }
+    }
+  }
+
+  troubles(survey.board, evidence).first()
 }
 
 // Returns every trouble, with the plainest first.

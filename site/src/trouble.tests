@@ -1,7 +1,7 @@
 import ./night { Night }
 import ./samples { area, charts, report, some_right_marks, square }
 import ./setter { puzzle_for }
-import ./sheet { Sheet, Survey }
+import ./sheet { Sheet }
 
 const bank = charts(["A1 B1 C1 D1 A2 B2"; 6])
 
