@@ -37,6 +37,10 @@ The brief left some things open, and this is how they were settled.
 - Wherever a hint goes from a buoy's count to a smaller number, that sentence says that the rest are
   marked already.
 - A warning stays in the notes for as long as it's true, unless a hint is naming the wrong mark.
+- The red frame shows where to look, and the wrong mark may be elsewhere. When several charts are
+  left with fewer than three squares, it goes on the one of them whose own marks, before any carrying,
+  leave it the fewest, or the earliest on a tie. That warning comes before any other, and if it names
+  an hour, it's that chart's.
 - A drag takes every square on the straight line from one position of the pointer to the next, but
   not one whose corner it only grazes. It keeps to the chart where it began, leaves boats alone, and is
   one step for Undo. One that begins on a cross rubs out.
@@ -82,7 +86,9 @@ page passes them the right night and draws their answers is only tested, and so 
 - **The fog lifts exactly when no mark is wrong and every chart is down to three squares.** It never
   lifts while your marks leave a choice, and boats alone or crosses alone will do. (sheet.stet)
 - **No warning is raised over right marks.** A warning is listed exactly when the charts show its
-  contradiction. Which one is told first is only tested. (trouble.stet, passage.stet)
+  contradiction. One of them is told whenever there's any, and when several charts are short of
+  squares, it's the one that the rule above gives. Which is told otherwise is only tested.
+  (trouble.stet, passage.stet)
 - **Once every chart is down to three squares, either the fog lifts or there's a warning.** Before
   that, a wrong mark can go unnoticed until you ask for a hint. (ending.stet)
 - **A hint names a wrong mark exactly when you have one.** Any other hint is about squares that are

@@ -77,25 +77,34 @@ pub spec fn Trouble.is_on(self, board: Board, evidence: Evidence) -> Bool {
 
 // Returns the trouble to warn of, whose chart gets the red frame.
 pub fn trouble_to_tell(survey: Survey, evidence: Evidence) -> Trouble? {
-  spec board = survey.board
   claim if result is some(told) {
-    told.is_on(board, evidence)
+    told.is_on(survey.board, evidence)
   } else {
-    every trouble: Trouble { not trouble.is_on(board, evidence) }
+    every trouble: Trouble { not trouble.is_on(survey.board, evidence) }
   }
 
   // Of several charts that are short of squares, it's the one whose own marks leave it the fewest,
   // and on a tie, the earliest.
   claim every one: Hour {
     every other: Hour {
-      if one != other and board.possible[one].size() < 3 and board.possible[other].size() < 3 {
+      if one != other
+          and survey.board.possible[one].size() < 3
+          and survey.board.possible[other].size() < 3 {
         result is some(:too_few_squares(told, _))
           and (survey.uncrossed[told].size(), told) <= (survey.uncrossed[one].size(), one)
       }
     }
   }
 
-  troubles(survey.board, evidence).first()
+  short = List
+    .filled_by(hour_count, hour => hour)
+    .filter(hour => survey.board.possible[hour].size() < boat_count)
+  if short.size < 2 { return troubles(survey.board, evidence).first() }
+
+  // Carrying spreads a shortage to charts that may have no marks at all.
+  emptiest =
+    short.min_by(hour => (survey.uncrossed[hour].size(), hour)) else panic("there are several")
+  :too_few_squares(emptiest, survey.board.possible[emptiest].size())
 }
 
 // Returns every trouble, with the plainest first.

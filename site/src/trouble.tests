@@ -73,3 +73,25 @@ test "so does a wrong answer that's finished with crosses alone" (night: Night) 
     expect troubles(survey.board, puzzle.evidence).size == 1
   }
 }
+
+test "of the charts that are short, the one that its own marks leave emptiest is told" {
+  fog = charts(["A1 C3 F6"; 6])
+  evidence = Evidence { fog, reports: [] }
+  var sheet = Sheet {}
+  sheet.write(4, area("C3"), :cross)
+  expect trouble_to_tell(Survey.of(fog, sheet), evidence) == :too_few_squares(4, 2)
+
+  // This is a tie, and the warning counts what's left after carrying.
+  sheet.write(2, area("F6"), :cross)
+  expect trouble_to_tell(Survey.of(fog, sheet), evidence) == :too_few_squares(2, 1)
+}
+
+test "three boats leave their chart three squares, as crosses would" {
+  fog = charts([
+    "A1 C1 E1 F6", "A1 C1 E1 F6", "A1 C1 E1 F6", "A1 C1 E1 C4 F6", "A1 C1 E1 F6", "A1 C1 E1 F6",
+  ])
+  var sheet = Sheet {}
+  sheet.write(3, area("A1 C1 C4"), :boat)
+  expect trouble_to_tell(Survey.of(fog, sheet), Evidence { fog, reports: [] })
+    == :too_few_squares(3, 2)
+}
