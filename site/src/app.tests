@@ -1,4 +1,4 @@
-import test_tabs { BrowserTab, css, open_blank_tab, open_tab, role }
+import test_tabs { BoundingBox, BrowserTab, css, open_blank_tab, open_tab, role }
 import ./grid { name_of }
 import ./night { Night, Weather, all_nights, hour_name }
 import ./page_helpers { at, drawn, is_over, showing, solve_first_night }
@@ -139,6 +139,32 @@ test "the notes never hide what a key or a hint has led to, even at their talles
     tab.press("tab")
     expect is_in_sight(tab, css(":focus"))
   }
+}
+
+fn lies_in(box: BoundingBox, frame: BoundingBox) -> Bool {
+  frame.x <= box.x
+    and box.x + box.width <= frame.x + frame.width
+    and frame.y <= box.y
+    and box.y + box.height <= frame.y + frame.height
+}
+
+// The hint's whole chart, the notes and the hint's button have to be in the window together.
+fn expect_hint_in_sight(tab: BrowserTab, width: Int, height: Int) {
+  window = BoundingBox { x: 0.0, y: 0.0, width: F64(width), height: F64(height) }
+  (chart, notes) = (tab.bounding_box(css(".chart:has(.target)")), tab.bounding_box(css(".notes")))
+  expect lies_in(chart, window) and lies_in(notes, window) and not chart.overlaps(notes)
+  page = tab.bounding_box(css("#notes"))
+  expect lies_in(page, notes) and lies_in(tab.bounding_box(css("#notes button")), page)
+}
+
+test "on a phone on its side, a hint doesn't hide its own squares" {
+  set_time_limit(120s)
+  tab = open_tab("/?night=murk-7")
+  tab.resize(844, 390)
+  for _ in 0..30 { tab.press("h") }
+  tab.click("Hint")
+  expect drawn(tab, "#chart-2 .target") == "C1 C2 D5"
+  expect_hint_in_sight(tab, 844, 390)
 }
 
 test "the keys are listed, and don't work behind their dialog" {
