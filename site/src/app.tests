@@ -167,6 +167,37 @@ test "on a phone on its side, a hint doesn't hide its own squares" {
   expect_hint_in_sight(tab, 844, 390)
 }
 
+test "on any phone on its side, every hint of a night is in sight with its whole chart" {
+  set_time_limit(4m)
+  (width, height) = each((844, 390), (667, 375), (568, 320), (932, 430))
+  tab = open_tab("/?night=murk-28")
+  tab.resize(width, height)
+
+  // The first hint is about this wrong cross.
+  boat = puzzle_for(Night { weather: :murk, number: 28 }).answer.fleets[5][0]
+  tab.click(at(5, name_of(boat)))
+  var hints = 0
+  while tab.is_enabled("Hint") {
+    // The player may have scrolled to either end of the page.
+    tab.focus(if hints % 2 == 0 { "Murk, night 28" } else { "Hour" })
+    tab.click("Hint")
+    expect_hint_in_sight(tab, width, height)
+    tab.click(css("#notes button"))
+    hints += 1
+  }
+
+  expect tab.is_visible("The fog lifts")
+}
+
+test "a hint stays in sight when the phone is turned on its side" {
+  set_time_limit(120s)
+  tab = open_tab("/?night=murk-7")
+  tab.resize(390, 844)
+  for _ in 0..31 { tab.press("h") }
+  tab.resize(844, 390)
+  expect_hint_in_sight(tab, 844, 390)
+}
+
 test "the keys are listed, and don't work behind their dialog" {
   tab = open_tab("/")
   tab.click("Keys")
