@@ -36,6 +36,8 @@ The brief left some things open, and this is how they were settled.
 - The last three squares of a chart count as boats, marked or not, when a buoy's report is judged.
 - Wherever a hint goes from a buoy's count to a smaller number, that sentence says that the rest are
   marked already.
+- On a phone on its side, the notes go down the right, so that a hint's whole chart is in sight with
+  them and with Mark it. A long hint's reasons scroll.
 - A warning stays in the notes for as long as it's true, unless a hint is naming the wrong mark.
 - The red frame shows where to look, and the wrong mark may be elsewhere. When several charts are
   left with fewer than three squares, it goes on the one of them whose own marks, before any carrying,
@@ -130,7 +132,8 @@ made.
 - That damage to one night's entry costs no other night anything, then or at the next save.
 - That a drag makes the same marks along a straight path, however fast it goes.
 - All that's drawn, the pointer, touch and keys, Undo, the layout at three sizes, and that the notes
-  don't hide the square that you're on.
+  don't hide the square that you're on. On a phone on its side, every hint of one night is tried at
+  four sizes.
 
 ## The code
 

@@ -82,6 +82,19 @@ html, body { background: var(--night); }
   .masthead { padding: 0.7rem 0 0.6rem; font-size: 0.9rem; }
 }
 
+/* A phone on its side has no room for a chart above the notes, so they go down its right side. */
+@media (width < 70rem) and (height < 32rem) and (orientation: landscape) {
+  .harbor {
+    --notes-width: max(17rem, 38vw);
+    --clearance: 0.5rem;
+    padding-right: calc(var(--notes-width) + 0.25rem);
+  }
+
+  .charts { grid-template-columns: repeat(auto-fit, minmax(10.75rem, 1fr)); }
+  .chart, .lookout { max-width: calc(100svh - 3rem); }
+  .harbor main { grid-template-columns: repeat(auto-fit, minmax(14rem, 1fr)); }
+}
+
 @media (prefers-reduced-motion: reduce) {
   *, ::before, ::after { animation: none !important; transition: none !important; }
 }

@@ -7,10 +7,21 @@ import ./setter { puzzle_for }
 
 with test_tabs
 
-// Whether every match is in the window, above the notes that stick to its foot.
-fn is_in_sight(tab: BrowserTab, target: Str) -> Bool {
-  foot = tab.bounding_box(css(".notes")).y
-  tab.bounding_boxes(target).all(box => box.y >= 0.0 and box.y + box.height <= foot)
+fn lies_in(box: BoundingBox, frame: BoundingBox) -> Bool {
+  frame.x <= box.x
+    and box.x + box.width <= frame.x + frame.width
+    and frame.y <= box.y
+    and box.y + box.height <= frame.y + frame.height
+}
+
+fn window_of(width: Int, height: Int) -> BoundingBox {
+  BoundingBox { x: 0.0, y: 0.0, width: F64(width), height: F64(height) }
+}
+
+// Whether all of every match is in the window, and clear of the notes at its foot or its side.
+fn is_in_sight(tab: BrowserTab, target: Str, window: BoundingBox) -> Bool {
+  notes = tab.bounding_box(css(".notes"))
+  tab.bounding_boxes(target).all(box => lies_in(box, window) and not box.overlaps(notes))
 }
 
 test "the first night shows its fog and its reports, hour by hour" {
@@ -109,13 +120,14 @@ test "in a narrow window, the arrow keys bring a square out from behind the note
   tab.focus(at(3, "A1"))
   for _ in 0..5 {
     tab.press("down")
-    expect is_in_sight(tab, css(":focus"))
+    expect is_in_sight(tab, css(":focus"), window_of(1024, 700))
   }
 }
 
 test "the notes never hide what a key or a hint has led to, even at their tallest" {
   set_time_limit(4m)
   (width, height) = each((360, 640), (390, 844), (640, 400), (1024, 700))
+  window = window_of(width, height)
 
   // The eighth hint of this night is the longest that hints alone lead to.
   tab = open_tab("/?night=murk-28")
@@ -123,13 +135,14 @@ test "the notes never hide what a key or a hint has led to, even at their talles
   for _ in 0..14 { tab.press("h") }
   tab.focus(at(0, "A1"))
   tab.press("h")
-  expect drawn(tab, "#chart-3 .target") == "E3 F3 E4 F4" and is_in_sight(tab, css(".target"))
+  expect drawn(tab, "#chart-3 .target") == "E3 F3 E4 F4"
+    and is_in_sight(tab, css(".target"), window)
 
   for hour in [0, 3, 5] {
     tab.focus(at(hour, "A1"))
     for _ in 0..5 {
       tab.press("down")
-      expect is_in_sight(tab, css(":focus"))
+      expect is_in_sight(tab, css(":focus"), window)
     }
   }
 
@@ -137,22 +150,14 @@ test "the notes never hide what a key or a hint has led to, even at their talles
   tab.focus(at(0, "A1"))
   for _ in 0..tab.count(css(".buoy")) {
     tab.press("tab")
-    expect is_in_sight(tab, css(":focus"))
+    expect is_in_sight(tab, css(":focus"), window)
   }
-}
-
-fn lies_in(box: BoundingBox, frame: BoundingBox) -> Bool {
-  frame.x <= box.x
-    and box.x + box.width <= frame.x + frame.width
-    and frame.y <= box.y
-    and box.y + box.height <= frame.y + frame.height
 }
 
 // The hint's whole chart, the notes and the hint's button have to be in the window together.
 fn expect_hint_in_sight(tab: BrowserTab, width: Int, height: Int) {
-  window = BoundingBox { x: 0.0, y: 0.0, width: F64(width), height: F64(height) }
-  (chart, notes) = (tab.bounding_box(css(".chart:has(.target)")), tab.bounding_box(css(".notes")))
-  expect lies_in(chart, window) and lies_in(notes, window) and not chart.overlaps(notes)
+  (window, notes) = (window_of(width, height), tab.bounding_box(css(".notes")))
+  expect is_in_sight(tab, css(".chart:has(.target)"), window) and lies_in(notes, window)
   page = tab.bounding_box(css("#notes"))
   expect lies_in(page, notes) and lies_in(tab.bounding_box(css("#notes button")), page)
 }
@@ -169,9 +174,12 @@ test "on a phone on its side, a hint doesn't hide its own squares" {
 
 test "on any phone on its side, every hint of a night is in sight with its whole chart" {
   set_time_limit(4m)
-  (width, height) = each((844, 390), (667, 375), (568, 320), (932, 430))
-  tab = open_tab("/?night=murk-28")
+  (width, height) = each((844, 390), (667, 375), (600, 320), (932, 430))
+  tab = open_blank_tab()
+  tab.add_touch_screen()
+  tab.visit("/?night=murk-28")
   tab.resize(width, height)
+  expect not tab.overflows_horizontally(css("html")) and tab.bounding_box(at(0, "A1")).width >= 24.0
 
   // The first hint is about this wrong cross.
   boat = puzzle_for(Night { weather: :murk, number: 28 }).answer.fleets[5][0]

@@ -27,6 +27,7 @@
 .page :global(p) { margin: 0; }
 .page :global(strong) { color: var(--lamp); }
 .page :global(:is(button, .button)) { font: 600 0.9rem var(--font-sans); }
+.reasons { display: grid; gap: inherit; }
 progress { width: 100%; }
 
 /* The town takes whatever room the words leave, and fades out under them. */
@@ -62,4 +63,46 @@ progress { width: 100%; }
   }
 
   .notes:not(.solved) h2:not(.alarm) { display: none; }
+}
+
+/* Down the side of a phone, a long hint's reasons scroll, and its last line and button stay put. */
+@media (width < 70rem) and (height < 32rem) and (orientation: landscape) {
+  .notes.solved, .notes:not(.solved) {
+    position: fixed;
+    inset: 0 0 0 auto;
+    display: flex;
+    flex-direction: column-reverse;
+    width: var(--notes-width);
+    margin: 0;
+    padding: 0.5rem;
+    background: none;
+    box-shadow: none;
+  }
+
+  .pad { flex: 1; }
+
+  .notes.solved .page, .notes:not(.solved) .page {
+    display: flex;
+    flex-direction: column;
+    align-items: start;
+    gap: 0.3rem;
+    max-height: none;
+    overflow-y: auto;
+    padding: 0.5rem 0.75rem;
+    font-size: 0.98rem;
+    line-height: 1.3;
+  }
+
+  .page > :global(*) { flex: none; }
+
+  /* A glow shows that there's more to read. The first layer scrolls up to cover it at the end. */
+  .page > .reasons {
+    flex: initial;
+    align-self: stretch;
+    min-height: 1lh;
+    overflow-y: auto;
+    background:
+      linear-gradient(var(--panel), var(--panel)) bottom / 100% 1.5rem no-repeat local,
+      linear-gradient(#0000, #5db8ff66) bottom / 100% 1.25rem no-repeat;
+  }
 }

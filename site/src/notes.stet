@@ -55,8 +55,15 @@ view Progress() {
 }
 
 view Advice(advice: Hint) {
-  // On a small screen, the chart in question may be out of sight.
-  task show_chart { Window.scroll_into_view("chart-{advice.hour()}") }
+  // On a small screen, the chart in question may be out of sight, and again if the screen is turned.
+  // Only the width tells that, since a phone's window changes height as it's scrolled.
+  task show_chart {
+    loop {
+      Window.scroll_into_view("chart-{advice.hour()}")
+      (width, _) = Window.size()
+      while Window.size().0 == width { await Window.wait_for(["resize"]) }
+    }
+  }
 
   fn take_it() {
     game.take_hint()
@@ -70,7 +77,9 @@ view Advice(advice: Hint) {
       <button class="primary" on.click={take_it()}>"Rub it out"</button>
     }
     :step(found) => {
-      for at, reason in explanation.reasons(found, game.survey.board) key at { <p>{reason}</p> }
+      <div class="reasons">
+        for at, reason in explanation.reasons(found, game.survey.board) key at { <p>{reason}</p> }
+      </div>
       <p><strong>{explanation.conclusion(found)}</strong></p>
       <button class="primary" on.click={take_it()}>"Mark it"</button>
     }

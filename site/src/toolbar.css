@@ -10,3 +10,9 @@
 @media (width < 26rem) {
   .toolbar button { padding-inline: 0.4rem; }
 }
+
+@media (width < 70rem) and (height < 32rem) and (orientation: landscape) {
+  .label { display: none; }
+  .tools { flex-basis: 100%; margin: 0; }
+  .tools button { flex: 1; }
+}
