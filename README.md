@@ -131,7 +131,7 @@ made.
 - Saving, a logbook from the first version, and two tabs that take turns on two nights.
 - That damage to one night's entry costs no other night anything, then or at the next save.
 - That a drag makes the same marks along a straight path, however fast it goes.
-- All that's drawn, the pointer, touch and keys, Undo, the layout at three sizes, and that the notes
+- All that's drawn, the pointer, touch and keys, Undo, Start over, the layout at three sizes, and that the notes
   don't hide the square that you're on. On a phone on its side, every hint of one night is tried at
   four sizes.
 

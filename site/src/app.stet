@@ -1,3 +1,4 @@
+import widgets/dialog
 import ./chart { Chart }
 import ./commands
 import ./game
@@ -29,5 +30,6 @@ view Page() {
       </div>
       <div class="desk"><Notes/><Lookout key={game.tonight.slug()}/><Guide/></div>
     </main>
+    <dialog.ConfirmDialog/>
   </div>
 }

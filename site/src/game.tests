@@ -3,7 +3,7 @@
 //   midnight  C2 D2 E2 C3 D3 D4 E4 E5
 //   1 am      C1 B2 C2 D2 D4 D5 E5 E6
 //   2 am      B1 A2 B2 C2 B3 C5 D5 D6
-import test_tabs { css, open_tab }
+import test_tabs { css, open_tab, role }
 import ./page_helpers { at, click_all, drawn, notes, showing }
 
 with test_tabs
@@ -52,12 +52,40 @@ test "Undo and Redo go a mark at a time, and can take back Start over" {
   expect tab.is_disabled("Undo") and tab.is_disabled("Start over")
   click_all(tab, 1, "E4 E5")
   tab.click("Start over")
+  tab.click("Rub them out")
   expect showing(tab, 1, "cross") == ""
   tab.click("Undo")
   tab.click("Undo")
   expect showing(tab, 1, "cross") == "E4"
   tab.click("Redo")
   expect showing(tab, 1, "cross") == "E4 E5"
+}
+
+test "Start over asks first, and keeps the marks unless the player agrees" {
+  tab = open_tab("/?night=haze-2")
+  tab.click(at(0, "D2"))
+  tab.click("Start over")
+  expect tab.is_focused("Keep my marks")
+  tab.press(each("escape", "enter"))
+  expect showing(tab, 0, "cross") == "D2" and not tab.is_visible(role(:dialog))
+
+  tab.click("Start over")
+  tab.click("Rub them out")
+  expect showing(tab, 0, "cross") == ""
+  tab.press("ctrl+z")
+  expect showing(tab, 0, "cross") == "D2"
+}
+
+test "the question goes if the night changes, so it can't wipe another" {
+  tab = open_tab("/")
+  tab.click(at(0, "F4"))
+  tab.click("Haze, night 1")
+  tab.click("Haze, night 2, not begun")
+  tab.click(at(0, "D2"))
+  tab.click("Start over")
+  expect tab.is_visible(role(:dialog))
+  tab.back()
+  expect not tab.is_visible(role(:dialog)) and showing(tab, 0, "cross") == "F4"
 }
 
 test "a click on a buoy makes the marks that it forces, as one step" {

@@ -150,6 +150,7 @@ fn play(tab: BrowserTab, night: Night, move: Move, edit record: Record) {
     }
     :start_over => if record.is_crossed or record.has_lifted {
       tab.click("Start over")
+      if not record.has_lifted { tab.click("Rub them out") }
       record = Record { ..record, is_crossed: false, has_lifted: false }
     }
     :change_night => tab.visit("/?night={nights[2 - night.number].slug()}")
@@ -218,6 +219,7 @@ test "Start over can be taken back after another night is opened in a new tab" w
   tab = open_tab("/")
   tab.click(at(0, "F4"))
   tab.click("Start over")
+  tab.click("Rub them out")
   _ = open_tab("/?night=mist-1")
   expect tab.is_enabled("Undo")
   tab.click("Undo")

@@ -1,7 +1,22 @@
 // The clerk's tools.
 import icons { Icon }
+import widgets/dialog
 import ./game
 import ./symbols { Tile }
+
+// Undo doesn't outlast a reload, so a slip here could cost a night's work.
+action ask_to_start_over() {
+  skip if running
+
+  is_agreed = game.is_solved or await dialog.confirm(
+    "Start this night over?",
+    detail: "That rubs out your marks on all six charts.",
+    accept: "Rub them out",
+    decline: "Keep my marks",
+    is_destructive: true,
+  )
+  if is_agreed { game.start_over() }
+}
 
 pub view Toolbar() {
   <div class="toolbar">
@@ -33,7 +48,7 @@ pub view Toolbar() {
       class="ghost"
       aria-label="Start over"
       disabled={not game.has_marks}
-      on.click={game.start_over()}
+      on.click={ask_to_start_over()}
     >
       <Icon name={icons.eraser}/><span class="label">"Start over"</span>
     </button>

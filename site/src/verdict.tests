@@ -45,7 +45,7 @@ test "a solved night takes no more marks, stays solved, and leads on to the next
   expect tab.address() == "/?night=haze-2" and tab.is_visible("Where to begin")
 }
 
-test "Start over brings the fog back" {
+test "Start over brings the fog back, without asking" {
   tab = open_tab("/")
   solve_first_night(tab)
   tab.click("Start over")
