@@ -1,6 +1,6 @@
 import random
 import test_tabs { BrowserTab, css, open_blank_tab, open_tab }
-import ./damage { spoiled }
+import ./damage { bound, spoiled, written }
 import ./grid { name_of }
 import ./page_helpers { at, notes, showing, solve_first_night, storage_key }
 import ./samples { some_right_marks }
@@ -279,6 +279,7 @@ test "whatever spoils one entry, the other nights show and are saved as they wer
   victim = entries[rng.below(entries.size)].0
   others = entries.filter(it => it.0 != victim)
   tab = open_tab("/")
+  if seed >= 6 { tab.click(at(0, "E4")) }  // The tab then holds an older logbook.
 
   // The page may meet the damage as it opens, hear of it later, or not know until it saves.
   tab.store(:local, storage_key, spoiled(entries, victim, seed), is_heard: seed % 3 == 1)
@@ -308,4 +309,33 @@ test "each tab tells of damage until a save succeeds, and that keeps the old tex
   expect tab.stored(:local, "{storage_key}.unread") == damaged
   tab.reload()
   expect showing(tab, 0, "cross") == "D2" and other.is_visible("The fog lifts")
+}
+
+test "a full logbook is salvaged, and even a hint that changes nothing saves it" with test_tabs {
+  set_time_limit(120s)
+  var texts = all_nights().map(night => written(night, Entry { was_solved: true }))
+  texts[44].truncate(60)
+  tab = open_blank_tab()
+  tab.store(:local, storage_key, bound(texts))
+  tab.visit("/")
+  expect notes(tab).starts_with("The logbook was damaged. Mist 15 couldn't be read")
+  tab.click("Hint")
+  tab.reload()
+  expect not notes(tab).contains("couldn't be read")
+  tab.click("Haze, night 1")
+  expect tab.count(css("[data-outcome=solved_alone]")) == 89
+}
+
+test "an open page shows damage at once, and each damaged text is kept aside" with test_tabs {
+  tab = open_tab("/")
+  tab.click(at(0, "F4"))
+  for damaged in ["torn", "burnt"] {
+    tab.store(:local, storage_key, damaged)
+    expect showing(tab, 0, "cross") == "" and notes(tab).contains("couldn't be read")
+    tab.click(at(0, "F4"))
+    expect showing(tab, 0, "cross") == "F4" and not notes(tab).contains("couldn't be read")
+  }
+
+  expect tab.stored(:local, "{storage_key}.unread") == "torn"
+  expect tab.stored(:local, "{storage_key}.unread.2") == "burnt"
 }
