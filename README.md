@@ -53,7 +53,8 @@ The brief left some things open, and this is how they were settled.
 - Only a mark or a hint saves the logbook. Which night was last opened is kept apart from it.
 - A damaged logbook keeps every night that can be read, with its marks and its star, even if the
   text is no longer JSON. A night that can't be read is not begun. The notes say what was lost until
-  the next save, which keeps the old text under "boats-inside-the-fog.unread".
+  the next save, which keeps the old text under "boats-inside-the-fog.unread". If an earlier one is
+  there, ".2" is added to that name, and so on.
 - A night's puzzle never changes, since people have saved marks for it. Tests hold its fog, its
   reports and its answer fixed.
 
@@ -64,6 +65,7 @@ The brief left some things open, and this is how they were settled.
 - Damage that leaves a readable logbook, such as a changed digit, isn't noticed. If it turns one
   night's name into another's, nothing says which entry is that night's, and the one that got further
   is kept.
+- A damaged text is only kept aside if the browser's storage has room for it.
 
 ### Proved
 
@@ -146,7 +148,7 @@ It's all in site/src, with each file's tests and styles beside it.
 | Setting a puzzle | night, fog, rival, setter, puzzle |
 | The player's marks | sheet, logbook, salvage |
 | Words | wording, explanation |
-| State and input | game, pen, line, commands |
+| State and input | game, shelf, pen, line, commands |
 | Views | app, chart, square_button, scenery, symbols, smugglers, lookout, notes, verdict, toolbar, guide, night_picker, skyline |
 
 It uses Stet's look, icons, dialog, shortcuts and undo. It leaves out these parts:

@@ -5,25 +5,15 @@ import extra/undo
 import ./evidence { Report }
 import ./grid { Area, Square, nowhere, only }
 import ./hint { Hint, forced_by, hint_for }
-import ./logbook { Logbook }
 import ./night { Night, first_night }
-import ./salvage { Salvage, read_whole }
 import ./setter
 import ./sheet { Mark, Sheet, Survey }
+import ./shelf
 import ./trouble { trouble_to_tell }
 import ./voyage { Hour }
 import ./wording
 
-const logbook_key = "boats-inside-the-fog"
-
-// While the saved text is damaged, what can be salvaged from it stands in for the logbook. At the
-// next save, the slot keeps that text aside.
-live saved_text = storage.slot<Text>(logbook_key, "", from_text: as_written)
-pub live salvaged = Salvage.of(try @saved_text.found)
-live saved = storage.slot(logbook_key, @salvaged?.book else Logbook(), from_text: read_whole)
-pub live book = @saved.value
-
-fn as_written(text: Str) -> Text? { text }
+pub live book = shelf.book
 
 // This is saved by every tab that opens, so in the logbook it could undo another tab's mark.
 live bookmark = storage.slot("boats-inside-the-fog-bookmark", "")
@@ -139,7 +129,7 @@ fn follow_report(report: Report) {
 pub fn ask_for_hint() {
   @aside = :hint
   opened = @tonight
-  save(it => it.note_hint(opened))
+  shelf.save(it => it.note_hint(opened))
 }
 
 pub fn take_hint() {
@@ -177,12 +167,7 @@ pub fn step_forward() {
 
 fn replace_marks(next: Sheet) {
   (opened, its_puzzle, seen) = (@tonight, @puzzle, @marks)
-  save(it => it.save_marks(opened, its_puzzle, seen, next))
+  shelf.save(it => it.save_marks(opened, its_puzzle, seen, next))
   @own_marks = next
   @aside = none
-}
-
-fn save(change: pure fn(edit Logbook)) {
-  @saved_text.read_again()  // The text may have been damaged without this tab hearing of it.
-  @saved.change(change)
 }

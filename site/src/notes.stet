@@ -2,6 +2,7 @@
 import ./explanation
 import ./game
 import ./hint { Hint }
+import ./shelf
 import ./skyline { Skyline }
 import ./toolbar { Toolbar }
 import ./verdict { Alibi, Verdict }
@@ -14,7 +15,7 @@ pub view Notes() {
     <Toolbar/>
     <div class="pad">
       <div class="page" id="notes" role="status" tabindex="-1">
-        if game.salvaged is some(salvaged) { <p class="alarm">{what_was_lost(salvaged)}</p> }
+        if shelf.salvaged is some(salvaged) { <p class="alarm">{what_was_lost(salvaged)}</p> }
         <Entry/>
       </div>
       <div class="town"><Skyline mist={max(1.0 - F64(cleared) / F64(empty), 0.0)}/></div>

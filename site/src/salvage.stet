@@ -14,8 +14,14 @@ data AnyObject is Json {}
 // An Entry with none of its fields left out.
 data FullEntry is Json { marks: Sheet, was_solved: Bool, had_hint: Bool }
 
-// Returns none if the text is damaged.
-pub fn read_whole(text: Str) -> Logbook? {
+pub fn read_logbook(text: Str) -> Logbook { read_whole(text) else read_by_night(text).book }
+
+// Returns none if the text isn't damaged.
+pub fn Salvage.of(text: Str) -> Salvage? {
+  if read_whole(text) is none { read_by_night(text) } else { none }
+}
+
+fn read_whole(text: Str) -> Logbook? {
   book = try json.try_decode<Logbook>(text)
 
   // If the word "entries" is spoiled, they're all skipped as an unknown field.
@@ -26,9 +32,7 @@ pub fn read_whole(text: Str) -> Logbook? {
   book
 }
 
-// Returns none if the text isn't damaged.
-pub fn Salvage.of(text: Str) -> Salvage? {
-  if read_whole(text) is not none { return none }
+fn read_by_night(text: Str) -> Salvage {
   is_json = json.try_decode<AnyObject>(text) is not none
   var entries = Map<Text, Entry>(), lost = List<Night>()
   for night in all_nights() {

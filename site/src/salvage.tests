@@ -20,19 +20,17 @@ fn texts_of(entries: [(Night, Entry)]) -> List<Text> { entries.map(it => written
 
 fn salvaged(text: Str) -> Salvage { Salvage.of(text) else panic("it isn't damaged") }
 
-fn opened(text: Str) -> Logbook { read_whole(text) else salvaged(text).book }
-
 test "a logbook that can be read is left as it is" (entries: Map<Night, Entry>) {
   text = bound(entries.map((night, entry) => written(night, entry)))
   expect Salvage.of(text) is none
-  expect json.encode(opened(text)) == text
+  expect json.encode(read_logbook(text)) == text
 }
 
 test "damage to one entry costs no other" (entries: Map<Night, Entry>, seed: u32) {
   set_time_limit(120s)
   if entries.is_empty() { return }
   victim = entries.keys()[Int(seed) % entries.size]
-  book = opened(spoiled(entries.map((night, entry) => (night, entry)), victim, seed))
+  book = read_logbook(spoiled(entries.map((night, entry) => (night, entry)), victim, seed))
   for night, entry in entries { expect night == victim or book.entry(night) == entry }
 }
 
@@ -44,7 +42,7 @@ test "nor does any blot, before or over any letter of an entry" {
   for at in 0..whole.size {
     for blot in blots {
       texts[victim] = whole[..at] + blot + whole[at + width..]
-      book = opened(bound(texts))
+      book = read_logbook(bound(texts))
       for which, (night, entry) in entries { expect which == victim or book.entry(night) == entry }
     }
   }
@@ -87,13 +85,13 @@ test "an entry that was written by hand is read as it would be in a whole logboo
 test "damage outside the entries loses none of them" {
   whole = bound(texts_of(three_nights()))
   (word, blot) = each(("entries", "entrees"), (`"last_opened":""`, `"last_opened":7`))
-  expect Salvage.of(whole.replace(word, blot)) == Salvage { book: opened(whole), lost: [] }
+  expect Salvage.of(whole.replace(word, blot)) == Salvage { book: read_logbook(whole), lost: [] }
 }
 
 test "a name that's spoiled into another night's doesn't take its star" {
   entries = three_nights()
   texts = each(texts_of(entries), texts_of(entries).reversed())
-  expect opened(bound(texts).replace("haze-3", "haze-1")).entry(entries[0].0) == entries[0].1
+  expect read_logbook(bound(texts).replace("haze-3", "haze-1")).entry(entries[0].0) == entries[0].1
 }
 
 test "the night that an older logbook had last opened isn't taken for a lost entry" {
