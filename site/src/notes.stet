@@ -56,8 +56,8 @@ view Progress() {
 }
 
 view Advice(advice: Hint) {
-  // On a small screen, the chart in question may be out of sight, and again if the screen is turned.
-  // Only the width tells that, since a phone's window changes height as it's scrolled.
+  // On a small screen, the chart in question may be out of sight, and again if the screen is
+  // turned. Only the width tells that, since a phone's window changes height as it's scrolled.
   task show_chart {
     loop {
       Window.scroll_into_view("chart-{advice.hour()}")

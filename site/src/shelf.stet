@@ -27,7 +27,9 @@ pub fn save(change: pure fn(edit Logbook)) {
   @saved.change(change)
 
   // The slot leaves the damaged text in place if nothing has changed, as after a second hint.
-  if is_kept { _ = Storage.set_if_unchanged(:local, key, damaged, json.encode(@book)) }
+  if is_kept {
+    _ = Storage.set_if_unchanged(:local, key, damaged, json.encode(@book))
+  }
 }
 
 // Keeps a copy where a slot keeps text that it can't read, without replacing an earlier one.

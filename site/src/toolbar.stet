@@ -8,13 +8,14 @@ import ./symbols { Tile }
 action ask_to_start_over() {
   skip if running
 
-  is_agreed = game.is_solved or await dialog.confirm(
-    "Start this night over?",
-    detail: "That rubs out your marks on all six charts.",
-    accept: "Rub them out",
-    decline: "Keep my marks",
-    is_destructive: true,
-  )
+  is_agreed = game.is_solved
+    or await dialog.confirm(
+      "Start this night over?",
+      detail: "That rubs out your marks on all six charts.",
+      accept: "Rub them out",
+      decline: "Keep my marks",
+      is_destructive: true,
+    )
   if is_agreed { game.start_over() }
 }
 
