@@ -62,9 +62,9 @@ The brief left some things open, and this is how they were settled.
 
 - A browser that's killed may lose its last minute of marks, and a night that was solved in it.
 - If two tabs are marked within a few milliseconds, one of the marks may be lost.
-- Damage that leaves a readable logbook, such as a changed digit, isn't noticed. If it turns one
-  night's name into another's, nothing says which entry is that night's, and the one that got further
-  is kept.
+- Damage that leaves a readable logbook, such as a changed digit, isn't noticed.
+- If damage gives two entries the same night's name, nothing says which is that night's, and the one
+  that got further is kept.
 - A damaged text is only kept aside if the browser's storage has room for it.
 
 ### Proved
@@ -103,8 +103,8 @@ page passes them the right night and draws their answers is only tested, and so 
 - **A save changes only the squares that you changed,** even if another tab has marked that night
   unseen. A mark or a hint on one night leaves every other night's entry alone. A night is logged as
   solved just when a sheet that solves it is saved, and then it stays solved, and neither gains nor
-  loses its star. This stops at the browser's storage, which has the limits above. (logbook.stet,
-  night.stet)
+  loses its star. This stops at the browser's storage, which has the limits above. Reading a damaged
+  logbook is only tested. (logbook.stet, night.stet)
 
 ### Checked each time a puzzle is set
 
