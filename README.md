@@ -21,6 +21,12 @@ It's written in Stet, whose pages are experimental. It has only been tried in Ch
 - **Click a buoy** to make the marks that its report forces on its four squares. Once the night is
   solved, that shows the other tracks that would have fitted without the report.
 - **Hint** explains the next step, or names a wrong mark. **Keys** lists the keyboard's controls.
+- **Pencil**, or P, lets you suppose. Your other marks are ink, and stay as they are until you end the
+  supposition in one of three ways:
+  - **Drop it** (D) rubs out all the pencil.
+  - **Ink it** (I) turns all the pencil to ink. It's offered when there's some, and no warning.
+  - **Ink the opposite** (O) is offered when your one guess has led to a warning. It rubs out the
+    pencil, and inks a cross for a guessed boat, or a boat for a guessed cross.
 - The logbook, at the top, lists the nights. Marks are kept in the browser, and the address names
   the night, so a friend who opens it gets the same puzzle.
 
@@ -38,6 +44,7 @@ The brief left some things open, and this is how they were settled.
   marked already.
 - On a phone on its side, the notes go down the right, so that a hint's whole chart is in sight with
   them and with Mark it. A long hint's reasons scroll.
+- The town under the notes is left out when they leave no room for all of it.
 - A warning stays in the notes for as long as it's true, unless a hint is naming the wrong mark.
 - The red frame shows where to look, and the wrong mark may be elsewhere. When several charts are
   left with fewer than three squares, it goes on the one of them whose own marks, before any carrying,
@@ -57,6 +64,29 @@ The brief left some things open, and this is how they were settled.
   there, ".2" is added to that name, and so on.
 - A night's puzzle never changes, since people have saved marks for it. Tests hold its fog, its
   reports and its answer fixed.
+
+### In pencil
+
+- Until a supposition ends, every mark is in pencil, ink can't be changed, and Hint is off. One can't
+  begin once the fog has lifted. Pencil never costs the star, and never lifts the fog.
+- Carrying, a third boat, buoys, warnings and the red frame treat ink and pencil as one sheet. The
+  count of fog that's ruled out, and the mist over the town, are the ink's alone.
+- Pencil marks, and the squares that clear only because of them, are hatched, and their labels say
+  "in pencil". A square that the ink has cleared keeps its symbol and its reason.
+- Each square that you pencil yourself is a guess, and a buoy's marks aren't. The notes list the
+  guesses in order, and a drag's in the order that it passed them.
+- Rubbing out or changing a pencil mark rubs out all that were made in the same step or later. A
+  changed mark is a new guess, even if a buoy had made it. A drag that rubs out passes over ink.
+- If a warning came before any guess, the notes say that some ink is wrong. Otherwise they say what
+  follows from a single guess, or that several and the ink can't all be right.
+- Beginning, each mark or drag, and each ending is one step for Undo. Pressing Pencil again only says
+  how to get out. Start over rubs out ink and pencil, and ends the supposition.
+- A supposition that has marks is saved with its night, which is then begun, and other tabs show it.
+  One with no marks belongs to its tab, and lasts until you reload or leave the night.
+- If another tab changes the ink, the supposition is dropped. A tab that hasn't heard of that yet
+  can't pencil on it or ink anything from it. If another tab has only pencilled unseen, your marks go
+  after its marks.
+- The pencil is part of its night's entry, so if it can't be read, nor can that night.
 
 ### Limits
 
