@@ -206,6 +206,21 @@ test "a hint stays in sight when the phone is turned on its side" {
   expect_hint_in_sight(tab, 844, 390)
 }
 
+test "the town is shown whole, or else left out" {
+  set_time_limit(120s)
+  (tab, picture) = (open_tab("/"), css(".town svg"))
+  tab.resize(1366, 768)
+  expect tab.is_visible(picture)
+  solve_first_night(tab)
+  for (width, height) in [
+    (1366, 768), (1280, 720), (1920, 900), (390, 844), (667, 375), (932, 430),
+  ] {
+    tab.resize(width, height)
+    if not tab.is_visible(picture) { continue }
+    expect tab.bounding_box(picture).height <= tab.bounding_box(css(".town")).height
+  }
+}
+
 test "the keys are listed, and don't work behind their dialog" {
   tab = open_tab("/")
   tab.click("Keys")

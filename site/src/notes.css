@@ -30,13 +30,8 @@
 .reasons { display: grid; gap: inherit; }
 progress { width: 100%; }
 
-/* The town takes whatever room the words leave, and fades out under them. */
-.town {
-  position: relative;
-  flex: 1;
-  overflow: hidden;
-  mask-image: linear-gradient(#0000, #000 1.5rem);
-}
+/* The town takes whatever room the words leave. */
+.town { container: town / size; position: relative; flex: 1; }
 
 /* On a small screen the tools and notes stay in reach at its foot, until the night is solved. */
 @media (width < 70rem) {

@@ -1,5 +1,10 @@
 svg { position: absolute; bottom: 0; width: 100%; aspect-ratio: 560 / 130; }
 
+/* With less room than this it would be cropped, so it's left out. */
+@container town (aspect-ratio > 560 / 130) {
+  svg { display: none; }
+}
+
 .water { fill: #173a53; }
 .stone { fill: #091521; }
 .lit { fill: var(--lamp); }
