@@ -28,6 +28,8 @@ pub fn Sheet.mark_at(self, hour: Hour, square: Square) -> Mark? {
   if @boats[hour].has(square) { :boat } else if @crosses[hour].has(square) { :cross } else { none }
 }
 
+pub fn Sheet.marked(self, hour: Hour) -> Area { @crosses[hour].plus(@boats[hour]) }
+
 // Whether a square has a cross, and whether it has a boat.
 pub spec fn Sheet.ink(self, hour: Hour, square: Square) -> (Bool, Bool) {
   (@crosses[hour].has(square), @boats[hour].has(square))

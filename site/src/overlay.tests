@@ -1,0 +1,81 @@
+import random
+import ./grid { everywhere }
+import ./night { Night, first_night }
+import ./puzzle { Puzzle }
+import ./samples { area, names, report, some_right_marks, square }
+import ./setter { puzzle_for }
+
+pub const first_mist = Night { weather: :mist, number: 1 }
+
+pub fn guess_at(hour: Hour, squares: Str, mark: Mark) -> Step {
+  :guess(hour, squares.words().list().map(name => square(name)), mark)
+}
+
+fn on_blank(night: Night, steps: [Step]) -> Overlay {
+  Overlay.of(puzzle_for(night).evidence, Sheet {}, steps)
+}
+
+test "a buoy's marks are in pencil, but only the player's own are guesses" {
+  overlay = on_blank(first_mist, [guess_at(2, "E5", :boat), :buoy(report(1, "D4", 0))])
+  expect names(overlay.pencil_marks(1)) == "D4 E4 D5 E5" and names(overlay.pencil_marks(2)) == "E5"
+  expect overlay.guesses == [Guess { hour: 2, square: square("E5"), mark: :boat }]
+  expect overlay.look(2, square("E5")) == :stranded and overlay.inked.sheet == Sheet {}
+}
+
+test "rubbing out a mark takes its whole step and all the later ones" {
+  steps = [guess_at(0, "C3", :boat), guess_at(2, "E5", :boat), Step.buoy(report(1, "D4", 0))]
+  overlay = on_blank(first_mist, steps)
+  expect overlay.steps_without(1, area("E4")) == steps[..2]
+  expect overlay.steps_without(2, area("E5")) == steps[..1]
+  expect overlay.steps_without(0, area("C3")).is_empty()
+  expect overlay.steps_without(0, area("E5")) == steps
+
+  // A buoy's mark that's changed becomes a guess.
+  expect overlay.steps_after(1, [square("E4")], :boat, false)
+    == steps[..2] + [guess_at(1, "E4", :boat)]
+}
+
+test "a drag is one step, and each of its squares is a guess" {
+  begun = on_blank(first_night, [guess_at(4, "D5 C5", :cross)])
+  overlay = on_blank(first_night, begun.steps_after(4, [square("B5")], :cross, true))
+  expect overlay.guesses.map(it => grid.name_of(it.square)) == ["D5", "C5", "B5"]
+  expect overlay.steps_without(4, area("B5")).is_empty()
+}
+
+test "a square that the ink has cleared keeps its reason" {
+  var ink = Sheet {}
+  ink.write(0, area("D3"), :cross)
+  overlay = Overlay.of(puzzle_for(first_night).evidence, ink, [:buoy(report(1, "D2", 3))])
+  expect overlay.survey.look(1, square("C3")) == :spare
+  expect overlay.look(1, square("C3")) == :no_way_in
+  expect names(overlay.pencilled(1)) == "C2 D2 E2 D3 D4 E4 E5"
+}
+
+// Returns a few steps that take no notice of the charts, as a careless or a damaged save might
+// have.
+pub fn some_steps(puzzle: Puzzle, seed: u32) -> List<Step> {
+  var rng = random.new(seed)
+  reports = puzzle.evidence.reports
+  List.filled_by(rng.below(8), _ => {
+    hour = rng.below(6)
+    if rng.chance(0.7) { return Step.buoy(reports[rng.below(reports.size)]) }
+    squares = rng.sample(puzzle.evidence.fog[hour].squares(), if rng.chance(0.8) { 1 } else { 3 })
+    Step.guess(hour, squares, Mark.all[rng.below(2)])
+  })
+}
+
+test "a square is pencilled just when the pencil has marked it or cleared it" (
+  night: Night,
+  seed: u32,
+) {
+  set_time_limit(120s)
+  puzzle = puzzle_for(night)
+  overlay = Overlay.of(puzzle.evidence, some_right_marks(puzzle, seed), some_steps(puzzle, seed))
+  for hour in 0..6 {
+    for at in everywhere.squares() {
+      (before, now) = (overlay.inked.look(hour, at), overlay.look(hour, at))
+      expect overlay.pencilled(hour).has(at) == (before == :fog and now != :fog)
+      expect before == :fog or now == before or (before, now) == (:boat, :stranded)
+    }
+  }
+}
