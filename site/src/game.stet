@@ -92,9 +92,7 @@ pub fn ringed(hour: Hour) -> Area {
 
 pub fn choose_tool(mark: Mark) { @tool = mark }
 
-pub fn other_tool() -> Mark {
-  if @tool == :cross { :boat } else { :cross }
-}
+pub fn other_tool() -> Mark { @tool.opposite() }
 
 // Makes a mark, or rubs it out if it's there already.
 pub fn toggle(hour: Hour, square: Square, mark: Mark) {

@@ -1,15 +1,7 @@
-import random
 import ./grid { everywhere }
 import ./night { Night, first_night }
-import ./puzzle { Puzzle }
-import ./samples { area, names, report, some_right_marks, square }
+import ./samples { area, first_mist, guess_at, names, report, some_right_marks, some_steps, square }
 import ./setter { puzzle_for }
-
-pub const first_mist = Night { weather: :mist, number: 1 }
-
-pub fn guess_at(hour: Hour, squares: Str, mark: Mark) -> Step {
-  :guess(hour, squares.words().list().map(name => square(name)), mark)
-}
 
 fn on_blank(night: Night, steps: [Step]) -> Overlay {
   Overlay.of(puzzle_for(night).evidence, Sheet {}, steps)
@@ -49,19 +41,6 @@ test "a square that the ink has cleared keeps its reason" {
   expect overlay.survey.look(1, square("C3")) == :spare
   expect overlay.look(1, square("C3")) == :no_way_in
   expect names(overlay.pencilled(1)) == "C2 D2 E2 D3 D4 E4 E5"
-}
-
-// Returns a few steps that take no notice of the charts, as a careless or a damaged save might
-// have.
-pub fn some_steps(puzzle: Puzzle, seed: u32) -> List<Step> {
-  var rng = random.new(seed)
-  reports = puzzle.evidence.reports
-  List.filled_by(rng.below(8), _ => {
-    hour = rng.below(6)
-    if rng.chance(0.7) { return Step.buoy(reports[rng.below(reports.size)]) }
-    squares = rng.sample(puzzle.evidence.fog[hour].squares(), if rng.chance(0.8) { 1 } else { 3 })
-    Step.guess(hour, squares, Mark.all[rng.below(2)])
-  })
 }
 
 test "a square is pencilled just when the pencil has marked it or cleared it" (

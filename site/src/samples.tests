@@ -2,6 +2,8 @@
 import random
 import ./evidence { Buoy, Report }
 import ./grid { Area, Square, area_of, only }
+import ./night { Night }
+import ./overlay { Step }
 import ./puzzle { Puzzle }
 import ./sheet { Mark, Sheet }
 import ./voyage { Charts, Fleet, Hour, Voyage }
@@ -45,4 +47,23 @@ pub fn some_right_marks(puzzle: Puzzle, seed: u32) -> Sheet {
   }
 
   sheet
+}
+
+pub const first_mist = Night { weather: :mist, number: 1 }
+
+pub fn guess_at(hour: Hour, squares: Str, mark: Mark) -> Step {
+  :guess(hour, squares.words().list().map(name => square(name)), mark)
+}
+
+// Returns a few steps that take no notice of the charts, as a careless or a damaged save might
+// have.
+pub fn some_steps(puzzle: Puzzle, seed: u32) -> List<Step> {
+  var rng = random.new(seed)
+  reports = puzzle.evidence.reports
+  List.filled_by(rng.below(8), _ => {
+    hour = rng.below(6)
+    if rng.chance(0.7) { return Step.buoy(reports[rng.below(reports.size)]) }
+    squares = rng.sample(puzzle.evidence.fog[hour].squares(), if rng.chance(0.8) { 1 } else { 3 })
+    Step.guess(hour, squares, Mark.all[rng.below(2)])
+  })
 }

@@ -10,6 +10,10 @@ import ./voyage { Charts, Hour, Voyage, boat_count, hour_count, is_in }
 
 pub type Mark = cross | boat
 
+pub fn Mark.opposite(self) -> Mark {
+  if self == :cross { :boat } else { :cross }
+}
+
 pub data Sheet { crosses: Charts = blank_charts, boats: Charts = blank_charts }
 pub Sheet is Json
 
