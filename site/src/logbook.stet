@@ -1,12 +1,23 @@
 // What's saved between visits.
 import json { Json }
+import ./draft { Draft, steps_with_change }
 import ./grid { Square }
 import ./night { Night, all_nights, slugs_read_back }
+import ./overlay { Step }
 import ./puzzle { Puzzle }
 import ./sheet { Sheet, Survey }
 import ./voyage { Hour }
 
-pub data Entry is Json { marks: Sheet = Sheet {}, was_solved: Bool = false, had_hint: Bool = false }
+// The marks are the ink. The pencil is left out of the text when there's none. It isn't written
+// last, where a stray brace could cut it off unnoticed.
+pub data Entry is Json {
+  marks: Sheet = Sheet {},
+  pencil: List<Step>? = none,
+  was_solved: Bool = false,
+  had_hint: Bool = false,
+}
+
+pub fn Entry.draft(self) -> Draft { Draft { ink: @marks, pencil: @pencil }.as_saved() }
 
 pub table Outcome | description: Str {
   unopened        | "not begun"
@@ -23,7 +34,7 @@ pub fn Entry.outcome(self) -> Outcome {
     return if @had_hint { :solved } else { :solved_alone }
   }
 
-  if @marks == Sheet {} { :unopened } else { :begun }
+  if @draft() == Draft {} { :unopened } else { :begun }
 }
 
 // The keys are the nights' slugs. Only an older logbook has `last_opened`, which is now kept apart.
@@ -50,8 +61,43 @@ pub fn Logbook.is_empty(self) -> Bool { @entries.is_empty() }
 
 pub fn Logbook.entry(self, night: Night) -> Entry { @entries.get(night.slug()) else Entry {} }
 
-// Saves the change that a tab made to the sheet that it had `seen`. A night stays solved even if
-// it's played again.
+// Saves the change that a tab made to the ink and pencil that it had `seen`.
+pub fn Logbook.save_draft(edit self, night: Night, puzzle: Puzzle, seen: Draft, next: Draft) {
+  spec was = old @entry(night)
+
+  // Pencil changes no ink, star or solved night.
+  claim if next.ink == seen.ink { @entry(night) == Entry { ..was, pencil: @entry(night).pencil } }
+
+  // If no other tab has marked the night, this saves just what the player has.
+  claim if was.draft() == seen.as_saved() { @entry(night).draft() == next.as_saved() }
+
+  // Nothing is pencilled or inked from a supposition whose ink another tab has changed.
+  claim if seen.is_in_pencil() and was.marks != seen.ink and next.ink != Sheet {} { @entry(night) == was }
+
+  // Pencil is never left on ink other than what it was made over.
+  claim if @entry(night).marks != was.marks and @entry(night).marks != next.ink { @entry(night).pencil is none }
+  claim every other: Night { other == night or @entry(other) == old @entry(other) }
+
+  // The supposition has been dropped, and this tab hadn't heard. It can still start over.
+  before = @entry(night).draft()
+  is_dropped = seen.is_in_pencil() and before.ink != seen.ink
+  if is_dropped and next.ink != Sheet {} { return }
+  if next.ink != seen.ink { @save_marks(night, puzzle, seen.ink, next.ink) }
+
+  entry = @entry(night)
+  if is_dropped or entry.marks != next.ink { return }
+  steps = if entry.marks == before.ink {
+    steps_with_change(before.steps(), seen.steps(), next.steps())
+  } else {
+    next.steps()
+  }
+
+  proof slugs_read_back()
+  @entries[night.slug()] = Entry { ..entry, pencil: if steps.is_empty() { none } else { steps } }
+}
+
+// Saves the change that a tab made to the ink that it had `seen`. A night stays solved even if it's
+// played again.
 pub fn Logbook.save_marks(edit self, night: Night, puzzle: Puzzle, seen: Sheet, next: Sheet) {
   spec was = old @entry(night)
 
@@ -67,6 +113,8 @@ pub fn Logbook.save_marks(edit self, night: Night, puzzle: Puzzle, seen: Sheet, 
     }
   }
 
+  // A change to the ink drops the supposition that was made over it.
+  claim @entry(night).pencil == if @entry(night).marks == was.marks { was.pencil } else { none }
   claim @entry(night).had_hint == was.had_hint
   claim @entry(night).was_solved
     == (was.was_solved
@@ -77,7 +125,8 @@ pub fn Logbook.save_marks(edit self, night: Night, puzzle: Puzzle, seen: Sheet, 
   before = @entry(night)
   marks = before.marks.with_change(seen, next)
   was_solved = before.was_solved or Survey.of(puzzle.evidence.fog, marks).is_solved(puzzle.answer)
-  @entries[night.slug()] = Entry { ..before, marks, was_solved }
+  pencil = if marks == before.marks { before.pencil } else { none }
+  @entries[night.slug()] = Entry { ..before, marks, pencil, was_solved }
 }
 
 // A hint only counts against a night that hasn't been solved yet.

@@ -1,5 +1,6 @@
 // The pencil, laid over the ink. Only the player's steps are kept, and a buoy's marks are worked
 // out again from them, so no mark can outlast what it rests on. Nothing here is given the answer.
+import json { Json }
 import ./evidence { Evidence, Report }
 import ./grid { Area, Square, area_of }
 import ./hint { forced_by }
@@ -8,6 +9,7 @@ import ./voyage { Hour, Voyage }
 
 // A click or a key guesses at one square, and a drag at several.
 pub type Step = guess(hour: Hour, squares: List<Square>, mark: Mark) | buoy(Report)
+pub Step is Json
 
 pub data Guess { hour: Hour, square: Square, mark: Mark }
 

@@ -11,7 +11,7 @@ pub data Salvage { book: Logbook, lost: List<Night> }
 // Any JSON object reads as this.
 data AnyObject is Json {}
 
-// An Entry with none of its fields left out.
+// An Entry with none of its fields left out, but for the pencil, which most don't have.
 data FullEntry is Json { marks: Sheet, was_solved: Bool, had_hint: Bool }
 
 pub fn read_logbook(text: Str) -> Logbook { read_whole(text) else read_by_night(text).book }

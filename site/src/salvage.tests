@@ -1,5 +1,6 @@
 import ./damage { blots, bound, spoiled, written }
-import ./samples { some_right_marks }
+import ./overlay { Step }
+import ./samples { guess_at, report, some_right_marks }
 import ./setter { puzzle_for }
 
 // The first night has a star, the second was solved with hints, and the third is only begun.
@@ -50,7 +51,9 @@ test "nor does any blot, before or over any letter of an entry" {
 
 test "a stray brace leaves an entry as it was, or else it's named as lost" {
   set_time_limit(120s)
-  (night, entry) = three_nights()[1]
+  (night, inked) = three_nights()[1]
+  steps: List<Step> = [guess_at(0, "D2 D3", :cross), :buoy(report(1, "D2", 1))]
+  entry = each(inked, Entry { ..inked, pencil: steps })
   whole = written(night, entry)
   for at in `"haze-2"`.size..whole.size {
     var texts = [`{`, `}`].map(brace => whole[..at] + brace + whole[at..])
