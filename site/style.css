@@ -10,6 +10,7 @@
   --ink: #22303c;
   --faded-ink: #5f5c50;
   --lamp: #ffc453;
+  --pencil: #d9c8ff;
   --alarm: #ff6b5e;
 }
 

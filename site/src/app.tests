@@ -103,6 +103,20 @@ test "the charts fit a phone, a tablet and a laptop, with squares that a finger 
   }
 }
 
+test "the tools fit on one line, or on two down the side of a phone" {
+  set_time_limit(120s)
+  tab = open_blank_tab()
+  if each(false, true) { tab.add_touch_screen() }
+  tab.visit("/")
+  for width in [360, 390, 448, 512, 704, 1120, 1280, 1366, 1600] {
+    tab.resize(width, 800)
+    expect tab.bounding_box(css(".toolbar")).height < 50.0
+  }
+
+  tab.resize(667, 375)
+  expect tab.bounding_box("Undo").y == tab.bounding_box("Hint").y
+}
+
 test "on a phone, a hint brings its chart out from behind the notes" {
   tab = open_tab("/")
   tab.resize(360, 600)

@@ -61,6 +61,7 @@ view Squares(hour: Hour) {
   live targets = game.ringed(hour)
   live grounds = game.advice?.grounds(hour, game.survey.board) else nowhere
   live in_reach = if game.is_solved { nowhere } else { pen.in_reach(hour) }
+  live pencilled = game.overlay.pencilled(hour)
 
   <div class="squares">
     for square in everywhere.squares() {
@@ -69,6 +70,7 @@ view Squares(hour: Hour) {
         is_target={@targets.has(square)}
         is_ground={@grounds.has(square)}
         is_in_reach={@in_reach.has(square)}
+        is_pencil={@pencilled.has(square)}
       />
     }
   </div>

@@ -2,13 +2,16 @@
 import router
 import storage
 import extra/undo
+import ./draft { Draft }
 import ./evidence { Report }
-import ./grid { Area, Square, nowhere, only }
+import ./grid { Area, Square, area_of, nowhere }
 import ./hint { Hint, forced_by, hint_for }
 import ./night { Night, first_night }
+import ./overlay { Overlay }
 import ./setter
 import ./sheet { Mark, Sheet, Survey }
 import ./shelf
+import ./supposition { Ending, ink_after }
 import ./trouble { trouble_to_tell }
 import ./voyage { Hour }
 import ./wording
@@ -21,17 +24,23 @@ live last_opened = @bookmark.found else @book.last_opened
 
 pub live tonight = Night.from_slug(router.query("night") else @last_opened) else first_night
 pub live puzzle = setter.puzzle_for(@tonight)
-pub live marks = @book.entry(@tonight).marks
-live marked_survey = Survey.of(@puzzle.evidence.fog, @marks)
-pub live is_solved = @marked_survey.is_solved(@puzzle.answer)
+live saved_draft = @book.entry(@tonight).draft()
+
+// A supposition that has no marks isn't saved, so only this tab knows of it.
+pub live draft = if @own_draft.as_saved() == @saved_draft { @own_draft } else { @saved_draft }
+pub live ink = @saved_draft.ink
+pub live is_solved = Survey.of(@puzzle.evidence.fog, @ink).is_solved(@puzzle.answer)
+pub live is_in_pencil = @draft.is_in_pencil() and not @is_solved
 
 // A night can be solved by crosses alone, and then its boats are filled in.
-pub live survey = if @is_solved {
-  Survey.of(@puzzle.evidence.fog, Sheet.of(@shown_voyage))
+pub live overlay = if @is_solved {
+  Overlay.of(@puzzle.evidence, Sheet.of(@shown_voyage), [])
 } else {
-  @marked_survey
+  Overlay.of(@puzzle.evidence, @ink, @draft.steps())
 }
 
+pub live survey = @overlay.survey
+pub live endings = Ending.all.filter(ending => ink_after(ending, @overlay) is not none)
 pub live first_trouble = trouble_to_tell(@survey, @puzzle.evidence)
 
 // The mark that a plain click makes.
@@ -44,18 +53,17 @@ pub var marked_hour: Hour = 0
 pub type Aside = remark(Text) | hint | doubt(Report)
 
 pub var aside: Aside? = none
-var history = undo.History<Sheet>.new()
+var history = undo.History<Draft>.new()
 
-// The sheet that the history leads up to. If the marks differ from it, another tab has changed
-// them.
-var own_marks = Sheet {}
+// The draft that the history leads up to. If the saved one differs, another tab has changed it.
+var own_draft = Draft {}
 
-pub live advice = if @aside == :hint and not @is_solved { hint_for(@puzzle, @marks) } else { none }
+pub live advice = if @aside == :hint and not @is_solved { hint_for(@puzzle, @ink) } else { none }
 pub live doubted = if @is_solved and @aside is some(:doubt(report)) { some(report) } else { none }
 pub live shown_voyage = @puzzle.voyage_without(@doubted)
 pub live can_undo = @history.can_undo()
 pub live can_redo = @history.can_redo()
-pub live has_marks = @marks != Sheet {}
+pub live has_marks = @saved_draft != Draft {}
 
 task open_night {
   restart on @tonight, router.query("night")
@@ -69,15 +77,15 @@ task open_night {
 }
 
 task heed_other_tabs {
-  restart on @marks
+  restart on @draft, @own_draft
 
-  if @marks != @own_marks { forget_steps() }
+  if @draft != @own_draft { forget_steps() }
 }
 
 // Undo mustn't bring back a sheet from another night, or from before another tab's marks.
 fn forget_steps() {
   @history.clear()
-  @own_marks = @marks
+  @own_draft = @saved_draft
   @aside = none
 }
 
@@ -97,12 +105,25 @@ pub fn other_tool() -> Mark { @tool.opposite() }
 // Makes a mark, or rubs it out if it's there already.
 pub fn toggle(hour: Hour, square: Square, mark: Mark) {
   if @is_solved { return }
-  marked = @marks.boats[hour].size()
-  if wording.why_clear(@survey.look(hour, square), hour, square, marked) is some(reason) {
-    @aside = :remark(reason)
+  marked = @survey.sheet.boats[hour].size()
+  if wording.why_clear(@overlay.look(hour, square), hour, square, marked) is some(reason) {
+    @aside = :remark(
+      if @overlay.pencilled(hour).has(square) {
+        "{reason} That rests on your pencil."
+      } else {
+        reason
+      }
+    )
+  } else if is_locked(hour, square) {
+    @aside = :remark(wording.is_ink(hour, square))
   } else {
-    write(hour, only(square), if @marks.mark_at(hour, square) == mark { none } else { mark })
+    write(hour, [square], if @survey.sheet.mark_at(hour, square) == mark { none } else { mark })
   }
+}
+
+// Ink can't be changed during a supposition.
+pub fn is_locked(hour: Hour, square: Square) -> Bool {
+  @is_in_pencil and @ink.marked(hour).has(square)
 }
 
 pub fn press_buoy(report: Report) {
@@ -117,14 +138,22 @@ pub fn put_aside_away() { @aside = none }
 
 // Makes the marks that a report forces by itself, to save making them one by one.
 fn follow_report(report: Report) {
-  if forced_by(report, @survey.board, @puzzle.evidence) is some(forced) {
-    write_down(forced)
-  } else {
+  forced = forced_by(report, @survey.board, @puzzle.evidence) else {
     @aside = :remark(wording.forces_nothing(report))
+    return
   }
+
+  if not @is_in_pencil { return write_down(forced) }
+  @marked_hour = report.hour
+  take_step(Draft { ink: @ink, pencil: @draft.steps() + [:buoy(report)] })
 }
 
 pub fn ask_for_hint() {
+  if @is_in_pencil {
+    @aside = :remark("Hint is off while you're in pencil.")
+    return
+  }
+
   @aside = :hint
   opened = @tonight
   shelf.save(it => it.note_hint(opened))
@@ -135,37 +164,60 @@ pub fn take_hint() {
 }
 
 fn write_down(given: Hint) {
-  write(given.hour(), given.targets(given.hour()), given.mark())
+  write(given.hour(), given.targets(given.hour()).squares(), given.mark())
 }
 
 // Marks some squares as one step, which Undo takes back. All of a drag is a single step.
-pub fn write(hour: Hour, squares: Area, mark: Mark?, joins_last_step: Bool = false) {
+pub fn write(hour: Hour, squares: [Square], mark: Mark?, joins_last_step: Bool = false) {
   if @is_solved { return }
-  if not joins_last_step { @history.record(@marks) }
-  var next = copy @marks
-  next.write(hour, squares, mark)
+  var next = copy @draft
+  if @is_in_pencil {
+    next.pencil = @overlay.steps_after(hour, squares, mark, joins_last_step)
+  } else {
+    next.ink.write(hour, area_of(squares), mark)
+  }
+
   @marked_hour = hour
-  replace_marks(next)
+  if joins_last_step { replace_draft(next) } else { take_step(next) }
 }
 
-pub fn start_over() {
-  @history.record(@marks)
-  replace_marks(Sheet {})
+pub fn begin_supposition() {
+  if @is_in_pencil {
+    @aside = :remark("You're in pencil already. Drop it takes you back to ink.")
+  } else if not @is_solved {
+    take_step(Draft { ink: @ink, pencil: some([]) })
+  }
 }
+
+// Does nothing unless that ending is offered.
+pub fn end_supposition(ending: Ending) {
+  if not @is_in_pencil { return }
+  take_step(Draft { ink: ink_after(ending, @overlay) else return })
+}
+
+pub fn start_over() { take_step(Draft {}) }
 
 pub fn step_back() {
-  var next = copy @marks
-  if @history.undo(edit next) { replace_marks(next) }
+  var next = copy @draft
+  if @history.undo(edit next) { replace_draft(next) }
 }
 
 pub fn step_forward() {
-  var next = copy @marks
-  if @history.redo(edit next) { replace_marks(next) }
+  var next = copy @draft
+  if @history.redo(edit next) { replace_draft(next) }
 }
 
-fn replace_marks(next: Sheet) {
-  (opened, its_puzzle, seen) = (@tonight, @puzzle, @marks)
-  shelf.save(it => it.save_marks(opened, its_puzzle, seen, next))
-  @own_marks = next
+fn take_step(next: Draft) {
+  @history.record(@draft)
+  replace_draft(next)
+}
+
+fn replace_draft(next: Draft) {
+  (opened, its_puzzle, seen) = (@tonight, @puzzle, @draft)
+  if next.as_saved() != @saved_draft {
+    shelf.save(it => it.save_draft(opened, its_puzzle, seen, next))
+  }
+
+  @own_draft = next
   @aside = none
 }

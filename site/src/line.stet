@@ -12,6 +12,11 @@ pub fn squares_along(from: Point, to: Point) -> Area {
   area_of(everywhere.squares().filter(square => passes_through(from, to, square)))
 }
 
+// Returns a number that's larger for the squares that a line reaches later.
+pub fn how_far_along(from: Point, to: Point, square: Square) -> F64 {
+  F64(column_of(square)) * (to.x - from.x) + F64(row_of(square)) * (to.y - from.y)
+}
+
 fn passes_through(from: Point, to: Point, square: Square) -> Bool {
   (x, y) = (from.x - F64(column_of(square)) - 0.5, from.y - F64(row_of(square)) - 0.5)
   (east, south) = (to.x - from.x, to.y - from.y)

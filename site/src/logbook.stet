@@ -66,16 +66,23 @@ pub fn Logbook.save_draft(edit self, night: Night, puzzle: Puzzle, seen: Draft, 
   spec was = old @entry(night)
 
   // Pencil changes no ink, star or solved night.
-  claim if next.ink == seen.ink { @entry(night) == Entry { ..was, pencil: @entry(night).pencil } }
+  claim if next.ink == seen.ink {
+    @entry(night) == Entry { ..was, pencil: @entry(night).pencil }
+  }
 
   // If no other tab has marked the night, this saves just what the player has.
   claim if was.draft() == seen.as_saved() { @entry(night).draft() == next.as_saved() }
 
   // Nothing is pencilled or inked from a supposition whose ink another tab has changed.
-  claim if seen.is_in_pencil() and was.marks != seen.ink and next.ink != Sheet {} { @entry(night) == was }
+  claim if seen.is_in_pencil() and was.marks != seen.ink and next.ink != Sheet {} {
+    @entry(night) == was
+  }
 
   // Pencil is never left on ink other than what it was made over.
-  claim if @entry(night).marks != was.marks and @entry(night).marks != next.ink { @entry(night).pencil is none }
+  claim if @entry(night).marks != was.marks and @entry(night).marks != next.ink {
+    @entry(night).pencil is none
+  }
+
   claim every other: Night { other == night or @entry(other) == old @entry(other) }
 
   // The supposition has been dropped, and this tab hadn't heard. It can still start over.

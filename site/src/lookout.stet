@@ -31,7 +31,7 @@ pub view Lookout() {
   // The night plays by itself when it's opened and when it's solved. In between, this follows the
   // marks.
   task follow_the_game {
-    restart on game.marks
+    restart on game.ink, game.survey.sheet
 
     if game.has_marks and not game.is_solved {
       show(game.marked_hour)
@@ -76,7 +76,7 @@ view Harbor(hour: Hour) {
       <Tracks voyage={game.shown_voyage} hour={hour}/>
     } else {
       <svg viewBox="0 0 {chart_width} {chart_width}" aria-hidden="true">
-        for square in game.marks.boats[hour].squares() {
+        for square in game.survey.sheet.boats[hour].squares() {
           <g
             class="marked"
             data-square={name_of(square)}

@@ -1,6 +1,7 @@
-.notes { display: grid; grid-template-rows: auto 1fr; gap: 0.7rem; min-width: 0; }
+.notes { display: flex; flex-direction: column; gap: 0.7rem; min-width: 0; }
 
 .pad {
+  flex: auto;
   display: flex;
   flex-direction: column;
   overflow: hidden;
@@ -41,7 +42,6 @@ progress { width: 100%; }
     position: sticky;
     bottom: 0;
     z-index: 1;
-    display: flex;
     flex-direction: column-reverse;
     margin-inline: calc(-1 * var(--margin));
     padding-inline: var(--margin);
@@ -65,7 +65,6 @@ progress { width: 100%; }
   .notes.solved, .notes:not(.solved) {
     position: fixed;
     inset: 0 0 0 auto;
-    display: flex;
     flex-direction: column-reverse;
     width: var(--notes-width);
     margin: 0;

@@ -1,4 +1,5 @@
 // The clerk's notebook, which says how things stand.
+import ./endings { Endings }
 import ./explanation
 import ./game
 import ./hint { Hint }
@@ -9,10 +10,11 @@ import ./verdict { Alibi, Verdict }
 import ./wording { place, trouble_text, what_was_lost }
 
 pub view Notes() {
-  (cleared, empty) = game.survey.progress()
+  (cleared, empty) = game.overlay.inked.progress()
 
   <section class="notes" class.solved={game.is_solved} aria-label="The clerk's notes">
     <Toolbar/>
+    if game.is_in_pencil { <Endings/> }
     <div class="pad">
       <div class="page" id="notes" role="status" tabindex="-1">
         if shelf.salvaged is some(salvaged) { <p class="alarm">{what_was_lost(salvaged)}</p> }
@@ -48,7 +50,7 @@ view Entry() {
 }
 
 view Progress() {
-  (cleared, empty) = game.survey.progress()
+  (cleared, empty) = game.overlay.inked.progress()
 
   <h2>"The search so far"</h2>
   <p>"{cleared} of the {empty} empty squares of fog are ruled out."</p>

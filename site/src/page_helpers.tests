@@ -19,6 +19,18 @@ pub fn showing(tab: BrowserTab, hour: Int, look: Str) -> Text {
   drawn(tab, "#chart-{hour} .square[data-look={look}]")
 }
 
+// Names the squares of one chart that the pencil has marked or cleared.
+pub fn pencilled(tab: BrowserTab, hour: Int) -> Text { drawn(tab, "#chart-{hour} .square.pencil") }
+
+// Counts the marks on all the charts, in ink and then in pencil.
+pub fn count_marks(tab: BrowserTab) -> (Int, Int) {
+  marks = ".square:is([data-look=cross], [data-look=boat], [data-look=stranded])"
+  (tab.count(css("{marks}:not(.pencil)")), tab.count(css("{marks}.pencil")))
+}
+
+// These are only offered during a supposition.
+pub fn endings(tab: BrowserTab) -> List<Text> { tab.texts(css(".endings button")) }
+
 pub fn click_all(tab: BrowserTab, hour: Int, squares: Str) {
   for name in squares.words() { tab.click(at(hour, name)) }
 }

@@ -1,20 +1,21 @@
 // The pointer and the keyboard, as they move over the squares.
 import browser
 import page
+import ./draft { Draft }
 import ./game
-import ./grid { Area, Square, area_of, column_of, nowhere, only, row_of, side }
-import ./line { Point, squares_along }
+import ./grid { Area, Square, column_of, nowhere, only, row_of, side }
+import ./line { Point, how_far_along, squares_along }
 import ./night { Night }
-import ./sheet { Look, Mark, Sheet }
+import ./sheet { Look, Mark }
 import ./voyage { Hour }
 
 pub data Spot { hour: Hour, square: Square }
 
 // A drag across one chart. It crosses squares out, or rubs crosses out if it began on one. It's
-// over if anything else changes the night or its sheet.
+// over if anything else changes the night or its draft.
 data Stroke {
   night: Night,
-  sheet: Sheet,
+  draft: Draft,
   start: Spot,
   pointer: Point,
   // The browser can give a square a press that's up to a pixel outside it. The whole drag is moved
@@ -39,7 +40,7 @@ pub fn element_id(spot: Spot) -> HtmlName { "square-{spot.hour}-{spot.square}" }
 pub fn press(spot: Spot, event: PointerEvent) {
   @was_dragged = false
   if event.touch or event.button != 0 or game.tool != :cross { return }
-  is_crossed = game.marks.mark_at(spot.hour, spot.square) == :cross
+  is_crossed = game.survey.sheet.mark_at(spot.hour, spot.square) == :cross
   mark: Mark? = if is_crossed { none } else { :cross }
   (x, y) = (event.x / event.width, event.y / event.height)
   nudge = Point { x: x.clamp(0.001, 0.999) - x, y: y.clamp(0.001, 0.999) - y }
@@ -48,7 +49,7 @@ pub fn press(spot: Spot, event: PointerEvent) {
     y: F64(row_of(spot.square)) + y + nudge.y,
   }
 
-  @stroke = Stroke { night: game.tonight, sheet: game.marks, start: spot, pointer, nudge, mark }
+  @stroke = Stroke { night: game.tonight, draft: game.draft, start: spot, pointer, nudge, mark }
 }
 
 pub fn enter(spot: Spot, event: PointerEvent) {
@@ -80,7 +81,7 @@ task watch_for_release {
 // A quick pointer jumps, so this draws along the whole line from where it last was.
 fn drag_to(window_x: F64, window_y: F64) {
   drawing = @stroke else return
-  if drawing.night != game.tonight or drawing.sheet != game.marks { return lift() }
+  if drawing.night != game.tonight or drawing.draft != game.draft { return lift() }
   start = drawing.start
   chart = page.rect("#chart-{start.hour} .squares") else panic("every hour has a chart")
   pointer = Point {
@@ -94,16 +95,24 @@ fn drag_to(window_x: F64, window_y: F64) {
   // Until it reaches a second square, it may still be a click.
   if passed.size() == 1 { return }
   @was_dragged = true
-  draw_on(start.hour, passed)
+
+  // Guesses are listed in the order that the drag met them.
+  in_order = passed.squares()
+    .sorted_by(it => (it != start.square, how_far_along(drawing.pointer, pointer, it)))
+  draw_on(start.hour, in_order)
 }
 
-fn draw_on(hour: Hour, passed: Area) {
+fn draw_on(hour: Hour, passed: [Square]) {
   drawing = @stroke else return
   wanted: Look = if drawing.mark is none { :cross } else { :fog }
-  squares = area_of(passed.squares().filter(square => game.survey.look(hour, square) == wanted))
+  squares =
+    passed.filter(it => game.survey.look(hour, it) == wanted and not game.is_locked(hour, it))
   if squares.is_empty() { return }
   game.write(hour, squares, drawing.mark, joins_last_step: drawing.has_written)
-  @stroke = Stroke { ..drawing, sheet: game.marks, has_written: true }
+
+  // The save may find that another tab has ended the supposition. The drag mustn't go on in ink.
+  if drawing.draft.is_in_pencil() and not game.is_in_pencil { return lift() }
+  @stroke = Stroke { ..drawing, draft: game.draft, has_written: true }
 }
 
 pub fn click(spot: Spot, event: PointerEvent) {

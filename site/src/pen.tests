@@ -1,6 +1,6 @@
 import random
 import test_tabs { BrowserTab, css, open_blank_tab, open_tab }
-import ./page_helpers { at, drawn, showing }
+import ./page_helpers { at, count_marks, drawn, showing }
 
 with test_tabs
 
@@ -228,4 +228,21 @@ test "a drag along the very edge of a row keeps to the row that was pressed" {
     expect showing(tab, 5, "cross") is "B4 C4" | "B5 C5"
     tab.click("Undo")
   }
+}
+
+test "a drag in pencil is one step, and one that rubs out takes later pencil but no ink" {
+  tab = open_tab("/")
+  tab.click(at(5, "C4"))
+  tab.click("Pencil")
+  draw_through(tab, 5, "A4 B4 D4")
+  tab.pointer_up()
+  expect showing(tab, 5, "cross") == "A4 B4 C4 D4" and count_marks(tab) == (1, 3)
+  tab.click(at(0, "F4"))
+  draw_through(tab, 5, each("C4 D4", "D4 C4"))
+  tab.pointer_up()
+  expect count_marks(tab) == (1, 0) and tab.is_visible("Drop it")
+  tab.click("Undo")
+  expect count_marks(tab) == (1, 4)
+  for _ in 0..2 { tab.click("Undo") }
+  expect count_marks(tab) == (1, 0) and tab.is_visible("Drop it")
 }

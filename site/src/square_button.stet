@@ -5,12 +5,19 @@ import ./pen { Spot }
 import ./symbols { Tile }
 import ./wording { place }
 
-pub view SquareButton(spot: Spot, is_target: Bool, is_ground: Bool, is_in_reach: Bool) {
-  live look = game.survey.look(spot.hour, spot.square)
+pub view SquareButton(
+  spot: Spot,
+  is_target: Bool,
+  is_ground: Bool,
+  is_in_reach: Bool,
+  is_pencil: Bool,
+) {
+  live look = game.overlay.look(spot.hour, spot.square)
 
   <button
     class="plain square"
     class.finished={game.is_solved}
+    class.pencil={is_pencil}
     class.target={is_target}
     class.ground={is_ground}
     class.in-reach={is_in_reach}
@@ -18,7 +25,7 @@ pub view SquareButton(spot: Spot, is_target: Bool, is_ground: Bool, is_in_reach:
     tabindex={if pen.cursor == spot { 0 } else { -1 }}
     data-square={name_of(spot.square)}
     data-look={@look.name}
-    aria-label="{place(spot.hour, spot.square)}, {@look.description}"
+    aria-label="{place(spot.hour, spot.square)}, {@look.description}{if is_pencil { ", in pencil" } else { "" }}"
     on.click={pen.click(spot, event)}
     on.contextmenu.prevent={game.toggle(spot.hour, spot.square, game.other_tool())}
     on.pointerdown={pen.press(spot, event)}

@@ -2,16 +2,31 @@
 .toolbar button { padding-inline: 0.6rem; }
 .tools { --tile-size: 1.5rem; --hull: var(--paper); --sail: #ff9d85; margin-inline-end: 0.4rem; }
 .tools [aria-pressed="true"] { background: #24506d; box-shadow: inset 0 0 0 1.5px var(--lamp); }
+#pencil { margin-inline-end: 0.15rem; }
+#pencil[aria-pressed="true"] { background: var(--pencil); color: var(--night); }
 
-@media (width < 36rem) or (70rem <= width < 80rem) {
+@media (width < 44rem) or (70rem <= width < 80rem) or ((70rem <= width) and (pointer: coarse)) {
   .label { display: none; }
 }
 
-@media (width < 26rem) {
+/* The arrows are plain enough without their words, which makes room for Start over's. */
+@media (80rem <= width < 100rem) {
+  .arrow .label { display: none; }
+}
+
+@media (width < 32rem) or (70rem <= width < 80rem) {
   .toolbar button { padding-inline: 0.4rem; }
 }
 
+@media (width < 28rem) or (70rem <= width < 80rem) {
+  .toolbar { column-gap: 0; }
+  .tools { margin: 0; }
+  .tools button { gap: 0; padding-inline-start: 0.15rem; }
+  :is(#pencil, #hint) :global(svg) { display: none; }
+}
+
 @media (width < 70rem) and (height < 32rem) and (orientation: landscape) {
+  .toolbar button { padding-inline: 0.4rem; }
   .label { display: none; }
   .tools { flex-basis: 100%; margin: 0; }
   .tools button { flex: 1; }

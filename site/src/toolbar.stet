@@ -30,7 +30,7 @@ pub view Toolbar() {
       </button>
     </div>
     <button
-      class="ghost"
+      class="ghost arrow"
       aria-label="Undo"
       disabled={not game.can_undo}
       on.click={game.step_back()}
@@ -38,7 +38,7 @@ pub view Toolbar() {
       <Icon name={icons.undo_2}/><span class="label">"Undo"</span>
     </button>
     <button
-      class="ghost"
+      class="ghost arrow"
       aria-label="Redo"
       disabled={not game.can_redo}
       on.click={game.step_forward()}
@@ -48,12 +48,21 @@ pub view Toolbar() {
     <button
       class="ghost"
       aria-label="Start over"
-      disabled={not game.has_marks}
+      disabled={not game.has_marks and not game.is_in_pencil}
       on.click={ask_to_start_over()}
     >
       <Icon name={icons.eraser}/><span class="label">"Start over"</span>
     </button>
-    <button class="end" id="hint" disabled={game.is_solved} on.click={game.ask_for_hint()}>
+    <button
+      class="end"
+      id="pencil"
+      aria-pressed={game.is_in_pencil}
+      disabled={game.is_solved}
+      on.click={game.begin_supposition()}
+    >
+      <Icon name={icons.pencil}/>"Pencil"
+    </button>
+    <button id="hint" disabled={game.is_solved or game.is_in_pencil} on.click={game.ask_for_hint()}>
       <Icon name={icons.lightbulb}/>"Hint"
     </button>
   </div>

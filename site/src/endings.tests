@@ -1,0 +1,81 @@
+// These play a supposition on the page, from its beginning to each of its endings.
+import test_tabs { BrowserTab, css, open_tab }
+import ./page_helpers {
+  at, count_marks, endings, first_answer, notes, pencilled, showing, solve_first_night,
+}
+
+with test_tabs
+
+const empty_buoy = "Buoy D4–E5 at midnight: 0 boats"
+
+test "pencil is carried like ink, but leaves the ink and its count alone" {
+  tab = open_tab("/")
+  tab.click(at(0, "D3"))
+  tab.click("Pencil")
+  tab.click(at(0, "E4"))
+  expect [0, 1, 2, 3].map(hour => pencilled(tab, hour)) == ["E4", "E5", "E6", ""]
+  expect tab.name_of(at(0, "E4")) == "E4 at 11 pm, crossed out, in pencil"
+  expect tab.name_of(at(1, "E5")) == "E5 at midnight, no way in, in pencil"
+  expect tab.name_of(at(1, "C3")) == "C3 at midnight, no way in"
+  expect notes(tab).contains("2 of the 35") and tab.attribute(css("progress"), "value") == "2"
+
+  tab.click(at(0, "D3"))
+  expect notes(tab).contains("Your mark on D3 at 11 pm is ink") and count_marks(tab) == (1, 1)
+  tab.right_click(at(0, "D3"))
+  expect showing(tab, 0, "cross") == "D3 E4"
+  tab.click(at(1, "E5"))
+  expect notes(tab).contains("from what's left at 11 pm. That rests on your pencil.")
+
+  tab.click("Drop it")
+  expect showing(tab, 0, "cross") == "D3" and showing(tab, 1, "no_way_in") == "C3"
+  expect tab.count(css(".square.pencil")) == 0 and endings(tab) == [] and tab.is_focused("Pencil")
+}
+
+test "a guess that leads to a warning can be inked the other way, and Undo brings it back" {
+  tab = open_tab("/?night=mist-1")
+  tab.click("Pencil")
+  expect endings(tab) == ["Drop it"] and tab.is_disabled("Hint")
+  tab.right_click(at(2, "E5"))
+  expect endings(tab) == ["Drop it", "Ink it"] and tab.count(css(".troubled")) == 0
+  tab.click(empty_buoy)
+  expect showing(tab, 1, "cross") == "D4 E4 D5 E5" and showing(tab, 2, "stranded") == "E5"
+  expect endings(tab) == ["Drop it", "Ink the opposite"] and count_marks(tab) == (0, 5)
+
+  tab.click("Ink the opposite")
+  expect count_marks(tab) == (1, 0) and showing(tab, 2, "cross") == "E5" and endings(tab) == []
+  tab.click("Undo")
+  expect count_marks(tab) == (0, 5) and notes(tab).contains("The boat on E5 at 1 am is stranded.")
+  expect tab.texts(css(".troubled h2")) == ["1 am"]
+}
+
+test "beginning, each mark and the ending are a step each" {
+  tab = open_tab("/?night=mist-1")
+  for target in ["Pencil", at(0, "C3"), "Pencil", empty_buoy, "Ink it"] { tab.click(target) }
+  stages = [((0, 0), false), ((0, 0), true), ((0, 1), true), ((0, 5), true), ((5, 0), false)]
+  for stage in reverse stages[..4] {
+    tab.click("Undo")
+    expect (count_marks(tab), tab.is_visible("Drop it")) == stage
+  }
+
+  expect tab.is_disabled("Undo")
+  for stage in stages[1..] {
+    tab.click("Redo")
+    expect (count_marks(tab), tab.is_visible("Drop it")) == stage
+  }
+}
+
+test "Pencil puts a hint away, and is off once the fog has lifted" {
+  tab = open_tab("/")
+  tab.click("Hint")
+  tab.click("Pencil")
+  expect tab.count(css(".target")) == 0 and not tab.is_visible("Mark it")
+  tab.click("Drop it")
+  solve_first_night(tab)
+  expect tab.is_disabled("Pencil")
+}
+
+test "Start over ends even a supposition that has no marks" {
+  tab = open_tab("/")
+  for target in ["Pencil", "Start over", "Rub them out"] { tab.click(target) }
+  expect endings(tab) == [] and tab.is_disabled("Start over")
+}
