@@ -11,6 +11,7 @@
   --faded-ink: #5f5c50;
   --lamp: #ffc453;
   --pencil: #d9c8ff;
+  --graphite: #4a3583;
   --alarm: #ff6b5e;
 }
 

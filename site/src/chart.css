@@ -97,6 +97,8 @@ h2 { margin: 0; font: italic 600 1.1rem/1.5 var(--font-heading); color: inherit;
   pointer-events: none;
 }
 
+.chart.in-pencil { background: #e2dcf0; outline: 2px dashed var(--graphite); outline-offset: -3px; }
+
 .chart.troubled { box-shadow: 0 0 0 3px var(--alarm), 0 6px 18px #0007; }
 
 .buoy.cited { outline: 3px solid #1e88d6; outline-offset: 1px; }

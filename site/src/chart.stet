@@ -17,6 +17,7 @@ pub view Chart(hour: Hour) {
 
   <section
     class="chart"
+    class.in-pencil={game.is_in_pencil}
     class.troubled={game.first_trouble?.hour() == hour}
     id="chart-{hour}"
     aria-label="Chart for {hour_name(hour)}"
@@ -31,7 +32,7 @@ pub view Chart(hour: Hour) {
     </div>
     <div class="map">
       <Coast land={land_around(evidence.fog)}/>
-      <Fog bank={evidence.fog[hour]} thick={game.thick_fog(hour)}/>
+      <Fog bank={evidence.fog[hour]} thick={game.thick_fog(hour)} pencilled={game.overlay.pencilled(hour)}/>
       if game.is_solved { <Tracks voyage={game.shown_voyage} hour={hour}/> }
       <Squares hour={hour}/>
       for buoy in evidence.buoys() key buoy.name() {
@@ -49,10 +50,12 @@ pub view Chart(hour: Hour) {
 
 view BoatCount(hour: Hour) {
   found = game.survey.board.certain[hour].size()
+  inked = game.overlay.inked.board.certain[hour].size()
+  in_pencil = if found > inked { ", {found - inked} in pencil" } else { "" }
 
-  <span class="count" role="img" aria-label="{found} of {boat_count} boats marked">
+  <span class="count" role="img" aria-label="{found} of {boat_count} boats marked{in_pencil}">
     for boat in 0..boat_count {
-      <span class.found={boat < found}><Tile look={:boat}/></span>
+      <span class.found={boat < found}><Tile look={:boat} is_pencil={inked <= boat < found}/></span>
     }
   </span>
 }

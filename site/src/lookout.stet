@@ -71,7 +71,7 @@ view Harbor(hour: Hour) {
 
   <div class="window">
     <Coast land={land_around(banks)}/>
-    <Fog bank={banks[hour]} thick={game.thick_fog(hour)}/>
+    <Fog bank={banks[hour]} thick={game.thick_fog(hour)} pencilled={game.overlay.pencilled(hour)}/>
     if game.is_solved {
       <Tracks voyage={game.shown_voyage} hour={hour}/>
     } else {
@@ -82,7 +82,7 @@ view Harbor(hour: Hour) {
             data-square={name_of(square)}
             transform="translate({center_x(square)} {center_y(square)})"
           >
-            <Boat/>
+            <Boat is_pencil={game.overlay.pencil_marks(hour).has(square)}/>
           </g>
         }
       </svg>

@@ -44,3 +44,17 @@ test "it doesn't play by itself for someone who wants less motion" {
   wait(3s)
   expect tab.texts(css(".clock")) == ["11 pm"]
 }
+
+test "it follows the pencil too, whose boats are drawn differently" {
+  tab = open_tab("/")
+  tab.right_click(at(3, "D5"))
+  tab.click("Pencil")
+  tab.right_click(at(4, "B2"))
+  expect tab.texts(css(".clock")) == ["3 am"]
+  tab.right_click(at(3, "C2"))
+  expect drawn(tab, ".lookout .marked") == "C2 D5"
+  expect drawn(tab, ".lookout .marked:has(.pencil)") == "C2"
+  expect tab.name_of(css("#chart-3 .count")) == "2 of 3 boats marked, 1 in pencil"
+  expect tab.count(css("#chart-3 .count .boat.pencil")) == 1
+  expect tab.count(css("#chart-3 .square .boat.pencil")) == 1
+}

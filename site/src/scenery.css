@@ -23,4 +23,5 @@
 /* A chart sets --ripple, so that a change reaches the farther hours later. */
 .puff { opacity: 0; transition: opacity var(--fade, 0.45s) ease var(--ripple, 0s); }
 .puff.thin { opacity: 0.08; }
+.puff.pencilled { opacity: 0.22; }
 .puff.thick { opacity: 0.95; }

@@ -95,14 +95,16 @@ fn land_span(line: Int) -> (Int, Int) {
   )
 }
 
-// The fog lies thin over all of `bank`, and thick where a boat could still be hiding.
-pub view Fog(bank: Area, thick: Area) {
+// The fog lies thin over all of `bank`, and thick where a boat could still be hiding. A trace
+// more is left where only the pencil has cleared it.
+pub view Fog(bank: Area, thick: Area, pencilled: Area) {
   <svg class="layer" viewBox="0 0 {chart_width} {chart_width}" aria-hidden="true">
     for square in everywhere.squares() {
       <use
         href="#puff"
         class="puff"
         class.thin={bank.has(square)}
+        class.pencilled={pencilled.has(square)}
         class.thick={thick.has(square)}
         data-square={grid.name_of(square)}
         transform="translate({center_x(square)} {center_y(square)}) rotate({square * square / 3 % 4 * 90})"

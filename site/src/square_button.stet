@@ -35,6 +35,6 @@ pub view SquareButton(
     on.blur={pen.leave()}
     on.keydown={pen.press_key(spot, event)}
   >
-    if not game.is_solved { <Tile look={@look}/> }
+    if not game.is_solved { <Tile look={@look} is_pencil={is_pencil}/> }
   </button>
 }
