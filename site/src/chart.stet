@@ -32,7 +32,11 @@ pub view Chart(hour: Hour) {
     </div>
     <div class="map">
       <Coast land={land_around(evidence.fog)}/>
-      <Fog bank={evidence.fog[hour]} thick={game.thick_fog(hour)} pencilled={game.overlay.pencilled(hour)}/>
+      <Fog
+        bank={evidence.fog[hour]}
+        thick={game.thick_fog(hour)}
+        pencilled={game.overlay.pencilled(hour)}
+      />
       if game.is_solved { <Tracks voyage={game.shown_voyage} hour={hour}/> }
       <Squares hour={hour}/>
       for buoy in evidence.buoys() key buoy.name() {

@@ -1,7 +1,7 @@
 // These play a supposition on the page, from its beginning to each of its endings.
 import test_tabs { BrowserTab, css, open_tab }
 import ./page_helpers {
-  at, count_marks, endings, first_answer, notes, pencilled, showing, solve_first_night,
+  at, count_marks, drawn, endings, guesses, notes, pencilled, showing, solve_first_night,
 }
 
 with test_tabs
@@ -40,12 +40,78 @@ test "a guess that leads to a warning can be inked the other way, and Undo bring
   tab.click(empty_buoy)
   expect showing(tab, 1, "cross") == "D4 E4 D5 E5" and showing(tab, 2, "stranded") == "E5"
   expect endings(tab) == ["Drop it", "Ink the opposite"] and count_marks(tab) == (0, 5)
+  expect notes(tab).ends_with("So if your ink is right, there was no boat on E5 at 1 am.")
+  expect guesses(tab) == ["A boat on E5 at 1 am"]
 
   tab.click("Ink the opposite")
   expect count_marks(tab) == (1, 0) and showing(tab, 2, "cross") == "E5" and endings(tab) == []
+  expect tab.texts(css(".clock")) == ["1 am"]
   tab.click("Undo")
   expect count_marks(tab) == (0, 5) and notes(tab).contains("The boat on E5 at 1 am is stranded.")
   expect tab.texts(css(".troubled h2")) == ["1 am"]
+}
+
+test "with two guesses nothing follows, until one is rubbed out with what came after it" {
+  tab = open_tab("/?night=mist-1")
+  for target in ["Pencil", "Boat", at(0, "C3"), at(2, "E5"), empty_buoy] { tab.click(target) }
+  expect guesses(tab) == ["A boat on C3 at 11 pm", "A boat on E5 at 1 am"]
+  expect notes(tab).contains("Your guesses and the ink can't all be right.")
+  expect endings(tab) == ["Drop it"]
+
+  tab.click(at(2, "E5"))
+  expect count_marks(tab) == (0, 1) and tab.count(css(".troubled")) == 0
+  tab.click("Ink it")
+  expect count_marks(tab) == (1, 0) and showing(tab, 0, "boat") == "C3"
+}
+
+test "a buoy's mark that's changed is a guess, and the rest of its step goes" {
+  tab = open_tab("/?night=mist-1")
+  for target in ["Pencil", empty_buoy] { tab.click(target) }
+  expect guesses(tab) == [] and count_marks(tab) == (0, 4)
+  tab.right_click(at(1, "D4"))
+  expect guesses(tab) == ["A boat on D4 at midnight"] and count_marks(tab) == (0, 1)
+  tab.click("Ink the opposite")
+  expect showing(tab, 1, "cross") == "D4"
+}
+
+test "a warning before any guess blames the ink, and Undo takes back Start over" {
+  tab = open_tab("/")
+  tab.right_click(at(0, "E4"))
+  expect tab.count(css(".troubled")) == 0
+  tab.click("Pencil")
+  tab.click("Buoy D2–E3 at midnight: 3 boats")
+  expect tab.name_of(at(0, "E4")) == "E4 at 11 pm, stranded boat"
+  expect notes(tab).contains("some ink is wrong")
+  tab.right_click(at(5, "B3"))
+  expect guesses(tab) == ["A boat on B3 at 4 am"] and endings(tab) == ["Drop it"]
+  expect notes(tab).contains("some ink is wrong")
+
+  tab.click("Start over")
+  tab.click("Rub them out")
+  expect count_marks(tab) == (0, 0) and endings(tab) == []
+  tab.click("Undo")
+  expect count_marks(tab) == (1, 4) and guesses(tab) == ["A boat on B3 at 4 am"]
+}
+
+test "pencil that all fits doesn't lift the fog until it's inked, and costs no star" {
+  set_time_limit(120s)
+  tab = open_tab("/")
+  tab.click("Pencil")
+  solve_first_night(tab)
+  tab.press("h")
+  for _ in 0..2 {
+    expect notes(tab).starts_with("It all fits.") and guesses(tab).size == 18
+    expect tab.count(css(".smuggler")) == 0 and notes(tab).contains("0 of the 35")
+    tab.click("Haze, night 1")
+    expect tab.is_visible("Haze, night 1, begun")
+    tab.reload()
+  }
+
+  tab.click("Ink it")
+  expect tab.is_visible("The fog lifts") and tab.is_focused(css("#notes"))
+  expect drawn(tab, ".lookout .smuggler") == "E1 D2 E3"
+  tab.click("Haze, night 1")
+  expect tab.is_visible("Haze, night 1, solved without hints")
 }
 
 test "beginning, each mark and the ending are a step each" {

@@ -192,7 +192,9 @@ pub fn begin_supposition() {
 // Does nothing unless that ending is offered.
 pub fn end_supposition(ending: Ending) {
   if not @is_in_pencil { return }
-  take_step(Draft { ink: ink_after(ending, @overlay) else return })
+  inked = ink_after(ending, @overlay) else return
+  if ending == :ink_the_opposite { @marked_hour = @overlay.guesses[0].hour }
+  take_step(Draft { ink: inked })
 }
 
 pub fn start_over() { take_step(Draft {}) }

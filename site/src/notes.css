@@ -29,6 +29,13 @@
 .page :global(strong) { color: var(--lamp); }
 .page :global(:is(button, .button)) { font: 600 0.9rem var(--font-sans); }
 .reasons { display: grid; gap: inherit; }
+
+/* A night can have dozens of guesses, so they run on like words. */
+.guesses { color: var(--pencil); }
+.guesses ol { display: inline; margin: 0; padding: 0; counter-reset: guess; }
+.guesses li { display: inline-block; margin: 0 0 0 0.7em; counter-increment: guess; }
+.guesses li::before { content: counter(guess) ". "; }
+
 progress { width: 100%; }
 
 /* The town takes whatever room the words leave. */

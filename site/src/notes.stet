@@ -5,9 +5,10 @@ import ./game
 import ./hint { Hint }
 import ./shelf
 import ./skyline { Skyline }
+import ./supposition { finding_of }
 import ./toolbar { Toolbar }
 import ./verdict { Alibi, Verdict }
-import ./wording { place, trouble_text, what_was_lost }
+import ./wording { finding_text, guess_text, place, trouble_text, what_was_lost }
 
 pub view Notes() {
   (cleared, empty) = game.overlay.inked.progress()
@@ -30,6 +31,8 @@ view Entry() {
     <Alibi report={report}/>
   } else if game.is_solved {
     <Verdict/>
+  } else if game.is_in_pencil {
+    <Supposing/>
   } else if game.advice is some(advice) {
     <Advice advice={advice}/>
   } else if game.first_trouble is some(trouble) {
@@ -39,6 +42,7 @@ view Entry() {
   } else if game.aside is some(:remark(remark)) {
     <p>{remark}</p>
   } else if game.has_marks {
+    <h2>"The search so far"</h2>
     <Progress/>
   } else {
     <h2>"Where to begin"</h2>
@@ -49,11 +53,43 @@ view Entry() {
   }
 }
 
+view Supposing() {
+  live finding = finding_of(game.overlay)
+
+  if game.first_trouble is some(trouble) {
+    <h2 class="alarm">"That can't be right"</h2>
+    <p>{trouble_text(trouble)}</p>
+  } else {
+    <h2>"Suppose"</h2>
+  }
+  if @finding is :no_marks | :holds_so_far {
+    <p>
+      {if game.aside is some(:remark(remark)) { remark } else { finding_text(@finding) }}
+    </p>
+  } else {
+    <p><strong>{finding_text(@finding)}</strong></p>
+    if game.aside is some(:remark(remark)) { <p>{remark}</p> }
+  }
+  if not game.overlay.guesses.is_empty() {
+    <div class="guesses">
+      <span id="guesses-title">
+        {if game.overlay.guesses.size == 1 { "Your guess:" } else { "Your guesses:" }}
+      </span>
+      <ol aria-labelledby="guesses-title">
+        for at, guess in game.overlay.guesses key at { <li>{guess_text(guess)}</li> }
+      </ol>
+    </div>
+  }
+  if game.first_trouble is none { <Progress/> }
+}
+
+// This counts only what the ink has ruled out.
 view Progress() {
   (cleared, empty) = game.overlay.inked.progress()
 
-  <h2>"The search so far"</h2>
-  <p>"{cleared} of the {empty} empty squares of fog are ruled out."</p>
+  <p>
+    "{cleared} of the {empty} empty squares of fog are ruled out{if game.is_in_pencil { " in ink" } else { "" }}."
+  </p>
   <progress aria-label="Fog ruled out" value={cleared} max={empty}></progress>
 }
 

@@ -28,6 +28,8 @@ pub fn count_marks(tab: BrowserTab) -> (Int, Int) {
   (tab.count(css("{marks}:not(.pencil)")), tab.count(css("{marks}.pencil")))
 }
 
+pub fn guesses(tab: BrowserTab) -> List<Text> { tab.texts(css(".guesses li")) }
+
 // These are only offered during a supposition.
 pub fn endings(tab: BrowserTab) -> List<Text> { tab.texts(css(".endings button")) }
 

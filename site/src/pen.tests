@@ -1,6 +1,6 @@
 import random
 import test_tabs { BrowserTab, css, open_blank_tab, open_tab }
-import ./page_helpers { at, count_marks, drawn, showing }
+import ./page_helpers { at, count_marks, drawn, guesses, showing }
 
 with test_tabs
 
@@ -245,4 +245,13 @@ test "a drag in pencil is one step, and one that rubs out takes later pencil but
   expect count_marks(tab) == (1, 4)
   for _ in 0..2 { tab.click("Undo") }
   expect count_marks(tab) == (1, 0) and tab.is_visible("Drop it")
+}
+
+test "each square of a drag is a guess, in the order that it was met" {
+  tab = open_tab("/")
+  tab.click("Pencil")
+  draw_through(tab, 5, "D4 B4 B2")
+  tab.pointer_up()
+  expect guesses(tab) == ["D4", "C4", "B4", "B3", "B2"].map(name => "A cross on {name} at 4 am")
+  expect not tab.is_visible("Ink the opposite") and tab.count(css(".troubled")) == 1
 }

@@ -22,5 +22,7 @@ pub view Symbol(look: Look, is_pencil: Bool) {
 
 // A symbol by itself, for a square, a button or the key.
 pub view Tile(look: Look, is_pencil: Bool = false) {
-  <svg class="tile" class.pencil={is_pencil} viewBox="-50 -50 100 100" aria-hidden="true"><Symbol look={look} is_pencil={is_pencil}/></svg>
+  <svg class="tile" class.pencil={is_pencil} viewBox="-50 -50 100 100" aria-hidden="true">
+    <Symbol look={look} is_pencil={is_pencil}/>
+  </svg>
 }

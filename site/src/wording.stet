@@ -2,8 +2,10 @@
 import ./evidence { Report }
 import ./grid { Square, name_of }
 import ./night { hour_name }
+import ./overlay { Guess }
 import ./salvage { Salvage }
 import ./sheet { Look }
+import ./supposition { Finding }
 import ./trouble { Trouble }
 import ./voyage { Hour, boat_count }
 
@@ -75,6 +77,24 @@ pub fn trouble_text(trouble: Trouble) -> Text {
     :hemmed_buoy(report) =>
       "{reported(report)}, but too many of the last three squares are beside it."
     :no_passage(hour) => "The boats can't get from {hour_name(hour)} to {hour_name(hour + 1)} without sharing a square."
+  }
+}
+
+pub fn guess_text(guess: Guess) -> Text {
+  "{if guess.mark == :boat { "A boat" } else { "A cross" }} on {place(guess.hour, guess.square)}"
+}
+
+pub fn finding_text(finding: Finding) -> Text {
+  match finding {
+    :no_marks => "Make a guess, and follow it with the buoys. Your ink stays as it is, and Drop it takes you back."
+    :holds_so_far =>
+      "There's no warning so far, though that doesn't prove that the pencil is right."
+    :all_fits => "It all fits. Every chart is down to three squares, and Ink it lifts the fog."
+    :ink_is_wrong =>
+      "There was a warning before any guess, so some ink is wrong. Drop the pencil to mend it."
+    :guess_is_wrong(guess) => "So if your ink is right, there was {if guess.mark == :boat { "no" } else { "a" }} boat on {place(guess.hour, guess.square)}."
+    :something_is_wrong =>
+      "Your guesses and the ink can't all be right. Rub one out, or drop them all."
   }
 }
 
