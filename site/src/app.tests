@@ -1,7 +1,7 @@
 import test_tabs { BoundingBox, BrowserTab, css, open_blank_tab, open_tab, role }
 import ./grid { name_of }
 import ./night { Night, Weather, all_nights, hour_name }
-import ./page_helpers { at, drawn, is_over, showing, solve_first_night }
+import ./page_helpers { at, drawn, first_answer, is_over, showing, solve_first_night }
 import ./samples { names }
 import ./setter { puzzle_for }
 
@@ -220,6 +220,43 @@ test "a hint stays in sight when the phone is turned on its side" {
   expect_hint_in_sight(tab, 844, 390)
 }
 
+test "on a phone, a supposition is made by touch, with its warning and its endings in sight" {
+  set_time_limit(120s)
+  (width, height) = each((390, 844), (360, 640), (667, 375), (600, 320))
+  tab = open_blank_tab()
+  tab.add_touch_screen()
+  tab.visit("/")
+  tab.resize(width, height)
+  tab.tap("Pencil")
+  tab.tap(at(1, "D2"))
+  window = window_of(width, height)
+  expect tab.count(css(".endings button")) == 2 and not tab.overflows_horizontally(css("html"))
+  expect tab.bounding_boxes(css(".endings button")).all(box => lies_in(box, window))
+  page = tab.bounding_box(css("#notes"))
+  expect lies_in(page, window) and lies_in(tab.bounding_box(css("#notes strong")), page)
+  expect height < 375 or lies_in(tab.bounding_box(css(".guesses")), page)
+
+  tab.tap("Ink the opposite")
+  expect showing(tab, 1, "boat") == "D2" and tab.count(css(".square.pencil")) == 0
+}
+
+test "a long list of guesses hides neither the endings nor the square that you're on" {
+  set_time_limit(120s)
+  (width, height) = each((360, 640), (667, 375), (1024, 700))
+  (tab, window) = (open_tab("/"), window_of(width, height))
+  tab.press("p")
+  for hour, boats in first_answer {
+    for name in boats.words() { tab.press_in(at(hour, name), "b") }
+  }
+
+  tab.resize(width, height)
+  tab.focus(at(3, "A1"))
+  for _ in 0..5 {
+    tab.press("down")
+    expect is_in_sight(tab, css(":focus"), window) and lies_in(tab.bounding_box("Ink it"), window)
+  }
+}
+
 test "the town is shown whole, or else left out" {
   set_time_limit(120s)
   (tab, picture) = (open_tab("/"), css(".town svg"))
@@ -239,6 +276,7 @@ test "the keys are listed, and don't work behind their dialog" {
   tab = open_tab("/")
   tab.click("Keys")
   expect tab.has_text(role(:dialog), "Switch between Cross and Boat")
+  expect tab.has_text(role(:dialog), "Pencil: begin a supposition")
   tab.press("h")
   tab.press("escape")
   expect not tab.is_visible(role(:dialog)) and tab.count(css(".target")) == 0

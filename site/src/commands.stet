@@ -2,12 +2,17 @@
 import widgets/shortcuts { Command }
 import ./game
 import ./pen
+import ./supposition { Ending }
 
-pub type Shortcut = hint | switch_tool | undo | redo
+pub type Shortcut = hint | switch_tool | pencil | end(Ending) | undo | redo
 
 pub const all: List<Command<Shortcut>> = [
   Command { id: :hint, label: "Ask for a hint, and then mark it", keys: "h" },
   Command { id: :switch_tool, label: "Switch between Cross and Boat", keys: "t" },
+  Command { id: :pencil, label: "Pencil: begin a supposition", keys: "p" },
+  Command { id: :end(:drop_it), label: "Drop it: rub out the pencil", keys: "d" },
+  Command { id: :end(:ink_it), label: "Ink it, if there's no warning", keys: "i" },
+  Command { id: :end(:ink_the_opposite), label: "Ink the opposite of one wrong guess", keys: "o" },
   Command { id: :undo, label: "Undo", keys: "mod+z" },
   Command { id: :redo, label: "Redo", keys: "mod+shift+z" },
 ]
@@ -21,6 +26,8 @@ pub fn press_key(event: KeyEvent) {
   match shortcut {
     :hint => if game.advice is none { game.ask_for_hint() } else { game.take_hint() }
     :switch_tool => game.choose_tool(game.other_tool())
+    :pencil => game.begin_supposition()
+    :end(ending) => game.end_supposition(ending)
     :undo => game.step_back()
     :redo => game.step_forward()
   }

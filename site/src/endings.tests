@@ -20,7 +20,7 @@ test "pencil is carried like ink, but leaves the ink and its count alone" {
   expect notes(tab).contains("2 of the 35") and tab.attribute(css("progress"), "value") == "2"
 
   tab.click(at(0, "D3"))
-  expect notes(tab).contains("Your mark on D3 at 11 pm is ink") and count_marks(tab) == (1, 1)
+  expect notes(tab).contains("D3 at 11 pm is ink") and count_marks(tab) == (1, 1)
   tab.right_click(at(0, "D3"))
   expect showing(tab, 0, "cross") == "D3 E4"
   tab.click(at(1, "E5"))
@@ -144,4 +144,39 @@ test "Start over ends even a supposition that has no marks" {
   tab = open_tab("/")
   for target in ["Pencil", "Start over", "Rub them out"] { tab.click(target) }
   expect endings(tab) == [] and tab.is_disabled("Start over")
+}
+
+test "a supposition can be made and ended by keyboard alone" {
+  tab = open_tab("/")
+  tab.focus(at(0, "A1"))
+  for key in ["p", "pagedown", "down", "right", "right", "right", "x", "h", "i"] { tab.press(key) }
+  expect notes(tab).starts_with(
+    "At midnight the buoy at D2–E3 counted three boats, but there isn't enough fog left beside it. So if your ink is right, there was a boat on D2 at midnight."
+  )
+  expect count_marks(tab) == (0, 1) and tab.count(css(".target")) == 0
+  expect notes(tab).ends_with("Hint is off while you're in pencil.")
+
+  if each(true, false) {
+    tab.press("o")
+    expect tab.is_focused(at(1, "D2"))
+  } else {
+    for _ in 0..20 {
+      if not tab.is_focused("Ink the opposite") { tab.press("tab") }
+    }
+
+    tab.press("enter")
+  }
+
+  expect count_marks(tab) == (1, 0) and showing(tab, 1, "boat") == "D2"
+}
+
+test "D drops the pencil and I inks it, and they do nothing outside a supposition" {
+  tab = open_tab("/")
+  tab.focus(at(0, "F4"))
+  for key in ["d", "i", "o"] { tab.press(key) }
+  expect tab.is_disabled("Undo")
+  for key in ["p", "x", "o", "d"] { tab.press(key) }
+  expect count_marks(tab) == (0, 0) and endings(tab) == []
+  for key in ["p", "x", "i"] { tab.press(key) }
+  expect count_marks(tab) == (1, 0) and endings(tab) == []
 }

@@ -44,6 +44,14 @@ pub view Guide() {
           " forward and backward in time, to squares with no way in or no way out."
         </p>
       </li>
+      <li>
+        <span class="sample"><Tile look={:cross} is_pencil={true}/></span>
+        <p>
+          "Stuck? Suppose in "
+          <b>"Pencil"</b>
+          ", then drop it or ink it. If one guess brings a warning, ink the opposite."
+        </p>
+      </li>
     </ul>
   </section>
 }
@@ -59,7 +67,8 @@ pub view KeysButton() {
       <h2>"Keys"</h2>
       <p>
         "On a chart, the arrow keys move from square to square, and Page Up and Page Down from hour to hour. "
-        <kbd>"X"</kbd>" crosses a square out, and "<kbd>"B"</kbd>" marks a boat."
+        <kbd>"X"</kbd>" crosses a square out, and "<kbd>"B"</kbd>" marks a boat. "
+        "During a supposition they mark in pencil, your ink stays as it is, and Hint is off."
       </p>
       <shortcuts.Sheet commands={commands.all}/>
       <footer><button on.click={@is_open = false}>"Close"</button></footer>

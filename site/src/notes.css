@@ -57,12 +57,15 @@ progress { width: 100%; }
 
   .notes:not(.solved) .page {
     gap: 0.3rem;
-    max-height: var(--words-height);
+    max-height: calc(var(--words-height) - var(--endings-height, 0px));
     overflow-y: auto;
     padding: 0.5rem 0.75rem;
     font-size: 0.98rem;
     line-height: 1.3;
   }
+
+  /* The endings take their room from the words, so the notes cover no more of the window. */
+  .notes.in-pencil { --endings-height: 3.9rem; }
 
   .notes:not(.solved) h2:not(.alarm) { display: none; }
 }
@@ -95,6 +98,10 @@ progress { width: 100%; }
   }
 
   .page > :global(*) { flex: none; }
+
+  /* A warning and what follows from it have to fit above the endings. */
+  .notes.in-pencil .page { gap: 0.2rem; padding-block: 0.3rem; font-size: 0.92rem; line-height: 1.25; }
+  .notes.in-pencil h2 { font-size: 1.05rem; }
 
   /* A glow shows that there's more to read. The first layer scrolls up to cover it at the end. */
   .page > .reasons {

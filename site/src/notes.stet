@@ -13,11 +13,17 @@ import ./wording { finding_text, guess_text, place, trouble_text, what_was_lost 
 pub view Notes() {
   (cleared, empty) = game.overlay.inked.progress()
 
-  <section class="notes" class.solved={game.is_solved} aria-label="The clerk's notes">
+  <section
+    class="notes"
+    class.solved={game.is_solved}
+    class.in-pencil={game.is_in_pencil}
+    aria-label="The clerk's notes"
+  >
     <Toolbar/>
     if game.is_in_pencil { <Endings/> }
     <div class="pad">
-      <div class="page" id="notes" role="status" tabindex="-1">
+      // A long list of guesses may scroll, so the keyboard has to reach it.
+      <div class="page" id="notes" role="status" tabindex={if game.is_in_pencil { 0 } else { -1 }}>
         if shelf.salvaged is some(salvaged) { <p class="alarm">{what_was_lost(salvaged)}</p> }
         <Entry/>
       </div>

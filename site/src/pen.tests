@@ -124,7 +124,7 @@ test "holding T switches the tool once" {
 }
 
 test "only Undo, Redo and the keys that move do more when they're held" {
-  key = each("x", "b", "t", "h")
+  key = each("x", "b", "t", "h", "p")
   had_hint = each(false, true)
   tab = open_tab("/")
   tab.click("Pause")

@@ -29,7 +29,7 @@ pub fn why_clear(look: Look, hour: Hour, square: Square, marked: Int) -> Text? {
 }
 
 pub fn is_ink(hour: Hour, square: Square) -> Text {
-  "Your mark on {place(hour, square)} is ink, and can't be changed while you're in pencil."
+  "{place(hour, square)} is ink, which pencil can't change."
 }
 
 // Joins words as in "A1, B1 and B2".
