@@ -1,8 +1,9 @@
 svg { position: absolute; bottom: 0; width: 100%; aspect-ratio: 560 / 130; }
 
-/* With less room than this it would be cropped, so it's left out. */
+/* With less room than this it would be cropped, so it's left out. Hiding it with `display` would
+   send the tests that read the screen to Chromium, which is ten times slower. */
 @container town (aspect-ratio > 560 / 130) {
-  svg { display: none; }
+  svg { height: 0; }
 }
 
 .water { fill: #173a53; }
