@@ -1,4 +1,5 @@
-import ./grid { everywhere }
+import random
+import ./grid { everywhere, only }
 import ./night { Night, first_night }
 import ./samples { area, first_mist, guess_at, names, report, some_right_marks, some_steps, square }
 import ./setter { puzzle_for }
@@ -56,5 +57,57 @@ test "a square is pencilled just when the pencil has marked it or cleared it" (
       expect overlay.pencilled(hour).has(at) == (before == :fog and now != :fog)
       expect before == :fog or now == before or (before, now) == (:boat, :stranded)
     }
+  }
+}
+
+// The ticket's words, taken plainly: each pencil mark is kept with the number of its step.
+data Pencilled { step: Int, hour: Hour, square: Square, mark: Mark, is_guess: Bool }
+
+fn sheet_with(ink: Sheet, marks: [Pencilled]) -> Sheet {
+  var sheet = ink
+  for it in marks { sheet.write(it.hour, only(it.square), it.mark) }
+  sheet
+}
+
+test "the steps make the same marks and guesses as a plain list of marks" (
+  night: Night,
+  seed: u32,
+) {
+  set_time_limit(120s)
+  puzzle = puzzle_for(night)
+  (evidence, ink) = (puzzle.evidence, some_right_marks(puzzle, seed))
+  var rng = random.new(seed), marks = List<Pencilled>(), overlay = Overlay.of(evidence, ink, [])
+  for step in 0..40 {
+    sheet = sheet_with(ink, marks)
+    board = Survey.of(evidence.fog, sheet).board
+    var steps = copy overlay.steps
+    if rng.chance(0.4) {
+      clicked = evidence.reports[rng.below(evidence.reports.size)]
+      forced = forced_by(clicked, board, evidence) else continue
+      mark = forced.mark() else panic("a buoy never rubs out")
+      for at in forced.targets(clicked.hour).squares() {
+        marks.push(Pencilled { step, hour: clicked.hour, square: at, mark, is_guess: false })
+      }
+
+      steps.push(:buoy(clicked))
+    } else {
+      (hour, mark) = (rng.below(6), Mark.all[rng.below(2)])
+      at = rng.sample(evidence.fog[hour].squares(), 1)[0]
+      earlier = copy marks.first_where(it => (it.hour, it.square) == (hour, at))
+      if earlier is none and not board.open(hour).has(at) { continue }
+      if earlier is some(found) { marks.retain(it => it.step < found.step) }
+      rubs_out = earlier?.mark == mark
+      if not rubs_out {
+        marks.push(Pencilled { step, hour, square: at, mark, is_guess: true })
+      }
+
+      steps = overlay.steps_after(hour, [at], if rubs_out { none } else { mark }, false)
+    }
+
+    overlay = Overlay.of(evidence, ink, steps)
+    expect overlay.survey.sheet == sheet_with(ink, marks)
+    expect overlay.guesses == marks
+      .filter(it => it.is_guess)
+      .map(it => Guess { hour: it.hour, square: it.square, mark: it.mark })
   }
 }

@@ -1,0 +1,144 @@
+// These keep a supposition across reloads and tabs.
+import test_tabs { BrowserTab, css, open_blank_tab, open_tab }
+import ./page_helpers { at, count_marks, endings, guesses, notes, showing, storage_key }
+
+with test_tabs
+
+fn saved_now(tab: BrowserTab) -> Text {
+  tab.stored(:local, storage_key) else panic("nothing was saved")
+}
+
+// Guesses at a boat on Mist 1, and strands it with a buoy's four crosses.
+fn strand_a_boat(tab: BrowserTab) {
+  tab.press("p")
+  tab.press_in(at(2, "E5"), "b")
+  tab.click("Buoy D4–E5 at midnight: 0 boats")
+}
+
+test "a supposition outlasts a visit and a reload, and another tab can drop it" {
+  tab = open_tab("/?night=mist-1")
+  strand_a_boat(tab)
+  tab.click("Mist, night 1")
+  tab.click("Haze, night 1, not begun")
+  expect endings(tab) == []
+  tab.click("Haze, night 1")
+  tab.click("Mist, night 1, begun")
+  tab.reload()
+  other = open_tab("/?night=mist-1")
+  for shown in [tab, other] {
+    expect count_marks(shown) == (0, 5) and guesses(shown) == ["A boat on E5 at 1 am"]
+    expect endings(shown) == ["Drop it", "Ink the opposite"]
+  }
+
+  other.click("Drop it")
+  expect count_marks(tab) == (0, 0) and endings(tab) == []
+}
+
+test "the tab that began a supposition leaves it when another ends it, and can't undo that" {
+  (tab, other) = (open_tab("/?night=mist-1"), open_tab("/?night=mist-1"))
+  strand_a_boat(tab)
+  (ending, inked) = each(("Drop it", 0), ("Ink the opposite", 1))
+  other.click(ending)
+  expect count_marks(tab) == (inked, 0) and endings(tab) == [] and tab.is_disabled("Undo")
+}
+
+test "a supposition with no marks saves nothing, and stays with its tab and its night" {
+  tab = open_blank_tab()
+  tab.store(:local, storage_key, "torn")
+  tab.visit("/")
+  for pressed in ["p", "h", "d", "ctrl+z"] { tab.press(pressed) }
+  expect endings(tab) == ["Drop it"] and endings(open_tab("/")) == []
+  expect saved_now(tab) == "torn"
+  tab.click("Haze, night 1")
+  tab.click("Haze, night 2, not begun")
+  expect endings(tab) == []
+}
+
+test "another tab's ink drops a supposition, but its marks on another night don't" {
+  (tab, other) = (open_tab("/"), open_tab("/?night=haze-2"))
+  tab.press("p")
+  other.press_in(at(0, "D2"), "x")
+  expect endings(tab) == ["Drop it"] and tab.is_enabled("Undo")
+  other.visit("/?night=haze-1")
+  other.press_in(at(0, "F4"), "x")
+  expect endings(tab) == [] and count_marks(tab) == (1, 0)
+}
+
+test "a guess that only a wrong mark refuted isn't inked once another tab has rubbed that out" {
+  tab = open_tab("/")
+  tab.press_in(at(0, "F4"), "x")
+  right_ink = saved_now(tab)
+  tab.press_in(at(0, "E4"), "b")
+  tab.press("p")
+  tab.press_in(at(0, "E3"), "b")
+  expect endings(tab) == ["Drop it", "Ink the opposite"]
+
+  tab.store(:local, storage_key, right_ink, is_heard: false)
+  tab.click("Ink the opposite")
+  expect saved_now(tab) == right_ink and count_marks(tab) == (1, 0)
+  expect endings(tab) == [] and tab.is_disabled("Undo")
+}
+
+test "a drag in pencil doesn't go on in ink when it finds its supposition dropped" {
+  tab = open_tab("/")
+  tab.press_in(at(0, "F4"), "x")
+  other_ink = saved_now(tab)
+  for pressed in ["x", "p"] { tab.press(pressed) }
+  tab.store(:local, storage_key, other_ink, is_heard: false)
+  tab.hover(at(5, "A4"))
+  tab.pointer_down()
+  for name in ["B4", "C4", "D4"] { tab.hover(at(5, name)) }
+  tab.pointer_up()
+  expect saved_now(tab) == other_ink and count_marks(tab) == (1, 0) and endings(tab) == []
+}
+
+test "two tabs that pencil without hearing of each other both keep their guesses" {
+  tab = open_tab("/?night=mist-1")
+  tab.press("p")
+  for (hour, name) in [(0, "C3"), (2, "E5")] { tab.press_in(at(hour, name), "b") }
+  two_guesses = saved_now(tab)
+  tab.press("ctrl+z")
+  tab.store(:local, storage_key, two_guesses, is_heard: false)
+  tab.press_in(at(5, "A4"), "x")
+  expect guesses(tab) == ["A boat on C3 at 11 pm", "A boat on E5 at 1 am", "A cross on A4 at 4 am"]
+  expect tab.is_disabled("Undo")
+}
+
+// This is what the page saved before it had a pencil.
+const before_pencil = [
+  `{"entries":{"haze-1":{"marks":{`,
+  `"crosses":[{"bits":0},{"bits":0},{"bits":0},{"bits":0},{"bits":0},{"bits":0}],`,
+  `"boats":[{"bits":66064},{"bits":34304},{"bits":2097920},{"bits":134218112},`,
+  `{"bits":2113664},{"bits":1073152}]},`,
+  `"was_solved":true,"had_hint":false},"haze-2":{"marks":{`,
+  `"crosses":[{"bits":512},{"bits":0},{"bits":0},{"bits":0},{"bits":0},{"bits":0}],`,
+  `"boats":[{"bits":0},{"bits":0},{"bits":0},{"bits":0},{"bits":0},{"bits":0}]},`,
+  `"was_solved":false,"had_hint":false}},"last_opened":""}`,
+].join("")
+
+test "a logbook from before the pencil opens in ink, even with its last brace cut off" {
+  cut = each(0, 1)
+  tab = open_blank_tab()
+  tab.store(:local, storage_key, before_pencil[..before_pencil.size - cut])
+  tab.visit("/?night=haze-2")
+  expect showing(tab, 0, "cross") == "D2" and count_marks(tab) == (1, 0) and endings(tab) == []
+  expect notes(tab).contains("couldn't be read") == (cut == 1)
+
+  // A supposition that's dropped leaves the text as the old page would have written it.
+  tab.press("p")
+  tab.press_in(at(0, "D3"), "x")
+  expect count_marks(tab) == (1, 1)
+  tab.press("d")
+  expect saved_now(tab) == before_pencil
+  tab.click("Haze, night 2")
+  expect tab.is_visible("Haze, night 1, solved without hints")
+}
+
+test "a damaged logbook keeps a supposition that can be read" {
+  tab = open_tab("/?night=mist-1")
+  strand_a_boat(tab)
+  whole = saved_now(tab)
+  tab.store(:local, storage_key, whole[..whole.size - 1])
+  tab.reload()
+  expect count_marks(tab) == (0, 5) and notes(tab).contains("couldn't be read")
+}
