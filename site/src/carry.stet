@@ -159,3 +159,21 @@ proof fn step_keeps_boats(charts: Charts, from: Hour, to: Hour) {
     boats_stay_in_reach(voyage, from, to, charts[from])
   }
 }
+
+pub proof fn keeps_the_narrower_inside(narrow: Charts, wide: Charts) {
+  require are_inside(narrow, wide)
+  claim are_inside(both_ways(narrow), both_ways(wide))
+
+  prove every track: Track {
+    if can_sail(track, narrow) { can_sail(track, wide) }
+  }
+
+  prove every hour: Hour {
+    every square: Square {
+      if both_ways(narrow)[hour].has(square) { both_ways(wide)[hour].has(square) }
+    }
+  } by {
+    keeps_just_the_tracks(narrow, hour, square)
+    keeps_just_the_tracks(wide, hour, square)
+  }
+}

@@ -3,9 +3,11 @@
 import ./board { Board, boats_fill_squares, boats_take_three_squares, three_squares_are_full }
 import ./evidence { Evidence, Report }
 import ./grid { Square }
+import ./overlay { Overlay }
 import ./passage { any_order_will_do, has_passage }
 import ./puzzle { Puzzle }
 import ./sheet { Survey }
+import ./supposition { finding_of, ink_after }
 import ./tracks { has_same_tracks }
 import ./trouble { Trouble }
 import ./voyage {
@@ -14,6 +16,15 @@ import ./voyage {
 
 spec fn shows_no_trouble(board: Board, evidence: Evidence) -> Bool {
   every trouble: Trouble { not trouble.is_on(board, evidence) }
+}
+
+// When the notes say that the pencil all fits, Ink it is offered, and it lifts the fog.
+pub proof fn pencil_that_fits_solves_the_night(puzzle: Puzzle, overlay: Overlay) {
+  require overlay.evidence == puzzle.evidence and finding_of(overlay) == :all_fits
+  claim ink_after(:ink_it, overlay) is some(ink)
+    and Survey.of(puzzle.evidence.fog, ink).is_solved(puzzle.answer)
+
+  a_finished_sheet_gets_a_verdict(puzzle, overlay.survey)
 }
 
 // Either the fog lifts, or there's a warning. If nothing is wrong on the charts, a voyage runs over

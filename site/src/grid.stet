@@ -142,6 +142,8 @@ pub fn Area.squares(self) -> List<Square> {
 }
 
 pub fn area_of(squares: [Square]) -> Area {
+  claim every square: Square { result.has(square) == squares.has(square) }
+
   var area = nowhere
   for square in squares { area = area.plus(only(square)) }
   area
@@ -162,6 +164,10 @@ pub fn Area.pieces(self) -> List<Area> {
 
 pub proof fn size_without(area: Area, square: Square) {
   claim area.minus(only(square)).size() == area.size() - Int(area.has(square))
+}
+
+pub proof fn size_grows(part: Area, whole: Area) {
+  claim if part.is_inside(whole) { part.size() <= whole.size() }
 }
 
 pub proof fn same_squares(a: Area, b: Area) {

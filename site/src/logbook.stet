@@ -5,7 +5,7 @@ import ./grid { Square }
 import ./night { Night, all_nights, slugs_read_back }
 import ./overlay { Step }
 import ./puzzle { Puzzle }
-import ./sheet { Sheet, Survey }
+import ./sheet { Sheet, Survey, same_marks }
 import ./voyage { Hour }
 
 // The marks are the ink. The pencil is left out of the text when there's none. It isn't written
@@ -64,6 +64,28 @@ pub fn Logbook.entry(self, night: Night) -> Entry { @entries.get(night.slug()) e
 // Saves the change that a tab made to the ink and pencil that it had `seen`.
 pub fn Logbook.save_draft(edit self, night: Night, puzzle: Puzzle, seen: Draft, next: Draft) {
   spec was = old @entry(night)
+  spec is_stale = seen.is_in_pencil() and was.marks != seen.ink and next.ink != Sheet {}
+
+  // Nothing is pencilled or inked from a supposition whose ink another tab has changed. Otherwise
+  // the ink is saved square by square.
+  claim if is_stale { @entry(night) == was }
+  claim every hour: Hour {
+    every square: Square {
+      @entry(night).marks.ink(hour, square)
+        == if is_stale or next.ink.ink(hour, square) == seen.ink.ink(hour, square) {
+          was.marks.ink(hour, square)
+        } else {
+          next.ink.ink(hour, square)
+        }
+    }
+  }
+
+  claim @entry(night).had_hint == was.had_hint
+  claim @entry(night).was_solved
+    == (was.was_solved
+      or (next.ink != seen.ink
+        and not is_stale
+        and Survey.of(puzzle.evidence.fog, @entry(night).marks).is_solved(puzzle.answer)))
 
   // Pencil changes no ink, star or solved night.
   claim if next.ink == seen.ink {
@@ -72,11 +94,6 @@ pub fn Logbook.save_draft(edit self, night: Night, puzzle: Puzzle, seen: Draft, 
 
   // If no other tab has marked the night, this saves just what the player has.
   claim if was.draft() == seen.as_saved() { @entry(night).draft() == next.as_saved() }
-
-  // Nothing is pencilled or inked from a supposition whose ink another tab has changed.
-  claim if seen.is_in_pencil() and was.marks != seen.ink and next.ink != Sheet {} {
-    @entry(night) == was
-  }
 
   // Pencil is never left on ink other than what it was made over.
   claim if @entry(night).marks != was.marks and @entry(night).marks != next.ink {
@@ -92,6 +109,7 @@ pub fn Logbook.save_draft(edit self, night: Night, puzzle: Puzzle, seen: Draft, 
   if next.ink != seen.ink { @save_marks(night, puzzle, seen.ink, next.ink) }
 
   entry = @entry(night)
+  proof same_marks(entry.marks, next.ink)
   if is_dropped or entry.marks != next.ink { return }
   steps = if entry.marks == before.ink {
     steps_with_change(before.steps(), seen.steps(), next.steps())
@@ -105,7 +123,7 @@ pub fn Logbook.save_draft(edit self, night: Night, puzzle: Puzzle, seen: Draft, 
 
 // Saves the change that a tab made to the ink that it had `seen`. A night stays solved even if it's
 // played again.
-pub fn Logbook.save_marks(edit self, night: Night, puzzle: Puzzle, seen: Sheet, next: Sheet) {
+fn Logbook.save_marks(edit self, night: Night, puzzle: Puzzle, seen: Sheet, next: Sheet) {
   spec was = old @entry(night)
 
   // The squares that the player changed are saved, and the rest keep what any tab has put there.

@@ -89,6 +89,21 @@ pub fn Sheet.with_change(self, from: Sheet, to: Sheet) -> Sheet {
   sheet
 }
 
+pub proof fn same_marks(one: Sheet, other: Sheet) {
+  claim (one == other) == every hour: Hour {
+    every square: Square { one.ink(hour, square) == other.ink(hour, square) }
+  }
+
+  prove every hour: Hour {
+    if every square: Square { one.ink(hour, square) == other.ink(hour, square) } {
+      one.crosses[hour] == other.crosses[hour] and one.boats[hour] == other.boats[hour]
+    }
+  } by {
+    grid.same_squares(one.crosses[hour], other.crosses[hour])
+    grid.same_squares(one.boats[hour], other.boats[hour])
+  }
+}
+
 // Returns the crosses that are on a boat, and the boats that are on an empty square.
 pub fn Sheet.mistakes(self, hour: Hour, answer: Voyage) -> Area {
   claim every square: Square {

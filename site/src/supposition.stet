@@ -2,7 +2,7 @@
 import ./grid { Square, only }
 import ./overlay { Guess, Overlay }
 import ./sheet { Mark, Sheet }
-import ./trouble { trouble_to_tell }
+import ./trouble { no_warning_over_right_marks, trouble_to_tell }
 import ./voyage { Hour, Voyage }
 
 // The last three come with a warning.
@@ -18,6 +18,10 @@ pub fn finding_of(overlay: Overlay) -> Finding {
   spec is_warned = trouble_to_tell(overlay.survey, overlay.evidence) is not none
   spec was_warned = trouble_to_tell(overlay.unguessed, overlay.evidence) is not none
   claim (result is :ink_is_wrong | :guess_is_wrong(_) | :something_is_wrong) == is_warned
+  claim (result == :all_fits)
+    == (not is_warned
+      and overlay.survey.sheet != overlay.inked.sheet
+      and overlay.survey.board.is_settled())
   claim (result == :ink_is_wrong) == (is_warned and was_warned)
   claim (result is :guess_is_wrong(_))
     == (is_warned and not was_warned and overlay.guesses.size == 1)
@@ -32,6 +36,9 @@ pub fn finding_of(overlay: Overlay) -> Finding {
         else => true
       }
     }
+  } by {
+    no_warning_over_right_marks(overlay.unguessed, overlay.evidence, voyage)
+    no_warning_over_right_marks(overlay.survey, overlay.evidence, voyage)
   }
 
   if trouble_to_tell(overlay.survey, overlay.evidence) is none {

@@ -107,6 +107,19 @@ pub fn trouble_to_tell(survey: Survey, evidence: Evidence) -> Trouble? {
   :too_few_squares(emptiest, survey.board.possible[emptiest].size())
 }
 
+pub proof fn no_warning_over_right_marks(survey: Survey, evidence: Evidence, voyage: Voyage) {
+  require survey.fog == evidence.fog
+  claim if evidence.allows(voyage) and survey.sheet.is_right(voyage) {
+    trouble_to_tell(survey, evidence) is none
+  }
+
+  if evidence.allows(voyage)
+      and survey.sheet.is_right(voyage)
+      and trouble_to_tell(survey, evidence) is some(told) {
+    trouble_means_a_mistake(told, survey.board, evidence, voyage)
+  }
+}
+
 // Returns every trouble, with the plainest first.
 pub fn troubles(board: Board, evidence: Evidence) -> List<Trouble> {
   claim every trouble: Trouble { result.has(trouble) == trouble.is_on(board, evidence) }
