@@ -174,6 +174,8 @@ pub proof fn keeps_the_narrower_inside(narrow: Charts, wide: Charts) {
     }
   } by {
     keeps_just_the_tracks(narrow, hour, square)
+
+    // A track through the narrow charts is one through the wide charts too.
     keeps_just_the_tracks(wide, hour, square)
   }
 }

@@ -117,7 +117,6 @@ pub fn Logbook.save_draft(edit self, night: Night, puzzle: Puzzle, seen: Draft, 
     next.steps()
   }
 
-  proof slugs_read_back()
   @entries[night.slug()] = Entry { ..entry, pencil: if steps.is_empty() { none } else { steps } }
 }
 

@@ -166,6 +166,13 @@ pub fn Overlay.look(self, hour: Hour, square: Square) -> Look {
       and every to: Square { not (possible[hour + 1].has(to) and is_move(square, to)) }
   }
 
+  // The pencil can't mark a square that the ink has cleared, or bring its fog back.
+  prove if by_ink is :no_way_in | :no_way_out | :spare {
+    not @inked.board.open(hour).has(square)
+      and not possible[hour].has(square)
+      and @survey.sheet.ink(hour, square) == (false, false)
+  }
+
   prove every it: Square {
     if @inked.sheet.boats[hour].has(it) { @survey.sheet.boats[hour].has(it) }
   }
@@ -180,7 +187,6 @@ pub proof fn reasons_are_not_circular(overlay: Overlay, hour: Hour, from: Square
   require hour > 0 and is_move(from, to)
   claim not (overlay.look(hour - 1, from) == :no_way_out and overlay.look(hour, to) == :no_way_in)
 
-  grid.moves_go_both_ways(from)
   sheet.reasons_are_not_circular(overlay.inked, hour, from, to)
   sheet.reasons_are_not_circular(overlay.survey, hour, from, to)
 }

@@ -98,9 +98,6 @@ pub proof fn same_marks(one: Sheet, other: Sheet) {
     if every square: Square { one.ink(hour, square) == other.ink(hour, square) } {
       one.crosses[hour] == other.crosses[hour] and one.boats[hour] == other.boats[hour]
     }
-  } by {
-    grid.same_squares(one.crosses[hour], other.crosses[hour])
-    grid.same_squares(one.boats[hour], other.boats[hour])
   }
 }
 

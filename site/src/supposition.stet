@@ -37,6 +37,7 @@ pub fn finding_of(overlay: Overlay) -> Finding {
       }
     }
   } by {
+    // A warning means a wrong mark, whether it came before the guesses or after.
     no_warning_over_right_marks(overlay.unguessed, overlay.evidence, voyage)
     no_warning_over_right_marks(overlay.survey, overlay.evidence, voyage)
   }
