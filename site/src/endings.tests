@@ -133,11 +133,12 @@ test "beginning, each mark and the ending are a step each" {
 test "Pencil puts a hint away, and is off once the fog has lifted" {
   tab = open_tab("/")
   tab.click("Hint")
-  tab.click("Pencil")
+  tab.press("p")
   expect tab.count(css(".target")) == 0 and not tab.is_visible("Mark it")
-  tab.click("Drop it")
+  tab.press("d")
   solve_first_night(tab)
-  expect tab.is_disabled("Pencil")
+  tab.press("p")
+  expect tab.is_disabled("Pencil") and endings(tab) == []
 }
 
 test "Start over ends even a supposition that has no marks" {

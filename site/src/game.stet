@@ -24,11 +24,11 @@ live last_opened = @bookmark.found else @book.last_opened
 
 pub live tonight = Night.from_slug(router.query("night") else @last_opened) else first_night
 pub live puzzle = setter.puzzle_for(@tonight)
-live saved_draft = @book.entry(@tonight).draft()
+pub live saved_draft = @book.entry(@tonight).draft()
 
 // A supposition that has no marks isn't saved, so only this tab knows of it.
 pub live draft = if @own_draft.as_saved() == @saved_draft { @own_draft } else { @saved_draft }
-pub live ink = @saved_draft.ink
+live ink = @saved_draft.ink
 pub live is_solved = Survey.of(@puzzle.evidence.fog, @ink).is_solved(@puzzle.answer)
 pub live is_in_pencil = @draft.is_in_pencil() and not @is_solved
 

@@ -31,7 +31,7 @@ pub view Lookout() {
   // The night plays by itself when it's opened and when it's solved. In between, this follows the
   // marks.
   task follow_the_game {
-    restart on game.ink, game.survey.sheet
+    restart on game.saved_draft
 
     if game.has_marks and not game.is_solved {
       show(game.marked_hour)

@@ -35,6 +35,10 @@ test "a solved night plays again, with the boats under way" {
   expect drawn(tab, ".lookout .smuggler") == "E1 D2 E3"
   wait(10s)
   expect drawn(tab, ".lookout .smuggler") == "B3 C3 C4" and tab.count(css(".lookout .sailed")) == 15
+
+  // A buoy's other tracks aren't marks, so they don't start it again.
+  tab.click("Buoy C5–D6 at 3 am: 0 boats")
+  expect tab.texts(css(".clock")) == ["4 am"]
 }
 
 test "it doesn't play by itself for someone who wants less motion" {
