@@ -82,7 +82,8 @@ The brief left some things open, and this is how they were settled.
 - Beginning, each mark or drag, and each ending is one step for Undo. Pressing Pencil again only says
   how to get out. Start over rubs out ink and pencil, and ends the supposition.
 - A supposition that has marks is saved with its night, which is then begun, and other tabs show it.
-  One with no marks belongs to its tab, and lasts until you reload or leave the night.
+  One with no marks belongs to its tab, and lasts until you reload, leave the night, or another tab
+  marks it.
 - If another tab changes the ink, the supposition is dropped. A tab that hasn't heard of that yet
   can't pencil on it or ink anything from it. If another tab has only pencilled unseen, your marks go
   after its marks.
@@ -96,6 +97,8 @@ The brief left some things open, and this is how they were settled.
 - If damage gives two entries the same night's name, nothing says which is that night's, and the one
   that got further is kept.
 - A damaged text is only kept aside if the browser's storage has room for it.
+- A tab that's still running the page from before the pencil drops every saved supposition when it
+  saves. It keeps the ink.
 
 ### Proved
 
@@ -116,7 +119,8 @@ page passes them the right night and draws their answers is only tested, and so 
   your boats wherever you've marked three. (carry.stet, sheet.stet)
 - **The reason for a cleared square is true of the charts on show.** With "no way in" or "no way
   out", no square is left within a move on that side, and two squares never give each other as their
-  reason. With "all boats are elsewhere", at least three are marked on other squares. (sheet.stet)
+  reason. With "all boats are elsewhere", at least three are marked on other squares. That holds in pencil too.
+  (sheet.stet, overlay.stet)
 - **The fog lifts exactly when no mark is wrong and every chart is down to three squares.** It never
   lifts while your marks leave a choice, and boats alone or crosses alone will do. (sheet.stet)
 - **No warning is raised over right marks.** A warning is listed exactly when the charts show its
@@ -130,11 +134,22 @@ page passes them the right night and draws their answers is only tested, and so 
   buoy makes. That there's always a hint to give is only tested. (deduction.stet, hint.stet)
 - **A buoy's other tracks fit the fog and every report but its own,** and no report is hidden behind
   another from the same buoy. (puzzle.stet, evidence.stet)
-- **A save changes only the squares that you changed,** even if another tab has marked that night
+- **If your ink is right, it's still right after Ink the opposite,** whatever was pencilled, and even
+  if the saved steps were tampered with. That ending changes just the guessed square. Right ink is
+  never said to be wrong, and nor are right ink and right guesses said to clash. (overlay.stet,
+  supposition.stet)
+- **Each ending is offered exactly when the rules above say,** given the guesses and the sheet before
+  the first of them. Keeping track of those two is only tested. Drop it leaves the ink as it was, and
+  Ink it leaves just the marks on show. When the pencil all fits, Ink it lifts the fog.
+  (supposition.stet, ending.stet)
+- **Pencil covers no ink, and saving it changes no ink, star or solved night.** Nothing is pencilled
+  or inked from a supposition whose ink another tab has changed. The functions that work out what a
+  supposition shows aren't given the answer. (overlay.stet, logbook.stet)
+- **A save changes only the ink squares that you changed,** even if another tab has marked that night
   unseen. A mark or a hint on one night leaves every other night's entry alone. A night is logged as
-  solved just when a sheet that solves it is saved, and then it stays solved, and neither gains nor
-  loses its star. This stops at the browser's storage, which has the limits above. Reading a damaged
-  logbook is only tested. (logbook.stet, night.stet)
+  solved just when a change of ink that solves it is saved, and then it stays solved, and neither
+  gains nor loses its star. This stops at the browser's storage, which has the limits above. Reading a
+  damaged logbook is only tested. (logbook.stet, night.stet)
 
 ### Checked each time a puzzle is set
 
@@ -160,7 +175,10 @@ made.
   remarks are proofread too.
 - The words for warnings, that they stay on show, the count of fog that's ruled out, and which night
   is offered next.
-- Saving, a logbook from the first version, and two tabs that take turns on two nights.
+- That a pencil click makes its mark, which marks are guesses, their order, and what rubbing one out
+  takes with it. These are compared with a plain list of marks.
+- Saving, logbooks from the first version and from before the pencil, two tabs that take turns on two
+  nights, and two that share a supposition.
 - That damage to one night's entry costs no other night anything, then or at the next save.
 - That a drag makes the same marks along a straight path, however fast it goes.
 - All that's drawn, the pointer, touch and keys, Undo, Start over, the layout at three sizes, and that the notes
@@ -176,10 +194,11 @@ It's all in site/src, with each file's tests and styles beside it.
 | The rules | grid, voyage, tracks, carry, evidence, board |
 | Deduction | deduction, solver, hint, trouble, passage, ending |
 | Setting a puzzle | night, fog, rival, setter, puzzle |
-| The player's marks | sheet, logbook, salvage |
+| The player's marks | sheet, draft, logbook, salvage |
+| The pencil | overlay, supposition |
 | Words | wording, explanation |
 | State and input | game, shelf, pen, line, commands |
-| Views | app, chart, square_button, scenery, symbols, smugglers, lookout, notes, verdict, toolbar, guide, night_picker, skyline |
+| Views | app, chart, square_button, scenery, symbols, smugglers, lookout, notes, verdict, toolbar, endings, guide, night_picker, skyline |
 
 It uses Stet's look, icons, dialog, shortcuts and undo. It leaves out these parts:
 
