@@ -121,14 +121,14 @@ page passes them the right night and draws their answers is only tested, and so 
   out", no square is left within a move on that side, and two squares never give each other as their
   reason. With "all boats are elsewhere", at least three are marked on other squares. That holds in pencil too.
   (sheet.stet, overlay.stet)
-- **The fog lifts exactly when no mark is wrong and every chart is down to three squares.** It never
-  lifts while your marks leave a choice, and boats alone or crosses alone will do. (sheet.stet)
+- **The fog lifts exactly when no ink is wrong and it brings every chart down to three squares.** It
+  never lifts while your marks leave a choice, and boats alone or crosses alone will do. (sheet.stet)
 - **No warning is raised over right marks.** A warning is listed exactly when the charts show its
   contradiction. One of them is told whenever there's any, and when several charts are short of
   squares, it's the one that the rule above gives. Which is told otherwise is only tested.
   (trouble.stet, passage.stet)
-- **Once every chart is down to three squares, either the fog lifts or there's a warning.** Before
-  that, a wrong mark can go unnoticed until you ask for a hint. (ending.stet)
+- **Once ink brings every chart down to three squares, either the fog lifts or there's a warning.**
+  Before that, a wrong mark can go unnoticed until you ask for a hint. (ending.stet)
 - **A hint names a wrong mark exactly when you have one.** Any other hint is about squares that are
   still in doubt, and its marks are right. If your marks are right, so are those that a click on a
   buoy makes. That there's always a hint to give is only tested. (deduction.stet, hint.stet)
