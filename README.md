@@ -27,6 +27,10 @@ It's written in Stet, whose pages are experimental. It has only been tried in Ch
   - **Ink it** (I) turns all the pencil to ink. It's offered when there's some, and no warning.
   - **Ink the opposite** (O) is offered when your one guess has led to a warning. It rubs out the
     pencil, and inks a cross for a guessed boat, or a boat for a guessed cross.
+- **Pencil the opposite** (O) is for a guess inside a guess. It's offered when two or more guesses have
+  led to a warning. It rubs out the last guess and the pencil that came after it, and pencils the
+  opposite mark on that square. That mark isn't a guess, and the supposition goes on, so at the next
+  warning you can press it again, or Ink the opposite if one guess is left.
 - The logbook, at the top, lists the nights. Marks are kept in the browser, and the address names
   the night, so a friend who opens it gets the same puzzle.
 
@@ -73,20 +77,26 @@ The brief left some things open, and this is how they were settled.
   count of fog that's ruled out, and the mist over the town, are the ink's alone.
 - Pencil marks, and the squares that clear only because of them, are hatched, and their labels say
   "in pencil". A square that the ink has cleared keeps its symbol and its reason.
-- Each square that you pencil yourself is a guess, and a buoy's marks aren't. The notes list the
-  guesses in order, and a drag's in the order that it passed them.
+- Each square that you pencil yourself is a guess. A buoy's marks aren't, and nor is the mark that
+  Pencil the opposite makes. The notes list the guesses in order, and a drag's in the order that it
+  passed them.
 - Rubbing out or changing a pencil mark rubs out all that were made in the same step or later. A
-  changed mark is a new guess, even if a buoy had made it. A drag that rubs out passes over ink.
-- If a warning came before any guess, the notes say that some ink is wrong. Otherwise they say what
-  follows from a single guess, or that several and the ink can't all be right.
-- Beginning, each mark or drag, and each ending is one step for Undo. Pressing Pencil again only says
-  how to get out. Start over rubs out ink and pencil, and ends the supposition.
+  changed mark is a new guess, even if a buoy or Pencil the opposite had made it. A drag that rubs out
+  passes over ink.
+- If a warning came before any guess, the notes say that some ink is wrong, and only Drop it is
+  offered. Otherwise they say what follows from a single guess, or that several and the ink can't all
+  be right, and what Pencil the opposite will mark.
+- If the last guess ended a drag, Pencil the opposite leaves the rest of that drag as guesses, since
+  its mark rests on them. Rubbing its mark out doesn't bring the guess back, but Undo does.
+- Beginning, each mark or drag, Pencil the opposite and each ending is one step for Undo. Pressing
+  Pencil again only says how to get out. Start over rubs out ink and pencil, and ends the supposition.
 - A supposition that has marks is saved with its night, which is then begun, and other tabs show it.
   One with no marks belongs to its tab, and lasts until you reload, leave the night, or another tab
   marks it.
 - If another tab changes the ink, the supposition is dropped. A tab that hasn't heard of that yet
   can't pencil on it or ink anything from it. If another tab has only pencilled unseen, your marks go
-  after its marks.
+  after its marks. If it has rubbed out a guess unseen, Pencil the opposite only makes its mark if the
+  warning comes without that guess too.
 - The pencil is part of its night's entry, so if it can't be read, nor can that night.
 
 ### Limits
@@ -98,7 +108,8 @@ The brief left some things open, and this is how they were settled.
   that got further is kept.
 - A damaged text is only kept aside if the browser's storage has room for it.
 - A tab that's still running the page from before the pencil drops every saved supposition when it
-  saves. It keeps the ink.
+  saves. It keeps the ink. One from before Pencil the opposite does the same, but only to a
+  supposition that has such a mark, which it doesn't show.
 
 ### Proved
 
