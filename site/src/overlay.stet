@@ -1,19 +1,31 @@
-// The pencil, laid over the ink. Only the player's steps are kept, and a buoy's marks are worked
-// out again from them, so no mark can outlast what it rests on. Nothing here is given the answer.
+// The pencil, laid over the ink. Only the player's steps are kept, and every mark that isn't a
+// guess is worked out again from them, so none can outlast what it rests on. Nothing here is given
+// the answer.
 import json { Json }
 import ./carry
 import ./deduction { may_be }
 import ./evidence { Evidence, Report }
-import ./grid { Area, Square, area_of, is_move, size_grows }
+import ./grid { Area, Square, area_of, is_move, only, size_grows }
 import ./hint { forced_by }
 import ./sheet { Look, Mark, Sheet, Survey, marks_only_clear_fog }
+import ./trouble { trouble_to_tell }
 import ./voyage { Hour, Voyage, boat_count, hour_count }
 
 // A click or a key guesses at one square, and a drag at several.
-pub type Step = guess(hour: Hour, squares: List<Square>, mark: Mark) | buoy(Report)
+pub type Step =
+  | guess(hour: Hour, squares: List<Square>, mark: Mark)
+  | buoy(Report)
+  // Pencil the opposite keeps what it rubbed out, since that's the reason for its mark.
+  | opposite(trial: List<TrialStep>)
+
 pub Step is Json
 
-pub data Guess { hour: Hour, square: Square, mark: Mark }
+// A trial is a guess, and the steps that led from it to a warning. A trial inside it runs from its
+// own guess to an `opposite`. They aren't nested, since JSON can only be read to a certain depth.
+pub type TrialStep = guess(Guess) | buoy(Report) | opposite
+pub TrialStep is Json
+
+pub data Guess is Json { hour: Hour, square: Square, mark: Mark }
 
 pub spec fn Guess.is_true_of(self, voyage: Voyage) -> Bool {
   voyage.fleets[@hour].has(@square) == (@mark == :boat)
@@ -71,39 +83,83 @@ fn Overlay.add(edit self, step: Step) {
 
   @steps.push(step)
   match step {
-    :guess(hour, squares, mark) => {
-      open = @survey.board.open(hour)
-      fresh = squares.filter(square => open.has(square))
-      guesses = fresh.map(square => Guess { hour, square, mark })
-      more = with_more(@survey, hour, area_of(fresh), mark)
-      prove every voyage: Voyage {
-        if @survey.sheet.is_right(voyage) and guesses.all(it => it.is_true_of(voyage)) {
-          more.sheet.is_right(voyage)
-        }
-      } by {
-        prove every square in fresh { voyage.fleets[hour].has(square) == (mark == :boat) }
-        prove every at: Hour { more.sheet.mistakes(at, voyage).is_empty() }
-      }
+    :guess(hour, squares, mark) => @suppose(hour, squares, mark)
+    :buoy(report) => @follow(report)
+    :opposite(trial) => @learn_from(@after_trial(trial))
+  }
+}
 
-      @guesses += guesses
-      @survey = more
+fn Overlay.suppose(edit self, hour: Hour, squares: [Square], mark: Mark) {
+  claim @evidence == old @evidence and @inked == old @inked and @steps == old @steps
+
+  open = @survey.board.open(hour)
+  fresh = squares.filter(square => open.has(square))
+  guesses = fresh.map(square => Guess { hour, square, mark })
+  more = with_more(@survey, hour, area_of(fresh), mark)
+  prove every voyage: Voyage {
+    if @survey.sheet.is_right(voyage) and guesses.all(it => it.is_true_of(voyage)) {
+      more.sheet.is_right(voyage)
     }
-    :buoy(report) => if forced_by(report, @survey.board, @evidence) is some(forced) {
-      (hour, squares) = (forced.hour(), forced.targets(forced.hour()))
-      more = with_more(@survey, hour, squares, forced.mark())
-      prove every voyage: Voyage {
-        if @evidence.allows(voyage) and @survey.sheet.is_right(voyage) {
-          more.sheet.is_right(voyage)
-        }
-      } by {
-        prove may_be(voyage, @survey.board, @evidence)
-        prove every at: Hour { more.sheet.mistakes(at, voyage).is_empty() }
-      }
+  } by {
+    prove every square in fresh { voyage.fleets[hour].has(square) == (mark == :boat) }
+    prove every at: Hour { more.sheet.mistakes(at, voyage).is_empty() }
+  }
 
-      @survey = more
-      if @guesses.is_empty() { @unguessed = @survey }
+  @guesses += guesses
+  @survey = more
+}
+
+fn Overlay.follow(edit self, report: Report) {
+  claim @evidence == old @evidence and @inked == old @inked and @steps == old @steps
+
+  forced = forced_by(report, @survey.board, @evidence) else return
+  (hour, squares) = (forced.hour(), forced.targets(forced.hour()))
+  more = with_more(@survey, hour, squares, forced.mark())
+  prove every voyage: Voyage {
+    if @evidence.allows(voyage) and @survey.sheet.is_right(voyage) { more.sheet.is_right(voyage) }
+  } by {
+    prove may_be(voyage, @survey.board, @evidence)
+    prove every at: Hour { more.sheet.mistakes(at, voyage).is_empty() }
+  }
+
+  @survey = more
+  if @guesses.is_empty() { @unguessed = @survey }
+}
+
+// Returns a copy of the pencil on which a trial has been played out.
+fn Overlay.after_trial(self, trial: [TrialStep]) -> Overlay {
+  claim result.evidence == @evidence and result.inked == @inked
+
+  var tried = Overlay { ..self, steps: [] }, before_guesses = List<Overlay>()
+  for step in trial {
+    match step {
+      :guess(guess) => {
+        before_guesses.push(tried)
+        tried.suppose(guess.hour, [guess.square], guess.mark)
+      }
+      :buoy(report) => tried.follow(report)
+      :opposite => if before_guesses.pop() is some(before) {
+        inner = replace(edit tried, before)
+        tried.learn_from(inner)
+      }
     }
   }
+
+  tried
+}
+
+// If one more guess has led to a warning, this marks its opposite. It may not have, if another tab
+// has changed the steps before it.
+fn Overlay.learn_from(edit self, tried: Overlay) {
+  proved require tried.evidence == @evidence and tried.inked == @inked
+  claim @evidence == old @evidence and @inked == old @inked and @steps == old @steps
+
+  guess = tried.guesses.last() else return
+  if tried.guesses != @guesses + [guess] { return }
+  if trouble_to_tell(tried.survey, @evidence) is none { return }
+  square = only(guess.square).within(@survey.board.open(guess.hour))
+  @survey = with_more(@survey, guess.hour, square, guess.mark.opposite())
+  if @guesses.is_empty() { @unguessed = @survey }
 }
 
 fn with_more(survey: Survey, hour: Hour, squares: Area, mark: Mark?) -> Survey {
@@ -221,5 +277,28 @@ pub fn Overlay.steps_after(
     steps.push(:guess(hour, squares, guessed))
   }
 
+  steps
+}
+
+// Returns the steps after Pencil the opposite, which turns the last guess and all that came after
+// it into a trial.
+pub fn Overlay.steps_with_opposite(self) -> List<Step> {
+  require not @guesses.is_empty()
+
+  last = @guesses[@guesses.size - 1]
+  var steps = @steps_without(last.hour, only(last.square)), trial: List<TrialStep> = [:guess(last)]
+  :guess(hour, dragged, mark) = @steps[steps.size] else panic("a guess's step marked its square")
+  for step in @steps[steps.size + 1..] {
+    match step {
+      :guess(_, _, _) => {}  // It comes after the last guess, so it marked nothing.
+      :buoy(report) => trial.push(:buoy(report))
+      :opposite(inner) => trial += inner + [:opposite]
+    }
+  }
+
+  // The earlier squares of a drag stay, since the warning may rest on them too.
+  earlier = dragged[..dragged.find(last.square) else panic("the step names its guess")]
+  if not earlier.is_empty() { steps.push(:guess(hour, earlier, mark)) }
+  steps.push(:opposite(trial))
   steps
 }

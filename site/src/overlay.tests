@@ -35,6 +35,47 @@ test "a drag is one step, and each of its squares is a guess" {
   expect overlay.steps_without(4, area("B5")).is_empty()
 }
 
+fn with_opposite(overlay: Overlay) -> Overlay {
+  Overlay.of(overlay.evidence, overlay.inked.sheet, overlay.steps_with_opposite())
+}
+
+test "the opposite of the last guess takes the place of it and of all that came after it" {
+  first = guess_at(0, "C3", :boat)
+  steps = [first, guess_at(2, "E5", :boat), Step.buoy(report(1, "D4", 0))]
+  overlay = with_opposite(on_blank(first_mist, steps))
+  expect overlay.survey.sheet
+    == on_blank(first_mist, [first, guess_at(2, "E5", :cross)]).survey.sheet
+  expect overlay.guesses == [Guess { hour: 0, square: square("C3"), mark: :boat }]
+  expect overlay.steps_without(2, area("E5")) == [first]
+  expect overlay.steps_without(1, area("E4")) == overlay.steps
+}
+
+test "the opposite of a drag's last square leaves the rest of the drag as guesses" {
+  overlay = with_opposite(on_blank(first_night, [guess_at(1, "E4 E5 D2", :cross)]))
+  expect overlay.guesses.map(it => grid.name_of(it.square)) == ["E4", "E5"]
+  expect names(overlay.survey.sheet.boats[1]) == "D2"
+  expect overlay.steps_without(1, area("D2")) == [guess_at(1, "E4 E5", :cross)]
+  expect overlay.steps_without(1, area("E5")).is_empty()
+}
+
+test "an opposite makes no mark once a guess that its warning rested on has gone" {
+  // The buoy at E3–F4 counted one boat.
+  steps = [guess_at(0, "E3", :boat), guess_at(0, "F4", :boat)]
+  overlay = with_opposite(on_blank(first_night, steps))
+  expect names(overlay.survey.sheet.crosses[0]) == "F4"
+  expect on_blank(first_night, overlay.steps[1..]).survey.sheet == Sheet {}
+}
+
+test "an opposite can rest on a warning that needed another opposite" {
+  steps = [guess_at(0, "E1", :boat), guess_at(2, "E6", :boat), guess_at(4, "D5", :boat)]
+  once = with_opposite(on_blank(first_night, steps))
+  expect once.look(2, square("E6")) == :stranded
+  twice = with_opposite(once)
+  expect twice.survey.sheet
+    == on_blank(first_night, [steps[0], guess_at(2, "E6", :cross)]).survey.sheet
+  expect twice.guesses.size == 1
+}
+
 test "a square that the ink has cleared keeps its reason" {
   var ink = Sheet {}
   ink.write(0, area("D3"), :cross)
@@ -81,7 +122,23 @@ test "the steps make the same marks and guesses as a plain list of marks" (
     sheet = sheet_with(ink, marks)
     board = Survey.of(evidence.fog, sheet).board
     var steps = copy overlay.steps
-    if rng.chance(0.4) {
+    is_warned = trouble_to_tell(Survey.of(evidence.fog, sheet), evidence) is not none
+    if is_warned and marks.count(it => it.is_guess) >= 2 and rng.chance(0.5) {
+      at = marks.find_last_where(it => it.is_guess) else panic("there are guesses")
+      turned = Pencilled { ..marks[at], step, mark: marks[at].mark.opposite(), is_guess: false }
+      marks = marks[..at] + [turned]
+      steps = overlay.steps_with_opposite()
+    } else if rng.chance(0.15) {
+      hour = rng.below(6)
+      open = board.open(hour).squares()
+      if open.size < 3 { continue }
+      dragged = rng.sample(open, 3)
+      for at in dragged {
+        marks.push(Pencilled { step, hour, square: at, mark: :cross, is_guess: true })
+      }
+
+      steps = overlay.steps_after(hour, dragged, :cross, false)
+    } else if rng.chance(0.4) {
       clicked = evidence.reports[rng.below(evidence.reports.size)]
       forced = forced_by(clicked, board, evidence) else continue
       mark = forced.mark() else panic("a buoy never rubs out")
