@@ -1,8 +1,13 @@
-import json
+import json { Json }
+import ./evidence { Report }
+import ./grid { Square }
 import ./logbook { Logbook }
 import ./night { first_night }
-import ./samples { area, guess_at, report }
+import ./overlay { Guess }
+import ./samples { area, guess_at, opposite_of, report }
 import ./setter { puzzle_for }
+import ./sheet { Mark }
+import ./voyage { Hour }
 
 fn crosses(squares: Str) -> Sheet {
   var sheet = Sheet {}
@@ -13,6 +18,11 @@ fn crosses(squares: Str) -> Sheet {
 // Returns ink crosses, and a pencil cross for each step, all at 3 am.
 fn supposing(ink: Str, steps: Str) -> Draft {
   Draft { ink: crosses(ink), pencil: steps.words().list().map(name => guess_at(4, name, :cross)) }
+}
+
+// Returns ink crosses, under pencil that has an opposite in it.
+fn nested(ink: Str) -> Draft {
+  Draft { ink: crosses(ink), pencil: [guess_at(4, "B5", :cross), opposite_of(1, "D2", :cross)] }
 }
 
 // Returns a logbook that had `saved` in it, after a tab has changed `seen` to `next`.
@@ -35,7 +45,13 @@ test "a night with only pencil is begun, until that's rubbed out" {
 }
 
 test "a tab that's up to date saves just what it has" {
-  drafts = [Draft {}, supposing("", "B5"), supposing("A3", "B5 C5"), supposing("A3", "B5 D5")]
+  drafts = [
+    Draft {},
+    supposing("", "B5"),
+    supposing("A3", "B5 C5"),
+    supposing("A3", "B5 D5"),
+    nested("A3"),
+  ]
   (seen, next) = (each(drafts), each(drafts))
   expect after(seen, seen, next) == next
 }
@@ -50,7 +66,7 @@ test "pencil that another tab has added unseen is kept, unless what it rests on 
 }
 
 test "ink drops a supposition that its tab hadn't heard of" {
-  expect after(supposing("", "B5"), Draft {}, Draft { ink: crosses("A3") })
+  expect after(each(supposing("", "B5"), nested("")), Draft {}, Draft { ink: crosses("A3") })
     == Draft { ink: crosses("A3") }
 }
 
@@ -69,4 +85,24 @@ test "the pencil is written as its steps, and not at all when there's none" {
     `"pencil":[{"guess":[2,[28,27],"cross"]},{"buoy":{"hour":1,"buoy":{"column":3,"row":1},"boats":3}}]`
   )
   expect not json.encode(book_after(Draft {}, Draft {}, supposing("A3", ""))).contains("pencil")
+}
+
+test "an opposite is written as its trial" {
+  trial = Step.opposite([:guess(Guess { hour: 2, square: 28, mark: :boat }), :opposite])
+  expect json.encode(book_after(Draft {}, Draft {}, Draft { pencil: [trial] })).contains(
+    `"nested_pencil":[{"opposite":[{"guess":{"hour":2,"square":28,"mark":"boat"}},"opposite"]}]`
+  )
+}
+
+// This is how the page from before Pencil the opposite reads a logbook.
+type OlderStep = guess(hour: Hour, squares: List<Square>, mark: Mark) | buoy(Report)
+OlderStep is Json
+
+data OlderEntry is Json { marks: Sheet, pencil: List<OlderStep>? = none }
+data OlderLogbook is Json { entries: Map<Text, OlderEntry> }
+
+test "an older page can still read the ink under an opposite" {
+  text = json.encode(book_after(Draft {}, Draft {}, nested("A3")))
+  expect json.decode<OlderLogbook>(text).entries.get("haze-1")
+    == OlderEntry { marks: crosses("A3") }
 }

@@ -13,11 +13,33 @@ import ./voyage { Hour }
 pub data Entry is Json {
   marks: Sheet = Sheet {},
   pencil: List<Step>? = none,
+  // Pencil with an opposite in it goes here instead. An older page skips this field, whereas a step
+  // that it couldn't read would cost the night its ink and its star.
+  nested_pencil: List<Step>? = none,
   was_solved: Bool = false,
   had_hint: Bool = false,
 }
 
-pub fn Entry.draft(self) -> Draft { Draft { ink: @marks, pencil: @pencil }.as_saved() }
+pub fn Entry.draft(self) -> Draft {
+  Draft { ink: @marks, pencil: @pencil else @nested_pencil }.as_saved()
+}
+
+pub fn Entry.with_pencil(self, steps: [Step]) -> Entry {
+  claim result == Entry { ..self, pencil: result.pencil, nested_pencil: result.nested_pencil }
+  claim result.draft().steps() == steps
+
+  // An older page can read all that's under the name that it knows.
+  claim every step in (result.pencil else []) { step is :guess(_, _, _) | :buoy(_) }
+
+  var entry = Entry { ..self, pencil: none, nested_pencil: none }
+  if steps.any(step => step is :opposite(_)) {
+    entry.nested_pencil = steps
+  } else if not steps.is_empty() {
+    entry.pencil = steps
+  }
+
+  entry
+}
 
 pub table Outcome | description: Str {
   unopened        | "not begun"
@@ -89,7 +111,8 @@ pub fn Logbook.save_draft(edit self, night: Night, puzzle: Puzzle, seen: Draft, 
 
   // Pencil changes no ink, star or solved night.
   claim if next.ink == seen.ink {
-    @entry(night) == Entry { ..was, pencil: @entry(night).pencil }
+    @entry(night)
+      == Entry { ..was, pencil: @entry(night).pencil, nested_pencil: @entry(night).nested_pencil }
   }
 
   // If no other tab has marked the night, this saves just what the player has.
@@ -97,7 +120,7 @@ pub fn Logbook.save_draft(edit self, night: Night, puzzle: Puzzle, seen: Draft, 
 
   // Pencil is never left on ink other than what it was made over.
   claim if @entry(night).marks != was.marks and @entry(night).marks != next.ink {
-    @entry(night).pencil is none
+    @entry(night).pencil is none and @entry(night).nested_pencil is none
   }
 
   claim every other: Night { other == night or @entry(other) == old @entry(other) }
@@ -117,7 +140,7 @@ pub fn Logbook.save_draft(edit self, night: Night, puzzle: Puzzle, seen: Draft, 
     next.steps()
   }
 
-  @entries[night.slug()] = Entry { ..entry, pencil: if steps.is_empty() { none } else { steps } }
+  @entries[night.slug()] = entry.with_pencil(steps)
 }
 
 // Saves the change that a tab made to the ink that it had `seen`. A night stays solved even if it's
@@ -139,6 +162,8 @@ fn Logbook.save_marks(edit self, night: Night, puzzle: Puzzle, seen: Sheet, next
 
   // A change to the ink drops the supposition that was made over it.
   claim @entry(night).pencil == if @entry(night).marks == was.marks { was.pencil } else { none }
+  claim @entry(night).nested_pencil
+    == if @entry(night).marks == was.marks { was.nested_pencil } else { none }
   claim @entry(night).had_hint == was.had_hint
   claim @entry(night).was_solved
     == (was.was_solved
@@ -149,8 +174,8 @@ fn Logbook.save_marks(edit self, night: Night, puzzle: Puzzle, seen: Sheet, next
   before = @entry(night)
   marks = before.marks.with_change(seen, next)
   was_solved = before.was_solved or Survey.of(puzzle.evidence.fog, marks).is_solved(puzzle.answer)
-  pencil = if marks == before.marks { before.pencil } else { none }
-  @entries[night.slug()] = Entry { ..before, marks, pencil, was_solved }
+  kept = if marks == before.marks { before } else { before.with_pencil([]) }
+  @entries[night.slug()] = Entry { ..kept, marks, was_solved }
 }
 
 // A hint only counts against a night that hasn't been solved yet.

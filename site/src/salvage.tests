@@ -1,6 +1,6 @@
 import ./damage { blots, bound, spoiled, written }
 import ./overlay { Step }
-import ./samples { guess_at, report, some_right_marks }
+import ./samples { guess_at, opposite_of, report, some_right_marks }
 import ./setter { puzzle_for }
 
 // The first night has a star, the second was solved with hints, and the third is only begun.
@@ -53,7 +53,8 @@ test "a stray brace leaves an entry as it was, or else it's named as lost" {
   set_time_limit(120s)
   (night, inked) = three_nights()[1]
   steps: List<Step> = [guess_at(0, "D2 D3", :cross), :buoy(report(1, "D2", 1))]
-  entry = each(inked, Entry { ..inked, pencil: steps })
+  nested = inked.with_pencil(steps + [opposite_of(0, "E3", :boat)])
+  entry = each(inked, Entry { ..inked, pencil: steps }, nested)
   whole = written(night, entry)
   for at in `"haze-2"`.size..whole.size {
     var texts = [`{`, `}`].map(brace => whole[..at] + brace + whole[at..])

@@ -3,7 +3,7 @@ import random
 import ./evidence { Buoy, Report }
 import ./grid { Area, Square, area_of, only }
 import ./night { Night }
-import ./overlay { Step }
+import ./overlay { Guess, Step }
 import ./puzzle { Puzzle }
 import ./sheet { Mark, Sheet }
 import ./voyage { Charts, Fleet, Hour, Voyage }
@@ -53,6 +53,11 @@ pub const first_mist = Night { weather: :mist, number: 1 }
 
 pub fn guess_at(hour: Hour, squares: Str, mark: Mark) -> Step {
   :guess(hour, squares.words().list().map(name => square(name)), mark)
+}
+
+// Returns the step that Pencil the opposite leaves, if a guess needs no more steps to be refuted.
+pub fn opposite_of(hour: Hour, name: Str, mark: Mark) -> Step {
+  :opposite([:guess(Guess { hour, square: square(name), mark })])
 }
 
 // Returns a few steps that take no notice of the charts, as a careless or a damaged save might
