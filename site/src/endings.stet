@@ -1,4 +1,4 @@
-// The bar that shows during a supposition, with the ways out of it.
+// The bar that shows during a supposition, with the ways out of it and Pencil the opposite.
 import ./game
 import ./supposition { Ending }
 
@@ -9,10 +9,18 @@ pub view Endings() {
     Window.focus(if game.is_solved { "notes" } else { "pencil" })
   }
 
+  fn pencil_the_opposite() {
+    game.pencil_the_opposite()
+    if not game.can_pencil_the_opposite { Window.focus("notes") }
+  }
+
   <div class="endings" role="group" aria-label="End the supposition">
     <b>"In pencil"</b>
     for ending in game.endings {
       <button class.primary={ending != :drop_it} on.click={choose(ending)}>{ending.label}</button>
+    }
+    if game.can_pencil_the_opposite {
+      <button class="primary" on.click={pencil_the_opposite()}>"Pencil the opposite"</button>
     }
   </div>
 }

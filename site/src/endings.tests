@@ -51,12 +51,11 @@ test "a guess that leads to a warning can be inked the other way, and Undo bring
   expect tab.texts(css(".troubled h2")) == ["1 am"]
 }
 
-test "with two guesses nothing follows, until one is rubbed out with what came after it" {
-  tab = open_tab("/?night=mist-1")
-  for target in ["Pencil", "Boat", at(0, "C3"), at(2, "E5"), empty_buoy] { tab.click(target) }
+test "with two guesses nothing can be inked, until one is rubbed out with what came after it" {
+  tab = strand_a_second_boat()
   expect guesses(tab) == ["A boat on C3 at 11 pm", "A boat on E5 at 1 am"]
   expect notes(tab).contains("Your guesses and the ink can't all be right.")
-  expect endings(tab) == ["Drop it"]
+  expect endings(tab) == ["Drop it", "Pencil the opposite"]
 
   tab.click(at(2, "E5"))
   expect count_marks(tab) == (0, 1) and tab.count(css(".troubled")) == 0
@@ -180,4 +179,63 @@ test "D drops the pencil and I inks it, and they do nothing outside a suppositio
   expect count_marks(tab) == (0, 0) and endings(tab) == []
   for key in ["p", "x", "i"] { tab.press(key) }
   expect count_marks(tab) == (1, 0) and endings(tab) == []
+}
+
+// Guesses at two boats on Mist 1, and strands the second with a buoy's four crosses.
+fn strand_a_second_boat() -> BrowserTab {
+  tab = open_tab("/?night=mist-1")
+  for target in ["Pencil", "Boat", at(0, "C3"), at(2, "E5"), empty_buoy] { tab.click(target) }
+  tab
+}
+
+test "Pencil the opposite turns the last guess into a mark that isn't one, in one step for Undo" {
+  tab = strand_a_second_boat()
+  expect notes(tab).ends_with("Pencil the opposite will mark a cross on E5 at 1 am.")
+  tab.click("Pencil the opposite")
+  expect tab.is_focused(css("#notes")) and tab.texts(css(".clock")) == ["1 am"]
+  for _ in 0..2 {
+    expect count_marks(tab) == (0, 2) and showing(tab, 0, "boat") == "C3"
+    expect tab.name_of(at(2, "E5")) == "E5 at 1 am, crossed out, in pencil"
+    expect guesses(tab) == ["A boat on C3 at 11 pm"] and tab.count(css(".troubled")) == 0
+    expect endings(tab) == ["Drop it", "Ink it"]
+
+    tab.click("Undo")
+    expect count_marks(tab) == (0, 6) and notes(tab).contains("The boat on E5 at 1 am is stranded.")
+    expect endings(tab) == ["Drop it", "Pencil the opposite"]
+    tab.click("Redo")
+  }
+}
+
+test "an opposite that's changed is a guess, and it's rubbed out alone or with an earlier guess" {
+  tab = strand_a_second_boat()
+  tab.click("Pencil the opposite")
+  tab.click(at(2, "E5"))
+  expect guesses(tab) == ["A boat on C3 at 11 pm", "A boat on E5 at 1 am"]
+  tab.click("Undo")
+  tab.press_in(at(2, "E5"), "x")
+  expect count_marks(tab) == (0, 1) and guesses(tab) == ["A boat on C3 at 11 pm"]
+  tab.click("Undo")
+  tab.click(at(0, "C3"))
+  expect count_marks(tab) == (0, 0) and endings(tab) == ["Drop it"]
+}
+
+test "Pencil the opposite can be pressed again for as long as two guesses have a warning" {
+  tab = open_tab("/")
+  for target in ["Pencil", "Boat", at(0, "E1"), at(2, "E6"), at(4, "D5")] { tab.click(target) }
+  tab.click("Pencil the opposite")
+  expect tab.is_focused("Pencil the opposite") and count_marks(tab) == (0, 3)
+  expect notes(tab).ends_with("will mark a cross on E6 at 1 am.")
+  tab.click("Pencil the opposite")
+  expect count_marks(tab) == (0, 2) and showing(tab, 2, "cross") == "E6"
+  expect guesses(tab) == ["A boat on E1 at 11 pm"] and endings(tab) == ["Drop it", "Ink it"]
+}
+
+test "Pencil the opposite isn't offered if there was a warning before the first guess" {
+  tab = open_tab("/")
+  tab.right_click(at(0, "E4"))
+  for target in ["Pencil", "Buoy D2–E3 at midnight: 3 boats"] { tab.click(target) }
+  for name in ["B3", "C3"] { tab.right_click(at(5, name)) }
+  tab.press("o")
+  expect notes(tab).contains("some ink is wrong") and not notes(tab).contains("the opposite")
+  expect guesses(tab).size == 2 and endings(tab) == ["Drop it"]
 }

@@ -11,7 +11,7 @@ import ./overlay { Overlay }
 import ./setter
 import ./sheet { Mark, Sheet, Survey }
 import ./shelf
-import ./supposition { Ending, ink_after }
+import ./supposition { Ending, finding_of, ink_after }
 import ./trouble { trouble_to_tell }
 import ./voyage { Hour }
 import ./wording
@@ -41,6 +41,8 @@ pub live overlay = if @is_solved {
 
 pub live survey = @overlay.survey
 pub live endings = Ending.all.filter(ending => ink_after(ending, @overlay) is not none)
+pub live finding = finding_of(@overlay)
+pub live can_pencil_the_opposite = @finding is :something_is_wrong(_)
 pub live first_trouble = trouble_to_tell(@survey, @puzzle.evidence)
 
 // The mark that a plain click makes.
@@ -187,6 +189,13 @@ pub fn begin_supposition() {
   } else if not @is_solved {
     take_step(Draft { ink: @ink, pencil: some([]) })
   }
+}
+
+// Does nothing unless it's offered.
+pub fn pencil_the_opposite() {
+  :something_is_wrong(last) = @finding else return
+  @marked_hour = last.hour
+  take_step(Draft { ink: @ink, pencil: @overlay.steps_with_opposite() })
 }
 
 // Does nothing unless that ending is offered.

@@ -5,7 +5,6 @@ import ./game
 import ./hint { Hint }
 import ./shelf
 import ./skyline { Skyline }
-import ./supposition { finding_of }
 import ./toolbar { Toolbar }
 import ./verdict { Alibi, Verdict }
 import ./wording { finding_text, guess_text, place, trouble_text, what_was_lost }
@@ -60,20 +59,18 @@ view Entry() {
 }
 
 view Supposing() {
-  live finding = finding_of(game.overlay)
-
   if game.first_trouble is some(trouble) {
     <h2 class="alarm">"That can't be right"</h2>
     <p>{trouble_text(trouble)}</p>
   } else {
     <h2>"Suppose"</h2>
   }
-  if @finding is :no_marks | :holds_so_far {
+  if game.finding is :no_marks | :holds_so_far {
     <p>
-      {if game.aside is some(:remark(remark)) { remark } else { finding_text(@finding) }}
+      {if game.aside is some(:remark(remark)) { remark } else { finding_text(game.finding) }}
     </p>
   } else {
-    <p><strong>{finding_text(@finding)}</strong></p>
+    <p><strong>{finding_text(game.finding)}</strong></p>
     if game.aside is some(:remark(remark)) { <p>{remark}</p> }
   }
   if not game.overlay.guesses.is_empty() {

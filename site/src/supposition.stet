@@ -12,12 +12,12 @@ pub type Finding =
   | all_fits
   | ink_is_wrong
   | guess_is_wrong(Guess)
-  | something_is_wrong
+  | something_is_wrong(last: Guess)
 
 pub fn finding_of(overlay: Overlay) -> Finding {
   spec is_warned = trouble_to_tell(overlay.survey, overlay.evidence) is not none
   spec was_warned = trouble_to_tell(overlay.unguessed, overlay.evidence) is not none
-  claim (result is :ink_is_wrong | :guess_is_wrong(_) | :something_is_wrong) == is_warned
+  claim (result is :ink_is_wrong | :guess_is_wrong(_) | :something_is_wrong(_)) == is_warned
   claim (result == :all_fits)
     == (not is_warned
       and overlay.survey.sheet != overlay.inked.sheet
@@ -26,13 +26,18 @@ pub fn finding_of(overlay: Overlay) -> Finding {
   claim (result is :guess_is_wrong(_))
     == (is_warned and not was_warned and overlay.guesses.size == 1)
 
+  // This is when Pencil the opposite is offered, and the guess that it's for.
+  claim (result is :something_is_wrong(_))
+    == (is_warned and not was_warned and overlay.guesses.size >= 2)
+  claim if result is :something_is_wrong(last) { overlay.guesses.last() == last }
+
   // Whatever the notes blame really is to blame, whichever voyage the boats made.
   claim every voyage: Voyage {
     if overlay.evidence.allows(voyage) and overlay.inked.sheet.is_right(voyage) {
       match result {
         :ink_is_wrong => false
         :guess_is_wrong(guess) => not guess.is_true_of(voyage)
-        :something_is_wrong => not overlay.guesses.all(it => it.is_true_of(voyage))
+        :something_is_wrong(_) => not overlay.guesses.all(it => it.is_true_of(voyage))
         else => true
       }
     }
@@ -48,7 +53,8 @@ pub fn finding_of(overlay: Overlay) -> Finding {
   }
 
   if trouble_to_tell(overlay.unguessed, overlay.evidence) is not none { return :ink_is_wrong }
-  if overlay.guesses is [guess] { :guess_is_wrong(guess) } else { :something_is_wrong }
+  last = overlay.guesses.last() else panic("with no guess, the warning came before any")
+  if overlay.guesses.size == 1 { :guess_is_wrong(last) } else { :something_is_wrong(last) }
 }
 
 pub table Ending   | label: Str {
