@@ -277,6 +277,7 @@ test "the keys are listed, and don't work behind their dialog" {
   tab.click("Keys")
   expect tab.has_text(role(:dialog), "Switch between Cross and Boat")
   expect tab.has_text(role(:dialog), "Pencil: begin a supposition")
+  expect tab.has_text(role(:dialog), "Pencil the opposite of the last of several")
   tab.press("h")
   tab.press("escape")
   expect not tab.is_visible(role(:dialog)) and tab.count(css(".target")) == 0

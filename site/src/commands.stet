@@ -4,7 +4,7 @@ import ./game
 import ./pen
 import ./supposition { Ending }
 
-pub type Shortcut = hint | switch_tool | pencil | end(Ending) | undo | redo
+pub type Shortcut = hint | switch_tool | pencil | end(Ending) | opposite | undo | redo
 
 pub const all: List<Command<Shortcut>> = [
   Command { id: :hint, label: "Ask for a hint, and then mark it", keys: "h" },
@@ -12,7 +12,11 @@ pub const all: List<Command<Shortcut>> = [
   Command { id: :pencil, label: "Pencil: begin a supposition", keys: "p" },
   Command { id: :end(:drop_it), label: "Drop it: rub out the pencil", keys: "d" },
   Command { id: :end(:ink_it), label: "Ink it, if there's no warning", keys: "i" },
-  Command { id: :end(:ink_the_opposite), label: "Ink the opposite of one wrong guess", keys: "o" },
+  Command {
+    id: :opposite,
+    label: "Ink the opposite of one wrong guess, or Pencil the opposite of the last of several",
+    keys: "o",
+  },
   Command { id: :undo, label: "Undo", keys: "mod+z" },
   Command { id: :redo, label: "Redo", keys: "mod+shift+z" },
 ]
@@ -28,6 +32,8 @@ pub fn press_key(event: KeyEvent) {
     :switch_tool => game.choose_tool(game.other_tool())
     :pencil => game.begin_supposition()
     :end(ending) => game.end_supposition(ending)
+    :opposite if game.can_pencil_the_opposite => game.pencil_the_opposite()
+    :opposite => game.end_supposition(:ink_the_opposite)
     :undo => game.step_back()
     :redo => game.step_forward()
   }

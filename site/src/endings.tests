@@ -239,3 +239,33 @@ test "Pencil the opposite isn't offered if there was a warning before the first 
   expect notes(tab).contains("some ink is wrong") and not notes(tab).contains("the opposite")
   expect guesses(tab).size == 2 and endings(tab) == ["Drop it"]
 }
+
+test "O pencils the opposite of an inner guess, and then inks the opposite of the outer one" {
+  tab = open_tab("/")
+  tab.press("p")
+  for (hour, name) in [(2, "E6"), (4, "D5")] { tab.press_in(at(hour, name), "b") }
+  expect notes(tab).starts_with("At 3 am the buoy at C5–D6 counted no boats")
+  tab.press("o")
+  expect tab.name_of(at(4, "D5")) == "D5 at 3 am, crossed out, in pencil"
+  expect showing(tab, 2, "stranded") == "E6" and endings(tab) == ["Drop it", "Ink the opposite"]
+  expect tab.is_focused(at(4, "D5"))
+  tab.press("o")
+  expect count_marks(tab) == (1, 0) and showing(tab, 2, "cross") == "E6" and endings(tab) == []
+}
+
+test "O waits for a warning, and then pencils a boat for a guessed cross" {
+  tab = open_tab("/")
+  tab.press("p")
+  for (hour, name) in [(0, "E1"), (5, "B3")] { tab.press_in(at(hour, name), "b") }
+  tab.press("o")
+  boats: List<Text> = ["A boat on E1 at 11 pm", "A boat on B3 at 4 am"]
+  expect count_marks(tab) == (0, 2) and guesses(tab) == boats
+  expect endings(tab) == ["Drop it", "Ink it"]
+
+  tab.press_in(at(1, "D2"), "x")
+  expect endings(tab) == ["Drop it", "Pencil the opposite"]
+  expect notes(tab).ends_with("Pencil the opposite will mark a boat on D2 at midnight.")
+  tab.press("o")
+  expect tab.name_of(at(1, "D2")) == "D2 at midnight, boat, in pencil"
+  expect count_marks(tab) == (0, 3) and guesses(tab) == boats and tab.count(css(".troubled")) == 0
+}

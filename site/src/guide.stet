@@ -70,6 +70,10 @@ pub view KeysButton() {
         <kbd>"X"</kbd>" crosses a square out, and "<kbd>"B"</kbd>" marks a boat. "
         "During a supposition they mark in pencil, your ink stays as it is, and Hint is off."
       </p>
+      <p>
+        "If several guesses bring a warning, Pencil the opposite rubs out the last and all that came after it. "
+        "It pencils the opposite mark there, which isn't a guess, and the supposition goes on."
+      </p>
       <shortcuts.Sheet commands={commands.all}/>
       <footer><button on.click={@is_open = false}>"Close"</button></footer>
     </dialog.Dialog>
