@@ -1,7 +1,9 @@
-import test_tabs { BoundingBox, BrowserTab, css, open_blank_tab, open_tab, role }
+import test_tabs { BoundingBox, BrowserTab, css, open_blank_tab, open_tab, role, wait }
 import ./grid { name_of }
 import ./night { Night, Weather, all_nights, hour_name }
-import ./page_helpers { at, drawn, first_answer, is_over, showing, solve_first_night }
+import ./page_helpers {
+  at, count_marks, drawn, endings, first_answer, is_over, showing, solve_first_night,
+}
 import ./samples { names }
 import ./setter { puzzle_for }
 
@@ -238,6 +240,46 @@ test "on a phone, a supposition is made by touch, with its warning and its endin
 
   tab.tap("Ink the opposite")
   expect showing(tab, 1, "boat") == "D2" and tab.count(css(".square.pencil")) == 0
+}
+
+// The buttons, the warning and what follows from it can all be seen without scrolling.
+fn expect_warning_in_sight(tab: BrowserTab, window: BoundingBox) {
+  (bar, page) = (tab.bounding_box(css(".endings")), tab.bounding_box(css("#notes")))
+  expect lies_in(bar, window) and lies_in(page, window)
+  expect tab.bounding_boxes(css(".endings button")).all(box => lies_in(box, bar))
+  expect lies_in(tab.bounding_boxes(css("#notes p"))[0], page)
+  expect lies_in(tab.bounding_box(css("#notes strong")), page)
+  expect not tab.overflows_horizontally(css("html"))
+}
+
+test "on a phone, a guess inside a guess is turned by touch, with each button in sight" {
+  set_time_limit(120s)
+  (width, height) = each((390, 844), (360, 640), (320, 568), (667, 375), (600, 320))
+  tab = open_blank_tab()
+  tab.add_touch_screen()
+  tab.visit("/")
+  tab.resize(width, height)
+  for target in ["Pencil", "Boat", at(2, "E6"), at(4, "D5")] {
+    tab.tap(target)
+    wait(1s)  // The next may scroll to the same place, where a quick tap is taken for a double one.
+  }
+
+  for button in ["Pencil the opposite", "Ink the opposite"] {
+    expect endings(tab) == ["Drop it", button]
+    expect_warning_in_sight(tab, window_of(width, height))
+    tab.tap(button)
+    wait(1s)
+  }
+
+  expect count_marks(tab) == (1, 0) and showing(tab, 2, "cross") == "E6"
+}
+
+test "a double click on Pencil the opposite doesn't press the ending that takes its place" {
+  tab = open_tab("/")
+  tab.press("p")
+  for (hour, name) in [(2, "E6"), (4, "D5")] { tab.press_in(at(hour, name), "b") }
+  tab.double_click("Pencil the opposite")
+  expect count_marks(tab) == (0, 2) and endings(tab) == ["Drop it", "Ink the opposite"]
 }
 
 test "a long list of guesses hides neither the endings nor the square that you're on" {

@@ -22,3 +22,7 @@ b {
   .endings { margin-top: 0.3rem; padding: 0.5rem 0.25rem 0.25rem; }
   b { position: absolute; top: -0.55rem; left: 0.6rem; padding-inline: 0.3rem; background: var(--night); font-size: 0.95rem; }
 }
+
+@media (width < 24rem) or ((width < 70rem) and (height < 32rem) and (orientation: landscape)) {
+  .endings button { padding-inline: 0.6rem; }
+}

@@ -190,7 +190,7 @@ fn strand_a_second_boat() -> BrowserTab {
 
 test "Pencil the opposite turns the last guess into a mark that isn't one, in one step for Undo" {
   tab = strand_a_second_boat()
-  expect notes(tab).ends_with("Pencil the opposite will mark a cross on E5 at 1 am.")
+  expect notes(tab).contains("Pencil the opposite will mark a cross on E5 at 1 am.")
   tab.click("Pencil the opposite")
   expect tab.is_focused(css("#notes")) and tab.texts(css(".clock")) == ["1 am"]
   for _ in 0..2 {
@@ -224,7 +224,7 @@ test "Pencil the opposite can be pressed again for as long as two guesses have a
   for target in ["Pencil", "Boat", at(0, "E1"), at(2, "E6"), at(4, "D5")] { tab.click(target) }
   tab.click("Pencil the opposite")
   expect tab.is_focused("Pencil the opposite") and count_marks(tab) == (0, 3)
-  expect notes(tab).ends_with("will mark a cross on E6 at 1 am.")
+  expect notes(tab).contains("will mark a cross on E6 at 1 am.")
   tab.click("Pencil the opposite")
   expect count_marks(tab) == (0, 2) and showing(tab, 2, "cross") == "E6"
   expect guesses(tab) == ["A boat on E1 at 11 pm"] and endings(tab) == ["Drop it", "Ink it"]
@@ -264,7 +264,7 @@ test "O waits for a warning, and then pencils a boat for a guessed cross" {
 
   tab.press_in(at(1, "D2"), "x")
   expect endings(tab) == ["Drop it", "Pencil the opposite"]
-  expect notes(tab).ends_with("Pencil the opposite will mark a boat on D2 at midnight.")
+  expect notes(tab).contains("Pencil the opposite will mark a boat on D2 at midnight.")
   tab.press("o")
   expect tab.name_of(at(1, "D2")) == "D2 at midnight, boat, in pencil"
   expect count_marks(tab) == (0, 3) and guesses(tab) == boats and tab.count(css(".troubled")) == 0

@@ -70,6 +70,11 @@ progress { width: 100%; }
   .notes:not(.solved) h2:not(.alarm) { display: none; }
 }
 
+/* On the smallest phones, a heading gives up its line to what Pencil the opposite will mark. */
+@media (width < 22rem) or (height < 22rem) {
+  h2.spare { display: none; }
+}
+
 /* Down the side of a phone, a long hint's reasons scroll, and its last line and button stay put. */
 @media (width < 70rem) and (height < 32rem) and (orientation: landscape) {
   .notes.solved, .notes:not(.solved) {

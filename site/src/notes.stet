@@ -60,7 +60,7 @@ view Entry() {
 
 view Supposing() {
   if game.first_trouble is some(trouble) {
-    <h2 class="alarm">"That can't be right"</h2>
+    <h2 class="alarm" class.spare={game.can_pencil_the_opposite}>"That can't be right"</h2>
     <p>{trouble_text(trouble)}</p>
   } else {
     <h2>"Suppose"</h2>
@@ -83,6 +83,7 @@ view Supposing() {
       </ol>
     </div>
   }
+  if game.can_pencil_the_opposite { <p>"You can also rub one out, or drop them all."</p> }
   if game.first_trouble is none { <Progress/> }
 }
 

@@ -93,7 +93,7 @@ pub fn finding_text(finding: Finding) -> Text {
     :ink_is_wrong =>
       "There was a warning before any guess, so some ink is wrong. Drop the pencil to mend it."
     :guess_is_wrong(guess) => "So if your ink is right, there was {if guess.mark == :boat { "no" } else { "a" }} boat on {place(guess.hour, guess.square)}."
-    :something_is_wrong(last) => "Your guesses and the ink can't all be right. Rub one out, or drop them all. Pencil the opposite will mark a {last.mark.opposite().name} on {place(last.hour, last.square)}."
+    :something_is_wrong(last) => "Your guesses and the ink can't all be right. Pencil the opposite will mark a {last.mark.opposite().name} on {place(last.hour, last.square)}."
   }
 }
 
