@@ -168,3 +168,30 @@ test "the steps make the same marks and guesses as a plain list of marks" (
       .map(it => Guess { hour: it.hour, square: it.square, mark: it.mark })
   }
 }
+
+// Nested JSON would be too deep to read after about thirty presses.
+test "dozens of opposites, each inside the next, can be saved and read back" {
+  set_time_limit(120s)
+  evidence = puzzle_for(Night { weather: :murk, number: 1 }).evidence
+
+  // Four boats raise a warning that lasts, and then each cross is the one that clears least.
+  var overlay = Overlay.of(evidence, Sheet {}, [:guess(0, evidence.fog[0].squares()[..4], :boat)])
+  loop {
+    var choices = List<Overlay>()
+    for hour in 1..6 {
+      for at in overlay.survey.board.open(hour).squares() {
+        choices.push(overlay)
+        choices[choices.size - 1].add(:guess(hour, [at], :cross))
+      }
+    }
+
+    overlay = choices.min_by(it => it.survey.progress().0) else break
+  }
+
+  expect overlay.guesses.size > 44
+  for left in reverse 4..overlay.guesses.size {
+    overlay = with_opposite(overlay)
+    expect overlay.guesses.size == left and overlay.survey.sheet.boats.sum(it => it.size()) == 5
+    expect json.decode<List<Step>>(json.encode(overlay.steps)) == overlay.steps
+  }
+}

@@ -255,3 +255,15 @@ test "each square of a drag is a guess, in the order that it was met" {
   expect guesses(tab) == ["D4", "C4", "B4", "B3", "B2"].map(name => "A cross on {name} at 4 am")
   expect not tab.is_visible("Ink the opposite") and tab.count(css(".troubled")) == 1
 }
+
+test "Pencil the opposite takes a drag's guesses one at a time, from its end" {
+  tab = open_tab("/")
+  tab.click("Pencil")
+  draw_through(tab, 5, "D4 B4 B2")
+  tab.pointer_up()
+  tab.click("Pencil the opposite")
+  expect showing(tab, 5, "boat") == "B2" and guesses(tab).size == 4
+  tab.click("Pencil the opposite")
+  expect showing(tab, 5, "boat") == "B3" and count_marks(tab) == (0, 4)
+  expect guesses(tab) == ["D4", "C4", "B4"].map(name => "A cross on {name} at 4 am")
+}

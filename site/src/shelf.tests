@@ -142,3 +142,101 @@ test "a damaged logbook keeps a supposition that can be read" {
   tab.reload()
   expect count_marks(tab) == (0, 5) and notes(tab).contains("couldn't be read")
 }
+
+// This is what the page saved before it had Pencil the opposite, after boats were pencilled on C3
+// and E5, and a buoy's crosses had stranded the second.
+const before_opposites = [
+  `{"entries":{"mist-1":{"marks":{`,
+  `"crosses":[{"bits":0},{"bits":0},{"bits":0},{"bits":0},{"bits":0},{"bits":0}],`,
+  `"boats":[{"bits":0},{"bits":0},{"bits":0},{"bits":0},{"bits":0},{"bits":0}]},`,
+  `"pencil":[{"guess":[0,[14],"boat"]},{"guess":[2,[28],"boat"]},`,
+  `{"buoy":{"hour":1,"buoy":{"column":3,"row":3},"boats":0}}],`,
+  `"was_solved":false,"had_hint":false}},"last_opened":""}`,
+].join("")
+
+fn strand_a_second_boat(tab: BrowserTab) {
+  tab.press("p")
+  for (hour, name) in [(0, "C3"), (2, "E5")] { tab.press_in(at(hour, name), "b") }
+  tab.click("Buoy D4–E5 at midnight: 0 boats")
+}
+
+fn expect_boat_and_opposite(tab: BrowserTab) {
+  expect count_marks(tab) == (0, 2) and guesses(tab) == ["A boat on C3 at 11 pm"]
+  expect showing(tab, 2, "cross") == "E5" and endings(tab) == ["Drop it", "Ink it"]
+}
+
+test "an opposite outlasts a reload, shows in another tab, and is inked with the rest" {
+  tab = open_tab("/?night=mist-1")
+  strand_a_second_boat(tab)
+  expect saved_now(tab) == before_opposites
+  tab.click("Pencil the opposite")
+  tab.reload()
+  other = open_tab("/?night=mist-1")
+  for shown in [tab, other] { expect_boat_and_opposite(shown) }
+
+  tab.click("Ink it")
+  for shown in [tab, other] {
+    expect count_marks(shown) == (2, 0) and endings(shown) == []
+    expect showing(shown, 0, "boat") == "C3" and showing(shown, 2, "cross") == "E5"
+  }
+}
+
+test "a supposition that was saved before Pencil the opposite opens, and can use it" {
+  tab = open_blank_tab()
+  tab.store(:local, storage_key, before_opposites)
+  tab.visit("/?night=mist-1")
+  expect count_marks(tab) == (0, 6) and not notes(tab).contains("couldn't be read")
+  tab.click("Pencil the opposite")
+  expect_boat_and_opposite(tab)
+  tab.click("Undo")
+  expect count_marks(tab) == (0, 6) and saved_now(tab) == before_opposites
+}
+
+test "Pencil the opposite does as it said, though another tab has guessed again or pressed it" {
+  tab = open_tab("/?night=mist-1")
+  strand_a_second_boat(tab)
+  tab.press_in(at(5, "A4"), each("x", "o"))
+  unheard = saved_now(tab)
+  tab.press("ctrl+z")
+  tab.store(:local, storage_key, unheard, is_heard: false)
+  tab.click("Pencil the opposite")
+  expect_boat_and_opposite(tab)
+}
+
+test "no opposite is pencilled once another tab has taken away the ink or the guess behind it" {
+  tab = open_tab("/")
+  tab.press_in(at(5, "A4"), "x")
+  unheard = saved_now(tab)
+
+  // The buoy at E3–F4 counted one boat.
+  if each(true, false) {
+    tab.press_in(at(0, "E3"), "b")
+    tab.press("p")
+    tab.press_in(at(0, "E1"), "b")
+  } else {
+    tab.press("p")
+    tab.press_in(at(0, "E3"), "b")
+  }
+
+  tab.press_in(at(0, "F4"), "b")
+  tab.store(:local, storage_key, unheard, is_heard: false)
+  tab.click("Pencil the opposite")
+  expect count_marks(tab) == (1, 0) and showing(tab, 5, "cross") == "A4"
+}
+
+test "Pencil the opposite leaves the ink and the star of a night that's played again" {
+  tab = open_blank_tab()
+  tab.store(:local, storage_key, before_pencil)
+  tab.visit("/?night=haze-1")
+  tab.click("Start over")
+  tab.press_in(at(0, "F4"), "x")
+  inked = saved_now(tab)
+  tab.press("p")
+  for (hour, name) in [(2, "E6"), (4, "D5")] { tab.press_in(at(hour, name), "b") }
+  tab.click("Pencil the opposite")
+  expect count_marks(tab) == (1, 2)
+  tab.press("d")
+  expect saved_now(tab) == inked
+  tab.click("Haze, night 1")
+  expect tab.is_visible("Haze, night 1, solved without hints")
+}

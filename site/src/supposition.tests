@@ -1,3 +1,4 @@
+import random
 import ./night { Night, first_night }
 import ./overlay { Step }
 import ./samples { area, first_mist, guess_at, report, some_right_marks, some_steps }
@@ -48,4 +49,31 @@ test "right ink is never blamed, and is still right after Ink the opposite" {
   }
 
   expect opposites >= 5
+}
+
+test "guesses inside guesses never lead to wrong ink, even if a saved step goes missing" {
+  set_time_limit(120s)
+  puzzle = puzzle_for(Night { weather: each(:haze, :mist, :murk), number: each(1, 17) })
+  var pencilled = 0, inked = 0
+  for seed in 0..300 {
+    var rng = random.new(u32(seed))
+    ink = some_right_marks(puzzle, u32(seed))
+    var overlay = Overlay.of(puzzle.evidence, ink, [])
+    for round in 0..6 {
+      var steps = overlay.steps + some_steps(puzzle, u32(seed * 6 + round))
+      if finding_of(overlay) is :something_is_wrong(_) {
+        steps = overlay.steps_with_opposite()
+        pencilled += 1
+      }
+
+      if not steps.is_empty() and rng.chance(0.3) { _ = steps.remove(rng.below(steps.size)) }
+      overlay = Overlay.of(puzzle.evidence, ink, steps)
+      expect finding_of(overlay) != :ink_is_wrong
+      after = ink_after(:ink_the_opposite, overlay) else continue
+      expect after.is_right(puzzle.answer)
+      inked += Int(steps.any(step => step is :opposite(_)))
+    }
+  }
+
+  expect pencilled >= 50 and inked >= 5
 }
