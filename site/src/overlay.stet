@@ -8,7 +8,7 @@ import ./evidence { Evidence, Report }
 import ./grid { Area, Square, area_of, is_move, only, size_grows }
 import ./hint { forced_by }
 import ./sheet { Look, Mark, Sheet, Survey, marks_only_clear_fog }
-import ./trouble { trouble_to_tell }
+import ./trouble { no_warning_over_right_marks, trouble_to_tell }
 import ./voyage { Hour, Voyage, boat_count, hour_count }
 
 // A click or a key guesses at one square, and a drag at several.
@@ -44,6 +44,7 @@ pub type Overlay {
 }
   claim @inked.fog == @evidence.fog and @unguessed.fog == @evidence.fog
   claim @survey == Survey.of(@evidence.fog, @survey.sheet)
+  claim if @guesses.is_empty() { @unguessed == @survey }
   // The pencil brings back no fog, and only marks squares that the ink left in doubt.
   claim carry.are_inside(@survey.board.possible, @inked.board.possible)
   claim every hour: Hour {
@@ -94,6 +95,7 @@ fn Overlay.suppose(edit self, hour: Hour, squares: [Square], mark: Mark) {
 
   open = @survey.board.open(hour)
   fresh = squares.filter(square => open.has(square))
+  if fresh.is_empty() { return }
   guesses = fresh.map(square => Guess { hour, square, mark })
   more = with_more(@survey, hour, area_of(fresh), mark)
   prove every voyage: Voyage {
@@ -132,6 +134,9 @@ fn Overlay.after_trial(self, trial: [TrialStep]) -> Overlay {
 
   var tried = Overlay { ..self, steps: [] }, before_guesses = List<Overlay>()
   for step in trial {
+    invariant tried.evidence == @evidence and tried.inked == @inked
+    invariant every it in before_guesses { it.evidence == @evidence and it.inked == @inked }
+
     match step {
       :guess(guess) => {
         before_guesses.push(tried)
@@ -154,11 +159,34 @@ fn Overlay.learn_from(edit self, tried: Overlay) {
   proved require tried.evidence == @evidence and tried.inked == @inked
   claim @evidence == old @evidence and @inked == old @inked and @steps == old @steps
 
+  // The mark isn't a guess.
+  claim @guesses == old @guesses
+
   guess = tried.guesses.last() else return
   if tried.guesses != @guesses + [guess] { return }
   if trouble_to_tell(tried.survey, @evidence) is none { return }
   square = only(guess.square).within(@survey.board.open(guess.hour))
-  @survey = with_more(@survey, guess.hour, square, guess.mark.opposite())
+  more = with_more(@survey, guess.hour, square, guess.mark.opposite())
+  prove every voyage: Voyage {
+    if @evidence.allows(voyage)
+        and @inked.sheet.is_right(voyage)
+        and @guesses.all(it => it.is_true_of(voyage)) {
+      more.sheet.is_right(voyage)
+    }
+  } by {
+    // If this guess were true as well, there would have been no warning.
+    no_warning_over_right_marks(tried.survey, @evidence, voyage)
+    if @evidence.allows(voyage)
+        and @inked.sheet.is_right(voyage)
+        and @guesses.all(it => it.is_true_of(voyage)) {
+      prove not tried.guesses.all(it => it.is_true_of(voyage))
+      prove not guess.is_true_of(voyage)
+      prove @survey.sheet.is_right(voyage)
+      prove every at: Hour { more.sheet.mistakes(at, voyage).is_empty() }
+    }
+  }
+
+  @survey = more
   if @guesses.is_empty() { @unguessed = @survey }
 }
 
