@@ -48,6 +48,8 @@ The brief left some things open, and this is how they were settled.
   marked already.
 - On a phone on its side, the notes go down the right, so that a hint's whole chart is in sight with
   them and with Mark it. A long hint's reasons scroll.
+- On the smallest phones, a warning's heading is left out to make room for what Pencil the opposite
+  will mark.
 - The town under the notes is left out when they leave no room for all of it.
 - A warning stays in the notes for as long as it's true, unless a hint is naming the wrong mark.
 - The red frame shows where to look, and the wrong mark may be elsewhere. When several charts are
@@ -149,10 +151,14 @@ page passes them the right night and draws their answers is only tested, and so 
   if the saved steps were tampered with. That ending changes just the guessed square. Right ink is
   never said to be wrong, and nor are right ink and right guesses said to clash. (overlay.stet,
   supposition.stet)
-- **Each ending is offered exactly when the rules above say,** given the guesses and the sheet before
-  the first of them. Keeping track of those two is only tested. Drop it leaves the ink as it was, and
-  Ink it leaves just the marks on show. When the pencil all fits, Ink it lifts the fog.
-  (supposition.stet, ending.stet)
+- **If your ink and the listed guesses are right, so is all the pencil,** including the marks of
+  Pencil the opposite. Such a mark is checked every time: the guess and the steps that it rubbed out
+  are saved and played again, and it's only made if they still bring a warning. That the button does
+  make its mark, and what it rubs out, are only tested. (overlay.stet)
+- **Each ending, and Pencil the opposite, is offered exactly when the rules above say,** given the
+  guesses and the sheet before the first of them. Keeping track of those two is only tested. Drop it
+  leaves the ink as it was, and Ink it leaves just the marks on show. When the pencil all fits, Ink it
+  lifts the fog. (supposition.stet, ending.stet)
 - **Pencil covers no ink, and saving it changes no ink, star or solved night.** Nothing is pencilled
   or inked from a supposition whose ink another tab has changed. The functions that work out what a
   supposition shows aren't given the answer. (overlay.stet, logbook.stet)
@@ -186,10 +192,12 @@ made.
   remarks are proofread too.
 - The words for warnings, that they stay on show, the count of fog that's ruled out, and which night
   is offered next.
-- That a pencil click makes its mark, which marks are guesses, their order, and what rubbing one out
-  takes with it. These are compared with a plain list of marks.
-- Saving, logbooks from the first version and from before the pencil, two tabs that take turns on two
-  nights, and two that share a supposition.
+- That a pencil click or Pencil the opposite makes its mark, which marks are guesses, their order, and
+  what rubbing one out takes with it. These are compared with a plain list of marks.
+- Saving, logbooks from the first version, from before the pencil and from before Pencil the opposite,
+  two tabs that take turns on two nights, and two that share a supposition.
+- That the page from before Pencil the opposite can read the ink under such a mark. This is tried with
+  a copy of the types that it reads.
 - That damage to one night's entry costs no other night anything, then or at the next save.
 - That a drag makes the same marks along a straight path, however fast it goes.
 - All that's drawn, the pointer, touch and keys, Undo, Start over, the layout at three sizes, and that the notes
