@@ -97,8 +97,8 @@ The brief left some things open, and this is how they were settled.
   marks it.
 - If another tab changes the ink, the supposition is dropped. A tab that hasn't heard of that yet
   can't pencil on it or ink anything from it. If another tab has only pencilled unseen, your marks go
-  after its marks. If it has rubbed out a guess unseen, Pencil the opposite only makes its mark if the
-  warning comes without that guess too.
+  after its marks. Pencil the opposite rubs out unseen pencil that came after its guess, and makes no
+  mark if its warning needed a guess that's no longer there.
 - The pencil is part of its night's entry, so if it can't be read, nor can that night.
 
 ### Limits
