@@ -115,8 +115,9 @@ The brief left some things open, and this is how they were settled.
 
 ### Proved
 
-These are about the functions that work out what to show and save, for calls that return. That the
-page passes them the right night and draws their answers is only tested, and so are all its sentences.
+The proofs cover the functions that work out what to show and save, as long as they finish. It's only
+tested that the page gives them the right night and the right marks, draws their answers, and puts
+them into the right words. A voyage, below, is the three boats' tracks through one night.
 
 - **Boats keep the rules of the sea, and no others.** In every voyage, each moves at most one square
   an hour, and no two share a square or swap places. Any three tracks that keep those rules are a
@@ -128,45 +129,50 @@ page passes them the right night and draws their answers is only tested, and so 
 - **Carrying a cross never removes a true position,** forward or backward. So if your marks are
   right, so is every square that the page clears from them. (carry.stet, sheet.stet)
 - **A cross narrows the other charts as far as it can for a lone boat.** A square stays foggy exactly
-  when a boat could pass through it and last the night, keeping to the fog, off your crosses, and on
-  your boats wherever you've marked three. (carry.stet, sheet.stet)
+  when one boat could pass through it and last the night. That boat has to stay in the fog and off your
+  crosses, and where you've marked three boats, it has to be one of them. (carry.stet, sheet.stet)
 - **The reason for a cleared square is true of the charts on show.** With "no way in" or "no way
   out", no square is left within a move on that side, and two squares never give each other as their
-  reason. With "all boats are elsewhere", at least three are marked on other squares. That holds in pencil too.
-  (sheet.stet, overlay.stet)
+  reason. With "all boats are elsewhere", at least three are marked on other squares. That holds in
+  pencil too. (sheet.stet, overlay.stet)
 - **The fog lifts exactly when no ink is wrong and it brings every chart down to three squares.** It
   never lifts while your marks leave a choice, and boats alone or crosses alone will do. (sheet.stet)
-- **No warning is raised over right marks.** A warning is listed exactly when the charts show its
-  contradiction. One of them is told whenever there's any, and when several charts are short of
-  squares, it's the one that the rule above gives. Which is told otherwise is only tested.
-  (trouble.stet, passage.stet)
+- **No warning is raised over right marks.** There's a warning exactly when the charts show a
+  contradiction that the page looks for, and it's about one that they do show. When several charts are
+  short of squares, it's about the one that the red frame's rule picks. Which of several contradictions
+  comes first is otherwise only tested. (trouble.stet, passage.stet)
 - **Once ink brings every chart down to three squares, either the fog lifts or there's a warning.**
   Before that, a wrong mark can go unnoticed until you ask for a hint. (ending.stet)
 - **A hint names a wrong mark exactly when you have one.** Any other hint is about squares that are
   still in doubt, and its marks are right. If your marks are right, so are those that a click on a
   buoy makes. That there's always a hint to give is only tested. (deduction.stet, hint.stet)
-- **A buoy's other tracks fit the fog and every report but its own,** and no report is hidden behind
-  another from the same buoy. (puzzle.stet, evidence.stet)
+- **The tracks that a buoy shows on a solved night fit the fog and every report but its own.** No buoy
+  has two different reports for one hour. (puzzle.stet, evidence.stet)
 - **If your ink is right, it's still right after Ink the opposite,** whatever was pencilled, and even
-  if the saved steps were tampered with. That ending changes just the guessed square. Right ink is
-  never said to be wrong, and nor are right ink and right guesses said to clash. (overlay.stet,
+  if the saved pencil was tampered with. That ending changes just the guessed square. The notes never
+  blame ink that's right, or say that right ink and right guesses clash. (overlay.stet,
   supposition.stet)
 - **If your ink and the listed guesses are right, so is all the pencil,** including the marks of
-  Pencil the opposite. Such a mark is checked every time: the guess and the steps that it rubbed out
-  are saved and played again, and it's only made if they still bring a warning. That the button does
-  make its mark, and what it rubs out, are only tested. (overlay.stet)
-- **Each ending, and Pencil the opposite, is offered exactly when the rules above say,** given the
-  guesses and the sheet before the first of them. Keeping track of those two is only tested. Drop it
-  leaves the ink as it was, and Ink it leaves just the marks on show. When the pencil all fits, Ink it
-  lifts the fog. (supposition.stet, ending.stet)
-- **Pencil covers no ink, and saving it changes no ink, star or solved night.** Nothing is pencilled
-  or inked from a supposition whose ink another tab has changed. The functions that work out what a
-  supposition shows aren't given the answer. (overlay.stet, logbook.stet)
-- **A save changes only the ink squares that you changed,** even if another tab has marked that night
-  unseen. A mark or a hint on one night leaves every other night's entry alone. A night is logged as
-  solved just when a change of ink that solves it is saved, and then it stays solved, and neither
-  gains nor loses its star. This stops at the browser's storage, which has the limits above. Reading a
-  damaged logbook is only tested. (logbook.stet, night.stet)
+  Pencil the opposite. Such a mark is checked every time: the page plays the rubbed-out guess and
+  pencil again, and only makes the mark if they still bring a warning. That the button does make its
+  mark, and what it rubs out, are only tested. (overlay.stet)
+- **Each ending, and Pencil the opposite, is offered exactly when the rules above say.** Those rules
+  depend on which marks are guesses, and on what was marked before the first guess. Keeping track of
+  that is only tested. (supposition.stet)
+- **Drop it leaves the ink as it was, and Ink it leaves just the marks on show.** When the pencil all
+  fits, Ink it lifts the fog. (supposition.stet, ending.stet)
+- **Pencil covers no ink, and saving it changes no ink, star or solved night.** The functions that work
+  out what a supposition shows aren't given the answer. (overlay.stet, logbook.stet)
+- **Nothing is inked from a supposition whose ink another tab has changed.** Nothing more is pencilled
+  on it either, but if it began on a blank sheet, that part is only tested. (logbook.stet)
+- **A save changes no ink but the squares that you changed,** even if another tab has marked that
+  night unseen. A mark or a hint on one night leaves every other night alone. Keeping two tabs' pencil
+  together is only tested. (logbook.stet, night.stet)
+- **A night is logged as solved exactly when ink that solves it is saved.** It then stays solved, and
+  neither gains nor loses its star. (logbook.stet)
+
+No proof covers the browser's storage, which has the limits above. Reading a damaged logbook is only
+tested.
 
 ### Checked each time a puzzle is set
 
