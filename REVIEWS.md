@@ -70,3 +70,58 @@ changed. The claim in `Logbook.save_draft` leaves out a supposition that's over 
 scratch copy I let such pencil be saved over the other tab's ink, and logbook.stet still proved,
 though a test in shelf.tests failed. The page does keep the rule, and README.md now says which part
 of it is proved.
+
+## 2027-01-09, a second review, at baf6829
+
+I built the page and played it in Chromium, looking where the review above didn't: odd windows, solved
+nights, hints from many sheets, and other kinds of input. There's one more bug, in the layout. I found
+no wrong mark, wrong hint or panic. The code hasn't changed, so the two bugs above still stand.
+
+### Bug
+
+1. **In a small window that's wider than it's tall, the notes cover part of every chart, and the night
+   can't be played by touch or mouse.** An upright phone in split screen has such a window.
+   - Input: open Haze 1 at 412 by 380, by touch. Scroll until the chart for 11 pm is at the top, and
+     try to mark its boat on E1. Then cross out C2 at midnight, and tap E2 at midnight.
+   - Right: every square and buoy can be seen and tapped, as they can at 412 by 413. README.md says
+     that the notes go down the right "so that a hint's whole chart is in sight with them".
+   - Seen: columns E and F of all six charts are under the notes, with four of the seven reports, and
+     the page doesn't scroll sideways. The charts show through the toolbar, so the tap on E2 presses
+     Undo, and the cross on C2 goes. F2 is under Start over.
+   - At 390 by 350, columns D to F are lost, and at 360 by 320, C to F. At 320 by 256, which is a
+     desktop at 400% zoom, it's B to F. With the browser's font set to 24 pixels, column F is lost on
+     an ordinary phone on its side, at 667 by 375.
+
+### For the owner to decide
+
+README.md promises nothing about these, but a player could be put out by them.
+
+- **On an upright phone, a solved night can show false tracks with no words in sight.** At 390 by 844,
+  solve Haze 1, scroll to the top, and tap the buoy at E2–F3 at 11 pm. The boats move, the buoy turns
+  red and the chart gets the red frame, as if the answer were wrong. "If that buoy had been silent" and
+  Back to the true tracks are below the window. So is "The fog lifts", if the last mark is at 11 pm.
+- **On an upright phone, a long hint hides Mark it until the notes are scrolled.** Try Murk 28's eighth
+  hint at 390 by 664. At 360 by 560, its conclusion is hidden too. On a phone on its side, both stay put.
+- **In high contrast (forced colors), there's no red frame, and a hint's squares aren't ringed.** The
+  notes still give the words.
+- **On a very wide screen, the rules are squeezed.** At 3840 by 2160, "What you know" has a word or two
+  on each line.
+- With a Russian keyboard layout, the keys for P and X do nothing.
+
+### What else I tried
+
+- All ninety nights in one logbook, solved by hints and following "On to…" to the last night's words.
+  On each I clicked every buoy, 1,069 in all, and checked the tracks that it showed with code of my
+  own. They keep the rules and break only that report, and the drawing, the rings and the words agree.
+- Whether there's always a hint, which is only tested. In a scratch copy, hints finished each night from
+  3,000 random sheets of right marks, and the project's proofreader passed every sentence.
+- 312 changed numbers in a saved night with ink, pencil and an opposite, from -1 to 2^63 - 1, each
+  followed by a buoy, O, D and H. None caused a panic or blanked a chart.
+- Double clicks or taps on Mark it, Ink it and Ink the opposite at nine sizes, and on the logbook's
+  links and Start over's answers. None made a stray mark or left the night.
+- Quick taps on neighboring squares, a wide fingertip on every foggy square and buoy of Murk 1, a swipe,
+  a stylus, a right click during a drag, held Enter and Space, a capital P, and keys behind each dialog.
+- Back and Forward with a hint on show, and How to play during a supposition. No hint leaked into
+  another night, and Undo outlasted How to play.
+- About thirty window sizes, from 280 by 653 to 5120 by 2700, and fonts of 20 and 24 pixels.
+- The time to go to each night. The slowest, Murk 15, took 0.2 seconds.
