@@ -2,29 +2,13 @@ import test_tabs { BoundingBox, BrowserTab, css, open_blank_tab, open_tab, role,
 import ./grid { name_of }
 import ./night { Night, Weather, all_nights, hour_name }
 import ./page_helpers {
-  at, count_marks, drawn, endings, first_answer, is_over, showing, solve_first_night,
+  at, count_marks, drawn, endings, first_answer, is_in_sight, is_over, lies_in, showing,
+  solve_first_night, window_of,
 }
 import ./samples { names }
 import ./setter { puzzle_for }
 
 with test_tabs
-
-fn lies_in(box: BoundingBox, frame: BoundingBox) -> Bool {
-  frame.x <= box.x
-    and box.x + box.width <= frame.x + frame.width
-    and frame.y <= box.y
-    and box.y + box.height <= frame.y + frame.height
-}
-
-fn window_of(width: Int, height: Int) -> BoundingBox {
-  BoundingBox { x: 0.0, y: 0.0, width: F64(width), height: F64(height) }
-}
-
-// Whether all of every match is in the window, and clear of the notes at its foot or its side.
-fn is_in_sight(tab: BrowserTab, target: Str, window: BoundingBox) -> Bool {
-  notes = tab.bounding_box(css(".notes"))
-  tab.bounding_boxes(target).all(box => lies_in(box, window) and not box.overlaps(notes))
-}
 
 test "the first night shows its fog and its reports, hour by hour" {
   tab = open_tab("/")

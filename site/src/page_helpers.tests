@@ -1,5 +1,5 @@
 // Ways to work the page and to read it back, for the page tests.
-import test_tabs { BrowserTab, css }
+import test_tabs { BoundingBox, BrowserTab, css, open_blank_tab, wait }
 import ./grid { everywhere, name_of }
 
 pub const storage_key = "boats-inside-the-fog"
@@ -55,4 +55,37 @@ pub fn is_over(tab: BrowserTab, selector: Str, hour: Int, name: Str) -> Bool {
   (thing, square) = (tab.bounding_box(css(selector)), tab.bounding_box(at(hour, name)))
   square.x < thing.x + thing.width / 2.0 < square.x + square.width
     and square.y < thing.y + thing.height / 2.0 < square.y + square.height
+}
+
+pub fn lies_in(box: BoundingBox, frame: BoundingBox) -> Bool {
+  frame.x <= box.x
+    and box.x + box.width <= frame.x + frame.width
+    and frame.y <= box.y
+    and box.y + box.height <= frame.y + frame.height
+}
+
+pub fn window_of(width: Int, height: Int) -> BoundingBox {
+  BoundingBox { x: 0.0, y: 0.0, width: F64(width), height: F64(height) }
+}
+
+// Whether all of every match is in the window, and clear of the notes at its foot or its side.
+pub fn is_in_sight(tab: BrowserTab, target: Str, window: BoundingBox) -> Bool {
+  notes = tab.bounding_box(css(".notes"))
+  tab.bounding_boxes(target).all(box => lies_in(box, window) and not box.overlaps(notes))
+}
+
+pub fn open_phone(width: Int, height: Int, night: Str = "haze-1") -> BrowserTab {
+  tab = open_blank_tab()
+  tab.add_touch_screen()
+  tab.visit("/?night={night}")
+  tab.resize(width, height)
+  tab.set_frame_rate(4)
+  tab
+}
+
+pub fn tap_each(tab: BrowserTab, targets: [Text]) {
+  for target in targets {
+    tab.tap(target)
+    wait(600ms)  // The next may be in the same place, where a quick tap is taken for a double one.
+  }
 }
