@@ -1,9 +1,11 @@
 // These play in small and odd windows, where the notes and the charts compete for room.
-import test_tabs { BrowserTab, css }
+import random
+import test_tabs { BrowserTab, css, open_tab }
 import ./grid { name_of }
 import ./night { first_night }
 import ./page_helpers {
-  at, count_marks, endings, is_in_sight, open_phone, showing, tap_each, window_of,
+  at, count_marks, endings, is_in_sight, lies_in, open_phone, showing, solve_first_night, tap_each,
+  window_of,
 }
 import ./setter { puzzle_for }
 
@@ -50,4 +52,60 @@ fn expect_to_reach(tab: BrowserTab, target: Str) {
 test "on an ordinary phone on its side, the notes go down the right" {
   notes = open_phone(667, 375).bounding_box(css(".notes"))
   expect notes.height == 375.0 and notes.x > 333.0 and notes.x + notes.width == 667.0
+}
+
+// Returns the smallest window, those on either side of where the layout changes, and some at
+// random.
+fn some_windows(seed: Int) -> List<(Int, Int)> {
+  var rng = random.new(seed)
+  var windows: List<(Int, Int)> = [
+    (320, 256), (439, 256), (440, 256), (440, 439), (440, 440), (575, 511), (575, 512),
+    (1119, 256), (1120, 256),
+  ]
+  for widest in [440, 440, 440, 600, 600, 600, 1200, 2000] {
+    windows.push((320 + rng.below(widest - 320), 256 + rng.below(400)))
+  }
+
+  windows
+}
+
+test "in any window, every square can be brought into sight, and the notes hide no button" {
+  set_time_limit(5m)
+  (seed, state) = each((1, "ink"), (2, "pencil"), (3, "hint"), (4, "solved"))
+  tab = if seed % 2 == 0 { open_phone(1280, 800) } else { open_tab("/") }
+  match state {
+    "pencil" => for target in ["Pencil", "Boat", at(2, "E6"), at(4, "D5")] { tab.click(target) }
+    "hint" => tab.click("Hint")
+    "solved" => solve_first_night(tab)
+    else => tab.click(at(1, "D2"))
+  }
+
+  for (width, height) in some_windows(seed) {
+    tab.resize(width, height)
+    expect_nothing_covered(tab, width, height)
+  }
+}
+
+fn expect_nothing_covered(tab: BrowserTab, width: Int, height: Int) {
+  (window, notes) = (window_of(width, height), tab.bounding_box(css(".notes")))
+  expect not tab.overflows_horizontally(css("html"))
+
+  // The page only scrolls up and down, so what's in line with notes at the side would stay under.
+  if notes.x > F64(width) / 4.0 {
+    rest = tab.bounding_boxes(css(".chart, .map, .masthead :is(button, a), .controls > *, .guide"))
+    expect rest.all(box => box.x + box.width <= notes.x)
+  }
+
+  for corner in [at(0, "F1"), at(5, "A6"), at(5, "F6"), at(0, "A1")] {
+    tab.focus(corner)
+    expect is_in_sight(tab, corner, window)
+  }
+
+  bars = tab.bounding_boxes(css(".toolbar button, .endings button"))
+  (moved, words) = (tab.bounding_box(css(".notes")), tab.bounding_box(css("#notes")))
+  expect bars.all(box => lies_in(box, moved) and not box.overlaps(words))
+  expect lies_in(words, moved) and words.height >= 36.0
+
+  // In a wider window the notes are below the charts, and scroll with the page.
+  expect width >= 1120 or lies_in(moved, window)
 }
