@@ -46,8 +46,11 @@ The brief left some things open, and this is how they were settled.
 - The last three squares of a chart count as boats, marked or not, when a buoy's report is judged.
 - Wherever a hint goes from a buoy's count to a smaller number, that sentence says that the rest are
   marked already.
+- The smallest window that works is 320 by 256 pixels. In any from there up, every square, buoy and
+  button can be scrolled into sight and tapped, and no chart shows through the notes or the tools.
 - On a phone on its side, the notes go down the right, so that a hint's whole chart is in sight with
-  them and with Mark it. A long hint's reasons scroll.
+  them and with Mark it. A long hint's reasons scroll. That takes a width of 440 pixels, or more with
+  a larger font. In a narrower window the notes are at the foot, as on an upright phone.
 - On the smallest phones, a warning's heading is left out to make room for what Pencil the opposite
   will mark.
 - The town under the notes is left out when they leave no room for all of it.

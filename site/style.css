@@ -69,8 +69,13 @@ html, body { background: var(--night); }
 
 /* On a smaller screen the row folds, and reads like lines of text. */
 @media (width < 70rem) {
-  /* The notes cover the foot of the window, so what's scrolled into view has to clear them. */
-  .harbor { --words-height: 35dvh; --clearance: calc(var(--words-height) + 4.25rem); }
+  /* The notes cover at most this much of the foot of the window, which always leaves a few rows of
+     squares. What's scrolled into view has to clear them. */
+  .harbor {
+    --notes-height: min(max(35dvh, 8.75rem) + var(--tools-height, 4.25rem), 100dvh - 4.5rem);
+    --clearance: calc(var(--notes-height) + 0.25rem);
+  }
+
   .charts { grid-template-columns: repeat(3, 1fr); }
   .desk { display: contents; }
   .harbor main { grid-template-columns: 1fr 1fr; gap: 0.5rem 2rem; }
@@ -84,17 +89,23 @@ html, body { background: var(--night); }
   .masthead { padding: 0.7rem 0 0.6rem; font-size: 0.9rem; }
 }
 
-/* A phone on its side has no room for a chart above the notes, so they go down its right side. */
-@media (width < 70rem) and (height < 32rem) and (orientation: landscape) {
+/* With large text, a phone is this narrow, and the tools take two lines. */
+@media (width < 19rem) {
+  .harbor { --tools-height: 7.5rem; }
+}
+
+/* A phone on its side has no room for a chart above the notes, so they go down its right side.
+   That takes enough width for the notes and a whole chart. */
+@media (27.5rem <= width < 70rem) and (height < 32rem) and (orientation: landscape) {
   .harbor {
     --notes-width: max(17rem, 38vw);
     --clearance: 0.5rem;
     padding-right: calc(var(--notes-width) + 0.25rem);
   }
 
-  .charts { grid-template-columns: repeat(auto-fit, minmax(10.75rem, 1fr)); }
+  .charts { grid-template-columns: repeat(auto-fit, minmax(min(10.75rem, 100%), 1fr)); }
   .chart, .lookout { max-width: calc(100svh - 3rem); }
-  .harbor main { grid-template-columns: repeat(auto-fit, minmax(14rem, 1fr)); }
+  .harbor main { grid-template-columns: repeat(auto-fit, minmax(min(14rem, 100%), 1fr)); }
 }
 
 @media (prefers-reduced-motion: reduce) {

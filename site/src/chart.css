@@ -1,7 +1,7 @@
 .chart {
   container-type: inline-size;
   display: grid;
-  grid-template-columns: 0.85rem 1fr;
+  grid-template-columns: 0.85rem minmax(0, 1fr);
   min-width: 0;
   padding: 0.35rem 0.5rem 0.5rem 0.2rem;
   border-radius: 3px;
@@ -13,8 +13,16 @@
   -webkit-user-select: none;
 }
 
-header { grid-column: 2; display: flex; align-items: center; justify-content: space-between; }
-h2 { margin: 0; font: italic 600 1.1rem/1.5 var(--font-heading); color: inherit; }
+/* Large text mustn't push the map off the chart, so the heading shrinks to fit. */
+header {
+  --size: min(1.1rem, 12cqw);
+  grid-column: 2;
+  display: flex;
+  align-items: center;
+  justify-content: space-between;
+}
+
+h2 { margin: 0; font: italic 600 var(--size)/1.5 var(--font-heading); color: inherit; }
 
 .letters, .numbers {
   display: grid;
@@ -29,7 +37,7 @@ h2 { margin: 0; font: italic 600 1.1rem/1.5 var(--font-heading); color: inherit;
 
 .map { position: relative; aspect-ratio: 1; background: var(--ink); outline: 1px solid var(--ink); }
 
-.count { display: flex; --tile-size: 1.1rem; }
+.count { display: flex; --tile-size: var(--size); }
 .count > :not(.found) { --hull: #cbbf9f; --sail: #cbbf9f; }
 
 .squares {

@@ -18,11 +18,11 @@ b {
 }
 
 /* Where there's only room for the buttons, the title sits on the border. */
-@media (width < 22rem) or ((width < 70rem) and (height < 32rem) and (orientation: landscape)) {
-  .endings { margin-top: 0.3rem; padding: 0.5rem 0.25rem 0.25rem; }
+@media (width < 22rem) or ((27.5rem <= width < 70rem) and (height < 32rem) and (orientation: landscape)) {
+  .endings { flex-wrap: wrap; margin-top: 0.3rem; padding: 0.5rem 0.25rem 0.25rem; }
   b { position: absolute; top: -0.55rem; left: 0.6rem; padding-inline: 0.3rem; background: var(--night); font-size: 0.95rem; }
 }
 
-@media (width < 24rem) or ((width < 70rem) and (height < 32rem) and (orientation: landscape)) {
+@media (width < 24rem) or ((27.5rem <= width < 70rem) and (height < 32rem) and (orientation: landscape)) {
   .endings button { padding-inline: 0.6rem; }
 }

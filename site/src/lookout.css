@@ -10,8 +10,8 @@
 
 .window > svg { position: absolute; inset: 0; width: 100%; height: 100%; }
 
-.controls { display: flex; align-items: center; gap: 0.5rem; }
-.controls input { flex: 1; min-width: 0; }
+.controls { display: flex; flex-wrap: wrap; align-items: center; gap: 0.5rem; }
+.controls input { flex: 1 4rem; min-width: 0; }
 
 .clock {
   width: 4.4rem;

@@ -50,6 +50,8 @@ progress { width: 100%; }
     bottom: 0;
     z-index: 1;
     flex-direction: column-reverse;
+    max-height: var(--notes-height);
+    overflow-y: auto;
     margin-inline: calc(-1 * var(--margin));
     padding-inline: var(--margin);
     box-shadow: 0 -6px 14px #0008;
@@ -57,15 +59,14 @@ progress { width: 100%; }
 
   .notes:not(.solved) .page {
     gap: 0.3rem;
-    max-height: calc(var(--words-height) - var(--endings-height, 0px));
     overflow-y: auto;
     padding: 0.5rem 0.75rem;
     font-size: 0.98rem;
     line-height: 1.3;
   }
 
-  /* The endings take their room from the words, so the notes cover no more of the window. */
-  .notes.in-pencil { --endings-height: 3.9rem; }
+  /* The words get what room the buttons leave. If that's less than this, the notes scroll whole. */
+  .pad { min-height: 3rem; }
 
   .notes:not(.solved) h2:not(.alarm) { display: none; }
 }
@@ -76,12 +77,14 @@ progress { width: 100%; }
 }
 
 /* Down the side of a phone, a long hint's reasons scroll, and its last line and button stay put. */
-@media (width < 70rem) and (height < 32rem) and (orientation: landscape) {
+@media (27.5rem <= width < 70rem) and (height < 32rem) and (orientation: landscape) {
   .notes.solved, .notes:not(.solved) {
     position: fixed;
     inset: 0 0 0 auto;
     flex-direction: column-reverse;
     width: var(--notes-width);
+    max-height: none;
+    overflow-y: auto;
     margin: 0;
     padding: 0.5rem;
     background: none;
@@ -95,7 +98,6 @@ progress { width: 100%; }
     flex-direction: column;
     align-items: start;
     gap: 0.3rem;
-    max-height: none;
     overflow-y: auto;
     padding: 0.5rem 0.75rem;
     font-size: 0.98rem;
@@ -103,10 +105,6 @@ progress { width: 100%; }
   }
 
   .page > :global(*) { flex: none; }
-
-  /* A warning and what follows from it have to fit above the endings. */
-  .notes.in-pencil .page { gap: 0.2rem; padding-block: 0.3rem; font-size: 0.92rem; line-height: 1.25; }
-  .notes.in-pencil h2 { font-size: 1.05rem; }
 
   /* A glow shows that there's more to read. The first layer scrolls up to cover it at the end. */
   .page > .reasons {
@@ -118,4 +116,10 @@ progress { width: 100%; }
       linear-gradient(var(--panel), var(--panel)) bottom / 100% 1.5rem no-repeat local,
       linear-gradient(#0000, #5db8ff66) bottom / 100% 1.25rem no-repeat;
   }
+}
+
+/* In a low window, a warning and what follows from it have to fit above the endings. */
+@media (width < 70rem) and (height < 32rem) {
+  .notes.in-pencil .page { gap: 0.2rem; padding-block: 0.3rem; font-size: 0.92rem; line-height: 1.25; }
+  .notes.in-pencil h2 { font-size: 1.05rem; }
 }

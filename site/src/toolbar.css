@@ -25,7 +25,13 @@
   :is(#pencil, #hint) :global(svg) { display: none; }
 }
 
-@media (width < 70rem) and (height < 32rem) and (orientation: landscape) {
+/* A second line of tools would take its room from the notes' words. */
+@media (width < 22rem) {
+  .tools :global(svg) { display: none; }
+  .tools button { padding-inline: 0.4rem; }
+}
+
+@media (27.5rem <= width < 70rem) and (height < 32rem) and (orientation: landscape) {
   .toolbar button { padding-inline: 0.4rem; }
   .label { display: none; }
   .tools { flex-basis: 100%; margin: 0; }

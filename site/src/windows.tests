@@ -36,7 +36,7 @@ test "in a small, wide window, each foggy square and buoy takes a tap, and so do
     expect_to_reach(tab, css("#chart-{report.hour} .buoy[aria-label*='{report.buoy.name()}']"))
   }
 
-  tap_each(tab, ["Hint", "Mark it", "Pencil", at(0, "F4")])
+  tap_each(tab, ["Hint", "Mark it", "Pencil", at(0, "F2")])
   expect count_marks(tab) == (3, 1)
   tap_each(tab, ["Drop it"])
   expect count_marks(tab) == (3, 0) and endings(tab) == []
@@ -106,6 +106,6 @@ fn expect_nothing_covered(tab: BrowserTab, width: Int, height: Int) {
   expect bars.all(box => lies_in(box, moved) and not box.overlaps(words))
   expect lies_in(words, moved) and words.height >= 36.0
 
-  // In a wider window the notes are below the charts, and scroll with the page.
-  expect width >= 1120 or lies_in(moved, window)
+  // In a wider window, or on a solved night, the notes may be below the charts.
+  expect width >= 1120 or tab.is_disabled("Pencil") or lies_in(moved, window)
 }
