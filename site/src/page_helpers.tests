@@ -89,3 +89,17 @@ pub fn tap_each(tab: BrowserTab, targets: [Text]) {
     wait(600ms)  // The next may be in the same place, where a quick tap is taken for a double one.
   }
 }
+
+// Whether all of this box can be seen in the notes, as they and the page are scrolled now.
+pub fn shows_in_notes(tab: BrowserTab, box: BoundingBox, window: BoundingBox) -> Bool {
+  // Scrolling goes by whole pixels, and lines of text don't.
+  inner = BoundingBox { ..box, y: box.y + 1.0, height: box.height - 2.0 }
+  [window, tab.bounding_box(css(".notes")), tab.bounding_box(css("#notes"))]
+    .all(frame => lies_in(inner, frame))
+}
+
+pub fn is_readable(tab: BrowserTab, target: Str, window: BoundingBox) -> Bool {
+  shows_in_notes(tab, tab.bounding_box(target), window)
+}
+
+pub fn paragraph(words: Str) -> Text { css("#notes p", showing: words) }
