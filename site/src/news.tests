@@ -1,5 +1,8 @@
-import test_tabs { BrowserTab, css }
-import ./page_helpers { at, first_answer, is_readable, open_phone, paragraph, tap_each, window_of }
+import random
+import test_tabs { BoundingBox, BrowserTab, css, wait }
+import ./page_helpers {
+  at, first_answer, is_readable, open_phone, paragraph, shows_in_notes, tap_each, window_of,
+}
 
 with test_tabs
 
@@ -61,4 +64,49 @@ test "a guess that brings nothing new leaves the list of guesses where it was" {
   list = tab.bounding_box(css(".guesses"))
   tap_each(tab, [at(3, "C2")])
   expect tab.count(css(".guesses li")) == 10 and tab.bounding_box(css(".guesses")).y == list.y
+}
+
+fn begins_in_sight(tab: BrowserTab, words: Str, window: BoundingBox) -> Bool {
+  shows_in_notes(tab, BoundingBox { ..tab.bounding_box(paragraph(words)), height: 17.0 }, window)
+}
+
+fn paragraphs(tab: BrowserTab) -> List<Text> { tab.texts(css("#notes p")) }
+
+// The guesses bring warnings of several kinds, in most orders.
+const guessed: List<(Int, Text)> = [(2, "E6"), (4, "D5"), (0, "F4"), (0, "E3"), (5, "B3")]
+
+test "however the notes and the page were scrolled, a new warning, hint or reason begins in sight" {
+  set_time_limit(5m)
+  (width, height) = each((320, 256), (444, 250), (360, 560), (667, 375), (1280, 300))
+  (tab, window) = (open_phone(width, height), window_of(width, height))
+  var rng = random.new(width), warnings = 0
+  tab.press("t")
+  for turn in 0..24 {
+    if turn == 10 { tap_each(tab, ["Pencil"]) }
+    before = paragraphs(tab)
+    tab.scroll_by(css("#notes"), 0.0, F64(rng.below(600) - 100))
+    match rng.below(6) {
+      0 | 1 => {
+        tab.tap(at(rng.below(2), "A1"))
+        expect begins_in_sight(tab, "There was no fog over A1", window)
+      }
+      2 if tab.is_enabled("Hint") => {
+        tab.tap("Hint")
+        expect begins_in_sight(tab, paragraphs(tab)[0], window)
+      }
+      else => {
+        (hour, name) = guessed[rng.below(guessed.size)]
+        if turn % 4 == 3 { tab.press("o") } else { tab.tap(at(hour, name)) }
+        first = paragraphs(tab)[0]
+        if tab.count(css(".troubled")) > 0 and first != before[0] {
+          expect begins_in_sight(tab, first, window)
+          warnings += 1
+        }
+      }
+    }
+
+    wait(600ms)
+  }
+
+  expect warnings > 0
 }
