@@ -54,6 +54,9 @@ The brief left some things open, and this is how they were settled.
 - On the smallest phones, a warning's heading is left out to make room for what Pencil the opposite
   will mark.
 - The town under the notes is left out when they leave no room for all of it.
+- A new warning, hint or reason is scrolled into sight from its first line, and so is one that you
+  ask for again. A reason comes below a warning, and if there's no room for both, it's the reason that's
+  shown. The page doesn't scroll during a drag, and a guess that brings nothing new scrolls nothing.
 - A warning stays in the notes for as long as it's true, unless a hint is naming the wrong mark.
 - The red frame shows where to look, and the wrong mark may be elsewhere. When several charts are
   left with fewer than three squares, it goes on the one of them whose own marks, before any carrying,

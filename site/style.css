@@ -72,7 +72,7 @@ html, body { background: var(--night); }
   /* The notes cover at most this much of the foot of the window, which always leaves a few rows of
      squares. What's scrolled into view has to clear them. */
   .harbor {
-    --notes-height: min(max(35dvh, 8.75rem) + var(--tools-height, 4.25rem), 100dvh - 4.5rem);
+    --notes-height: min(max(35dvh, 8.75rem) + var(--tools-height, 4.25rem), 100dvh - 4rem);
     --clearance: calc(var(--notes-height) + 0.25rem);
   }
 

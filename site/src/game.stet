@@ -55,6 +55,9 @@ pub var marked_hour: Hour = 0
 pub type Aside = remark(Text) | hint | doubt(Report)
 
 pub var aside: Aside? = none
+
+// Asking the same thing again leaves the aside as it was, so this is the only sign of it.
+pub var times_asked = 0
 var history = undo.History<Draft>.new()
 
 // The draft that the history leads up to. If the saved one differs, another tab has changed it.
@@ -109,15 +112,10 @@ pub fn toggle(hour: Hour, square: Square, mark: Mark) {
   if @is_solved { return }
   marked = @survey.sheet.boats[hour].size()
   if wording.why_clear(@overlay.look(hour, square), hour, square, marked) is some(reason) {
-    @aside = :remark(
-      if @overlay.pencilled(hour).has(square) {
-        "{reason} That rests on your pencil."
-      } else {
-        reason
-      }
-    )
+    is_pencil = @overlay.pencilled(hour).has(square)
+    tell(:remark(if is_pencil { "{reason} That rests on your pencil." } else { reason }))
   } else if is_locked(hour, square) {
-    @aside = :remark(wording.is_ink(hour, square))
+    tell(:remark(wording.is_ink(hour, square)))
   } else {
     write(hour, [square], if @survey.sheet.mark_at(hour, square) == mark { none } else { mark })
   }
@@ -131,9 +129,16 @@ pub fn is_locked(hour: Hour, square: Square) -> Bool {
 pub fn press_buoy(report: Report) {
   if not @is_solved {
     follow_report(report)
+  } else if @doubted == report {
+    put_aside_away()
   } else {
-    @aside = if @doubted == report { none } else { :doubt(report) }
+    tell(:doubt(report))
   }
+}
+
+fn tell(take answer: Aside) {
+  @aside = answer
+  @times_asked += 1
 }
 
 pub fn put_aside_away() { @aside = none }
@@ -141,7 +146,7 @@ pub fn put_aside_away() { @aside = none }
 // Makes the marks that a report forces by itself, to save making them one by one.
 fn follow_report(report: Report) {
   forced = forced_by(report, @survey.board, @puzzle.evidence) else {
-    @aside = :remark(wording.forces_nothing(report))
+    tell(:remark(wording.forces_nothing(report)))
     return
   }
 
@@ -152,11 +157,11 @@ fn follow_report(report: Report) {
 
 pub fn ask_for_hint() {
   if @is_in_pencil {
-    @aside = :remark("Hint is off while you're in pencil.")
+    tell(:remark("Hint is off while you're in pencil."))
     return
   }
 
-  @aside = :hint
+  tell(:hint)
   opened = @tonight
   shelf.save(it => it.note_hint(opened))
 }
@@ -185,7 +190,7 @@ pub fn write(hour: Hour, squares: [Square], mark: Mark?, joins_last_step: Bool =
 
 pub fn begin_supposition() {
   if @is_in_pencil {
-    @aside = :remark("You're in pencil already. Drop it takes you back to ink.")
+    tell(:remark("You're in pencil already. Drop it takes you back to ink."))
   } else if not @is_solved {
     take_step(Draft { ink: @ink, pencil: some([]) })
   }

@@ -1,7 +1,8 @@
 import random
-import test_tabs { BoundingBox, BrowserTab, css, wait }
+import test_tabs { BoundingBox, BrowserTab, css, open_tab, wait }
 import ./page_helpers {
-  at, first_answer, is_readable, open_phone, paragraph, shows_in_notes, tap_each, window_of,
+  at, first_answer, is_readable, open_phone, paragraph, showing, shows_in_notes, tap_each,
+  window_of,
 }
 
 with test_tabs
@@ -109,4 +110,17 @@ test "however the notes and the page were scrolled, a new warning, hint or reaso
   }
 
   expect warnings > 0
+}
+
+test "in a wide, low window, the page waits for a drag to end before it scrolls to the warning" {
+  tab = open_tab("/")
+  tab.resize(1280, 340)
+  chart = tab.bounding_box(css("#chart-1"))
+  tab.hover(at(1, "D2"))
+  tab.pointer_down()
+  tab.hover(at(1, "E2"))
+  expect tab.count(css(".troubled")) == 1 and tab.bounding_box(css("#chart-1")) == chart
+  tab.pointer_up()
+  expect showing(tab, 1, "cross") == "D2 E2"
+  expect is_readable(tab, paragraph("Undo a mark"), window_of(1280, 340))
 }

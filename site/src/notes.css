@@ -28,7 +28,7 @@
 .page :global(p) { margin: 0; }
 .page :global(strong) { color: var(--lamp); }
 .page :global(:is(button, .button)) { font: 600 0.9rem var(--font-sans); }
-.reasons { display: grid; gap: inherit; }
+.reasons, .warning { display: grid; gap: inherit; }
 
 /* A night can have dozens of guesses, so they run on like words. */
 .guesses { color: var(--pencil); }

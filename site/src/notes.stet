@@ -3,6 +3,7 @@ import ./endings { Endings }
 import ./explanation
 import ./game
 import ./hint { Hint }
+import ./news { KeepNewsInSight }
 import ./shelf
 import ./skyline { Skyline }
 import ./toolbar { Toolbar }
@@ -18,12 +19,15 @@ pub view Notes() {
     class.in-pencil={game.is_in_pencil}
     aria-label="The clerk's notes"
   >
+    <KeepNewsInSight/>
     <Toolbar/>
     if game.is_in_pencil { <Endings/> }
     <div class="pad">
       // A long list of guesses may scroll, so the keyboard has to reach it.
       <div class="page" id="notes" role="status" tabindex={if game.is_in_pencil { 0 } else { -1 }}>
-        if shelf.salvaged is some(salvaged) { <p class="alarm">{what_was_lost(salvaged)}</p> }
+        if shelf.salvaged is some(salvaged) {
+          <p class="alarm" id="damage">{what_was_lost(salvaged)}</p>
+        }
         <Entry/>
       </div>
       <div class="town"><Skyline mist={max(1.0 - F64(cleared) / F64(empty), 0.0)}/></div>
@@ -41,11 +45,10 @@ view Entry() {
   } else if game.advice is some(advice) {
     <Advice advice={advice}/>
   } else if game.first_trouble is some(trouble) {
-    <h2 class="alarm">"That can't be right"</h2>
-    <p>"{trouble_text(trouble)} Undo a mark, or click one to rub it out."</p>
-    if game.aside is some(:remark(remark)) { <p>{remark}</p> }
+    <Warning>"{trouble_text(trouble)} Undo a mark, or click one to rub it out."</Warning>
+    if game.aside is some(:remark(remark)) { <p id="remark">{remark}</p> }
   } else if game.aside is some(:remark(remark)) {
-    <p>{remark}</p>
+    <p id="remark">{remark}</p>
   } else if game.has_marks {
     <h2>"The search so far"</h2>
     <Progress/>
@@ -58,21 +61,25 @@ view Entry() {
   }
 }
 
+view Warning(children: view(), heading: Str = "That can't be right") {
+  <div class="warning" id="news">
+    <h2 class="alarm" class.spare={game.can_pencil_the_opposite}>{heading}</h2>
+    <p>children()</p>
+  </div>
+}
+
 view Supposing() {
   if game.first_trouble is some(trouble) {
-    <h2 class="alarm" class.spare={game.can_pencil_the_opposite}>"That can't be right"</h2>
-    <p>{trouble_text(trouble)}</p>
+    <Warning>{trouble_text(trouble)}</Warning>
   } else {
     <h2>"Suppose"</h2>
   }
-  if game.finding is :no_marks | :holds_so_far {
-    <p>
-      {if game.aside is some(:remark(remark)) { remark } else { finding_text(game.finding) }}
-    </p>
-  } else {
+  if game.finding is not :no_marks | :holds_so_far {
     <p><strong>{finding_text(game.finding)}</strong></p>
-    if game.aside is some(:remark(remark)) { <p>{remark}</p> }
+  } else if game.aside is not some(:remark(_)) {
+    <p>{finding_text(game.finding)}</p>
   }
+  if game.aside is some(:remark(remark)) { <p id="remark">{remark}</p> }
   if not game.overlay.guesses.is_empty() {
     <div class="guesses">
       <span id="guesses-title">
@@ -98,16 +105,6 @@ view Progress() {
 }
 
 view Advice(advice: Hint) {
-  // On a small screen, the chart in question may be out of sight, and again if the screen is
-  // turned. Only the width tells that, since a phone's window changes height as it's scrolled.
-  task show_chart {
-    loop {
-      Window.scroll_into_view("chart-{advice.hour()}")
-      (width, _) = Window.size()
-      while Window.size().0 == width { await Window.wait_for(["resize"]) }
-    }
-  }
-
   fn take_it() {
     game.take_hint()
     Window.focus(if game.is_solved { "notes" } else { "hint" })
@@ -115,13 +112,14 @@ view Advice(advice: Hint) {
 
   match advice {
     :mistake(hour, square) => {
-      <h2 class="alarm">"A slip of the pen"</h2>
-      <p>"Your mark on {place(hour, square)} is wrong."</p>
+      <Warning heading="A slip of the pen">"Your mark on {place(hour, square)} is wrong."</Warning>
       <button class="primary" on.click={take_it()}>"Rub it out"</button>
     }
     :step(found) => {
-      <div class="reasons">
-        for at, reason in explanation.reasons(found, game.survey.board) key at { <p>{reason}</p> }
+      <div class="reasons" id="reasons">
+        for at, reason in explanation.reasons(found, game.survey.board) key at {
+          <p id={if at == 0 { "news" }}>{reason}</p>
+        }
       </div>
       <p><strong>{explanation.conclusion(found)}</strong></p>
       <button class="primary" on.click={take_it()}>"Mark it"</button>

@@ -26,6 +26,7 @@ data Stroke {
 }
 
 var stroke: Stroke? = none
+pub live is_drawing = @stroke is not none
 
 // A drag that ends where it began is followed by a click, which mustn't undo its first mark.
 var was_dragged = false
@@ -65,7 +66,7 @@ pub fn lift() { @stroke = none }
 
 // The pointer can be dragged anywhere, even outside the window.
 task follow_pointer {
-  run while @stroke is not none
+  run while @is_drawing
 
   browser.window.on_pointermove(event => drag_to(event.client_x, event.client_y))
 }

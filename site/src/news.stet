@@ -1,0 +1,47 @@
+// Scrolls the notes and the page, so that what the notes have just said can be seen. The notes give
+// the id "news" to the opening of a warning or a hint, and "remark" to the answer to a click.
+import ./game
+import ./pen { Spot }
+import ./shelf
+import ./voyage { Hour }
+
+// This draws nothing.
+pub view KeepNewsInSight() {
+  // A guess that brings nothing new changes none of these, so the list of guesses stays put.
+  task show_news {
+    restart on game.tonight,
+      game.is_in_pencil,
+      game.first_trouble,
+      game.finding,
+      game.aside,
+      game.times_asked,
+      shelf.salvaged
+
+    // It's all done again if the screen is turned. Only the width tells that, since a phone's
+    // window changes height as it's scrolled.
+    loop {
+      for id in ["notes", "reasons"] { Window.scroll(id, 0, 0) }
+
+      // A drag would go on to mark whatever was scrolled under the pointer.
+      await until not pen.is_drawing
+      if game.advice is some(advice) { show_chart(advice.hour()) }
+      Window.scroll_into_view(newest_words())
+      (width, _) = Window.size()
+      while Window.size().0 == width { await Window.wait_for(["resize"]) }
+    }
+  }
+}
+
+// If there's no room for the whole chart, this shows as many of its ringed squares as it can.
+fn show_chart(hour: Hour) {
+  Window.scroll_into_view("chart-{hour}")
+  for square in reverse game.ringed(hour).squares() {
+    Window.scroll_into_view(pen.element_id(Spot { hour, square }))
+  }
+}
+
+fn newest_words() -> Str {
+  if game.aside is some(:remark(_)) { return "remark" }
+  is_quiet = game.aside is none and game.first_trouble is none
+  if is_quiet and shelf.salvaged is not none { "damage" } else { "news" }
+}
