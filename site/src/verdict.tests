@@ -1,5 +1,8 @@
 import test_tabs { BrowserTab, css, open_tab }
-import ./page_helpers { at, drawn, first_answer, notes, showing, solve_first_night }
+import ./page_helpers {
+  at, drawn, first_answer, is_in_sight, is_readable, notes, open_phone, showing, solve_first_night,
+  tap_each, window_of,
+}
 
 with test_tabs
 
@@ -66,4 +69,28 @@ test "a buoy shows the tracks that only it ruled out" {
 
   tab.click("Back to the true tracks")
   expect tab.count(css(".target")) == 0 and drawn_track(tab, "nightjar") == "E3 D3 D4 D5 D4 C4"
+}
+
+fn heading(words: Str) -> Text { css("#notes h2", text: words) }
+
+fn scroll_to_top(tab: BrowserTab) { tab.scroll_by(css("h1"), 0.0, -5000.0) }
+
+test "on an upright phone, a solved night's words are in sight with the chart" {
+  set_time_limit(4m)
+  (width, height) = each((390, 844), (360, 560))
+  (tab, window) = (open_phone(width, height), window_of(width, height))
+  tab.tap("Boat")
+  for hour, boats in reverse first_answer {
+    if hour == 0 { scroll_to_top(tab) }
+    tap_each(tab, boats.words().list().map(name => at(hour, name)))
+  }
+
+  expect is_readable(tab, heading("The fog lifts"), window)
+  scroll_to_top(tab)
+  tap_each(tab, ["Buoy E2–F3 at 11 pm: 1 boat"])
+  expect is_in_sight(tab, css("#chart-0"), window) and showing(tab, 0, "boat") != "E1 D2 E3"
+  expect is_readable(tab, heading("If that buoy had been silent"), window)
+  expect is_readable(tab, "Back to the true tracks", window)
+  tab.tap("Back to the true tracks")
+  expect showing(tab, 0, "boat") == "E1 D2 E3"
 }
