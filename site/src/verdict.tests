@@ -1,8 +1,14 @@
 import test_tabs { BrowserTab, css, open_tab }
+import ./damage { bound, written }
+import ./grid { name_of, only }
+import ./logbook { Entry }
+import ./night { first_night }
 import ./page_helpers {
   at, drawn, first_answer, is_in_sight, is_readable, notes, open_phone, showing, solve_first_night,
-  tap_each, window_of,
+  storage_key, tap_each, window_of,
 }
+import ./setter { puzzle_for }
+import ./sheet { Sheet }
 
 with test_tabs
 
@@ -93,4 +99,39 @@ test "on an upright phone, a solved night's words are in sight with the chart" {
   expect is_readable(tab, "Back to the true tracks", window)
   tab.tap("Back to the true tracks")
   expect showing(tab, 0, "boat") == "E1 D2 E3"
+}
+
+// Saves the first night with every boat marked, and one too many at this hour. Returns that square.
+fn save_one_mark_short(tab: BrowserTab, hour: Int) -> Text {
+  puzzle = puzzle_for(first_night)
+  extra = puzzle.evidence.fog[hour].minus(puzzle.answer.boats_at(hour)).squares()[0]
+  var marks = Sheet.of(puzzle.answer)
+  marks.write(hour, only(extra), :boat)
+  tab.store(:local, storage_key, bound([written(first_night, Entry { marks })]))
+  at(hour, name_of(extra))
+}
+
+test "whichever chart solves a night, and whichever buoy is tapped then, the words are in sight" {
+  set_time_limit(5m)
+  (width, height) = each((390, 844), (320, 568), (820, 1100), (667, 375), (320, 256), (1280, 300))
+  (tab, window) = (open_phone(width, height), window_of(width, height))
+  tab.press("t")
+  for hour in 0..6 {
+    tap_each(tab, [save_one_mark_short(tab, hour)])
+    expect is_readable(tab, heading("The fog lifts"), window)
+  }
+
+  for report in puzzle_for(first_night).evidence.reports {
+    buoy = css("#chart-{report.hour} .buoy[aria-label*='{report.buoy.name()}']")
+    tap_each(tab, [buoy])
+    expect is_readable(tab, heading("If that buoy had been silent"), window)
+
+    // The lowest windows have no room for all of a chart beside the words.
+    if width < 1120 {
+      expect is_in_sight(tab, if height > 256 { css("#chart-{report.hour}") } else { buoy }, window)
+      expect is_readable(tab, "Back to the true tracks", window)
+    }
+
+    tab.scroll_by(css("#notes li:first-child"), 0.0, 500.0)
+  }
 }

@@ -106,6 +106,6 @@ fn expect_nothing_covered(tab: BrowserTab, width: Int, height: Int) {
   expect bars.all(box => lies_in(box, moved) and not box.overlaps(words))
   expect lies_in(words, moved) and words.height >= 36.0
 
-  // In a wider window, or on a solved night, the notes may be below the charts.
-  expect width >= 1120 or tab.is_disabled("Pencil") or lies_in(moved, window)
+  // In a wider window the notes are below the charts, and scroll with the page.
+  expect width >= 1120 or lies_in(moved, window)
 }
