@@ -118,7 +118,9 @@ view Advice(advice: Hint) {
     :step(found) => {
       <div class="reasons" id="reasons">
         for at, reason in explanation.reasons(found, game.survey.board) key at {
-          <p id={if at == 0 { "news" }}>{reason}</p>
+          <p id={if at == 0 { "news" }}>
+            {reason}
+          </p>
         }
       </div>
       <p><strong>{explanation.conclusion(found)}</strong></p>

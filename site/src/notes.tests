@@ -1,7 +1,10 @@
 import random
-import test_tabs { css, open_tab }
+import test_tabs { BoundingBox, css, open_tab }
 import ./grid { everywhere, name_of }
-import ./page_helpers { at, click_all, drawn, notes, showing }
+import ./page_helpers {
+  at, click_all, drawn, is_in_sight, is_readable, notes, open_phone, paragraph, showing,
+  shows_in_notes, window_of,
+}
 
 with test_tabs
 
@@ -89,4 +92,24 @@ test "a hint says which of a buoy's boats are marked already" {
     "At 1 am the buoy at D2–E3 counted two boats, and one is marked already, so the other must be on D2 or E2."
   )
   expect notes(tab).ends_with("So cross out C1, C2 and D5 at 1 am.")
+}
+
+test "a long hint's conclusion and Mark it stay in sight while its reasons scroll" {
+  set_time_limit(4m)
+  (width, height) = each((390, 664), (360, 560), (320, 568), (412, 380), (320, 256))
+  (tab, window) = (open_phone(width, height, night: "murk-28"), window_of(width, height))
+  for _ in 0..14 { tab.press("h") }
+  tab.tap("Hint")
+
+  // The lowest windows have no room for all of the chart.
+  expect is_in_sight(tab, css(if height > 500 { "#chart-3" } else { "#chart-3 .target" }), window)
+  expect is_readable(tab, paragraph("So cross out E3, F3, E4 and F4 at 2 am"), window)
+  expect is_readable(tab, "Mark it", window)
+
+  tab.scroll_by(css(".reasons"), 0.0, 500.0)
+  (last, reasons) =
+    (tab.bounding_box(css(".reasons p:last-child")), tab.bounding_box(css(".reasons")))
+  last_line = BoundingBox { ..last, y: last.y + last.height - 17.0, height: 17.0 }
+  expect last.y + last.height <= reasons.y + reasons.height + 1.0
+  expect shows_in_notes(tab, last_line, window) and is_readable(tab, "Mark it", window)
 }
