@@ -154,12 +154,14 @@ test "the notes never hide what a key or a hint has led to, even at their talles
   }
 }
 
-// The hint's whole chart, the notes and the hint's button have to be in the window together.
+// The hint's whole chart, the notes, and the hint's last line and button have to be in the window
+// together.
 fn expect_hint_in_sight(tab: BrowserTab, width: Int, height: Int) {
   (window, notes) = (window_of(width, height), tab.bounding_box(css(".notes")))
   expect is_in_sight(tab, css(".chart:has(.target)"), window) and lies_in(notes, window)
   page = tab.bounding_box(css("#notes"))
   expect lies_in(page, notes) and lies_in(tab.bounding_box(css("#notes button")), page)
+  expect lies_in(tab.bounding_box(css("#notes :is(strong, .warning)")), page)
 }
 
 test "on a phone on its side, a hint doesn't hide its own squares" {
@@ -172,9 +174,9 @@ test "on a phone on its side, a hint doesn't hide its own squares" {
   expect_hint_in_sight(tab, 844, 390)
 }
 
-test "on any phone on its side, every hint of a night is in sight with its whole chart" {
-  set_time_limit(4m)
-  (width, height) = each((844, 390), (667, 375), (600, 320), (932, 430))
+test "on any phone, either way up, every hint of a night is in sight with its whole chart" {
+  set_time_limit(6m)
+  (width, height) = each((360, 560), (390, 664), (844, 390), (667, 375), (600, 320), (932, 430))
   tab = open_blank_tab()
   tab.add_touch_screen()
   tab.visit("/?night=murk-28")
