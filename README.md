@@ -49,8 +49,10 @@ The brief left some things open, and this is how they were settled.
 - The smallest window that works is 320 by 256 pixels. In any from there up, every square, buoy and
   button can be scrolled into sight and tapped, and no chart shows through the notes or the tools.
 - On a phone on its side, the notes go down the right, so that a hint's whole chart is in sight with
-  them and with Mark it. A long hint's reasons scroll. That takes a width of 440 pixels, or more with
-  a larger font. In a narrower window the notes are at the foot, as on an upright phone.
+  them. That takes a width of 440 pixels, or more with a larger font. In a narrower window the notes
+  are at the foot, as on an upright phone.
+- On a phone, either way up, a long hint's reasons scroll, and its conclusion and Mark it stay in
+  sight with its chart. If there's no room for the whole chart, its ringed squares come first.
 - On the smallest phones, a warning's heading is left out to make room for what Pencil the opposite
   will mark.
 - The town under the notes is left out when they leave no room for all of it.

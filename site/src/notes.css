@@ -29,6 +29,7 @@
 .page :global(strong) { color: var(--lamp); }
 .page :global(:is(button, .button)) { font: 600 0.9rem var(--font-sans); }
 .reasons, .warning { display: grid; gap: inherit; }
+.upshot { display: grid; justify-items: start; gap: inherit; }
 
 /* A night can have dozens of guesses, so they run on like words. */
 .guesses { color: var(--pencil); }
@@ -57,7 +58,10 @@ progress { width: 100%; }
     box-shadow: 0 -6px 14px #0008;
   }
 
-  .notes:not(.solved) .page {
+  .page {
+    display: flex;
+    flex-direction: column;
+    align-items: start;
     gap: 0.3rem;
     overflow-y: auto;
     padding: 0.5rem 0.75rem;
@@ -68,6 +72,20 @@ progress { width: 100%; }
   /* The words get what room the buttons leave. If that's less than this, the notes scroll whole. */
   .pad { min-height: 3rem; }
 
+  /* A long hint's reasons scroll, and its last line and button stay put. */
+  .page > :global(*) { flex: none; }
+
+  /* A glow shows that there's more to read. The first layer scrolls up to cover it at the end. */
+  .page > .reasons {
+    flex: initial;
+    align-self: stretch;
+    min-height: 1lh;
+    overflow-y: auto;
+    background:
+      linear-gradient(var(--panel), var(--panel)) bottom / 100% 1.5rem no-repeat local,
+      linear-gradient(#0000, #5db8ff66) bottom / 100% 1.25rem no-repeat;
+  }
+
   .notes:not(.solved) h2:not(.alarm) { display: none; }
 }
 
@@ -76,7 +94,7 @@ progress { width: 100%; }
   h2.spare { display: none; }
 }
 
-/* Down the side of a phone, a long hint's reasons scroll, and its last line and button stay put. */
+/* On a phone on its side, the notes go down the right. */
 @media (27.5rem <= width < 70rem) and (height < 32rem) and (orientation: landscape) {
   .notes.solved, .notes:not(.solved) {
     position: fixed;
@@ -92,34 +110,15 @@ progress { width: 100%; }
   }
 
   .pad { flex: 1; }
-
-  .notes.solved .page, .notes:not(.solved) .page {
-    display: flex;
-    flex-direction: column;
-    align-items: start;
-    gap: 0.3rem;
-    overflow-y: auto;
-    padding: 0.5rem 0.75rem;
-    font-size: 0.98rem;
-    line-height: 1.3;
-  }
-
-  .page > :global(*) { flex: none; }
-
-  /* A glow shows that there's more to read. The first layer scrolls up to cover it at the end. */
-  .page > .reasons {
-    flex: initial;
-    align-self: stretch;
-    min-height: 1lh;
-    overflow-y: auto;
-    background:
-      linear-gradient(var(--panel), var(--panel)) bottom / 100% 1.5rem no-repeat local,
-      linear-gradient(#0000, #5db8ff66) bottom / 100% 1.25rem no-repeat;
-  }
 }
 
 /* In a low window, a warning and what follows from it have to fit above the endings. */
 @media (width < 70rem) and (height < 32rem) {
   .notes.in-pencil .page { gap: 0.2rem; padding-block: 0.3rem; font-size: 0.92rem; line-height: 1.25; }
   .notes.in-pencil h2 { font-size: 1.05rem; }
+}
+
+/* At the foot of a low window, Mark it goes beside the conclusion, to leave the reasons some room. */
+@media (width < 27.5rem) and (height < 32rem) {
+  .upshot { align-self: stretch; grid-template-columns: 1fr auto; align-items: center; }
 }

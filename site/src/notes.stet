@@ -123,8 +123,10 @@ view Advice(advice: Hint) {
           </p>
         }
       </div>
-      <p><strong>{explanation.conclusion(found)}</strong></p>
-      <button class="primary" on.click={take_it()}>"Mark it"</button>
+      <div class="upshot">
+        <p><strong>{explanation.conclusion(found)}</strong></p>
+        <button class="primary" on.click={take_it()}>"Mark it"</button>
+      </div>
     }
   }
 }
