@@ -53,6 +53,9 @@ The brief left some things open, and this is how they were settled.
   are at the foot, as on an upright phone.
 - On a phone, either way up, a long hint's reasons scroll, and its conclusion and Mark it stay in
   sight with its chart. If there's no room for the whole chart, its ringed squares come first.
+- A solved night's notes stay where the notes were, and the charts still scroll past them. The list of
+  tracks scrolls, between the heading and the button. A buoy that shows other tracks brings its chart
+  into sight.
 - On the smallest phones, a warning's heading is left out to make room for what Pencil the opposite
   will mark.
 - The town under the notes is left out when they leave no room for all of it.

@@ -1,6 +1,8 @@
 // Scrolls the notes and the page, so that what the notes have just said can be seen. The notes give
-// the id "news" to the opening of a warning or a hint, and "remark" to the answer to a click.
+// the id "news" to the opening of a warning, a hint or a solved night's words, "remark" to the answer
+// to a click, and "damage" to what's said of the logbook. Scrolling to one that's absent does nothing.
 import ./game
+import ./grid { Area }
 import ./pen { Spot }
 import ./shelf
 import ./voyage { Hour }
@@ -10,6 +12,7 @@ pub view KeepNewsInSight() {
   // A guess that brings nothing new changes none of these, so the list of guesses stays put.
   task show_news {
     restart on game.tonight,
+      game.is_solved,
       game.is_in_pencil,
       game.first_trouble,
       game.finding,
@@ -24,7 +27,8 @@ pub view KeepNewsInSight() {
 
       // A drag would go on to mark whatever was scrolled under the pointer.
       await until not pen.is_drawing
-      if game.advice is some(advice) { show_chart(advice.hour()) }
+      if game.advice is some(advice) { show_chart(advice.hour(), game.ringed(advice.hour())) }
+      if game.doubted is some(report) { show_chart(report.hour, report.buoy.squares()) }
       Window.scroll_into_view(newest_words())
       (width, _) = Window.size()
       while Window.size().0 == width { await Window.wait_for(["resize"]) }
@@ -32,10 +36,10 @@ pub view KeepNewsInSight() {
   }
 }
 
-// If there's no room for the whole chart, this shows as many of its ringed squares as it can.
-fn show_chart(hour: Hour) {
+// If there's no room for the whole chart, this shows as many of these squares as it can.
+fn show_chart(hour: Hour, squares: Area) {
   Window.scroll_into_view("chart-{hour}")
-  for square in reverse game.ringed(hour).squares() {
+  for square in reverse squares.squares() {
     Window.scroll_into_view(pen.element_id(Spot { hour, square }))
   }
 }

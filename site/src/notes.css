@@ -28,8 +28,11 @@
 .page :global(p) { margin: 0; }
 .page :global(strong) { color: var(--lamp); }
 .page :global(:is(button, .button)) { font: 600 0.9rem var(--font-sans); }
-.reasons, .warning { display: grid; gap: inherit; }
+.page :global(.reasons), .warning { display: grid; justify-self: stretch; gap: inherit; }
 .upshot { display: grid; justify-items: start; gap: inherit; }
+
+/* Where the page is scrolled to a heading, the first lines under it have to show too. */
+.page :global(h2#news) { scroll-margin-bottom: 3rem; }
 
 /* A night can have dozens of guesses, so they run on like words. */
 .guesses { color: var(--pencil); }
@@ -42,19 +45,19 @@ progress { width: 100%; }
 /* The town takes whatever room the words leave. */
 .town { container: town / size; position: relative; flex: 1; }
 
-/* On a small screen the tools and notes stay in reach at its foot, until the night is solved. */
+/* On a small screen the tools and notes stay in reach at its foot. */
 @media (width < 70rem) {
-  .notes { gap: 0.4rem; padding: 0.5rem 0; background: var(--night); }
-
-  .notes:not(.solved) {
+  .notes {
     position: sticky;
     bottom: 0;
     z-index: 1;
     flex-direction: column-reverse;
+    gap: 0.4rem;
     max-height: var(--notes-height);
     overflow-y: auto;
     margin-inline: calc(-1 * var(--margin));
-    padding-inline: var(--margin);
+    padding: 0.5rem var(--margin);
+    background: var(--night);
     box-shadow: 0 -6px 14px #0008;
   }
 
@@ -72,11 +75,11 @@ progress { width: 100%; }
   /* The words get what room the buttons leave. If that's less than this, the notes scroll whole. */
   .pad { min-height: 3rem; }
 
-  /* A long hint's reasons scroll, and its last line and button stay put. */
+  /* A long hint's reasons scroll, as do a solved night's tracks. What's around them stays put. */
   .page > :global(*) { flex: none; }
 
   /* A glow shows that there's more to read. The first layer scrolls up to cover it at the end. */
-  .page > .reasons {
+  .page > :global(.reasons) {
     flex: initial;
     align-self: stretch;
     min-height: 1lh;
@@ -96,13 +99,11 @@ progress { width: 100%; }
 
 /* On a phone on its side, the notes go down the right. */
 @media (27.5rem <= width < 70rem) and (height < 32rem) and (orientation: landscape) {
-  .notes.solved, .notes:not(.solved) {
+  .notes {
     position: fixed;
     inset: 0 0 0 auto;
-    flex-direction: column-reverse;
     width: var(--notes-width);
     max-height: none;
-    overflow-y: auto;
     margin: 0;
     padding: 0.5rem;
     background: none;
