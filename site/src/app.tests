@@ -161,7 +161,7 @@ fn expect_hint_in_sight(tab: BrowserTab, width: Int, height: Int) {
   expect is_in_sight(tab, css(".chart:has(.target)"), window) and lies_in(notes, window)
   page = tab.bounding_box(css("#notes"))
   expect lies_in(page, notes) and lies_in(tab.bounding_box(css("#notes button")), page)
-  expect lies_in(tab.bounding_box(css("#notes :is(strong, .warning)")), page)
+  expect lies_in(tab.bounding_box(css("#notes :is(strong, .trouble)")), page)
 }
 
 test "on a phone on its side, a hint doesn't hide its own squares" {

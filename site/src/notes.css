@@ -28,7 +28,7 @@
 .page :global(p) { margin: 0; }
 .page :global(strong) { color: var(--lamp); }
 .page :global(:is(button, .button)) { font: 600 0.9rem var(--font-sans); }
-.page :global(.reasons), .warning { display: grid; justify-self: stretch; gap: inherit; }
+.page :global(.reasons), .trouble { display: grid; justify-self: stretch; gap: inherit; }
 .upshot { display: grid; justify-items: start; gap: inherit; }
 
 /* Where the page is scrolled to a heading, the first lines under it have to show too. */

@@ -62,7 +62,7 @@ view Entry() {
 }
 
 view Warning(children: view(), heading: Str = "That can't be right") {
-  <div class="warning" id="news">
+  <div class="trouble" id="news">
     <h2 class="alarm" class.spare={game.can_pencil_the_opposite}>{heading}</h2>
     <p>children()</p>
   </div>
