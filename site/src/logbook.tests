@@ -2,7 +2,7 @@ import random
 import test_tabs { BrowserTab, css, open_blank_tab, open_tab }
 import ./damage { bound, spoiled, written }
 import ./grid { name_of }
-import ./page_helpers { at, notes, showing, solve_first_night, storage_key }
+import ./page_helpers { at, count_marks, notes, showing, solve_first_night, storage_key }
 import ./samples { some_right_marks }
 import ./setter { puzzle_for }
 
@@ -255,6 +255,46 @@ test "a damaged entry costs only its own night, and the page says which" with te
   tab.click("Haze, night 2")
   expect tab.is_visible("Haze, night 1, solved without hints")
   expect tab.stored(:local, "{storage_key}.unread") == damaged
+}
+
+// Solves Haze 1, and makes a mark on each of the next four nights. Returns the saved text in two
+// parts, of which the second begins with the name of Haze 2.
+fn save_five_nights(tab: BrowserTab) -> (Text, Text) {
+  solve_first_night(tab)
+  for night in all_nights()[1..5] {
+    tab.visit("/?night={night.slug()}")
+    tab.click(at(0, name_of(puzzle_for(night).evidence.fog[0].squares()[0])))
+  }
+
+  whole = tab.stored(:local, storage_key) else panic("nothing was saved")
+  second = whole.find_bytes("haze-2") else panic("Haze 2 wasn't saved")
+  (whole[..second], whole[second..])
+}
+
+test "a logbook that's cut short names a night, and says that others may be gone" with test_tabs {
+  set_time_limit(120s)
+  tab = open_tab("/")
+  (start, rest) = save_five_nights(tab)
+  tab.store(:local, storage_key, start + rest[..40])
+  tab.reload()
+  expect notes(tab).contains("Haze 2 couldn't be read")
+  expect notes(tab).contains("other nights may be missing too")
+  tab.click("Haze, night 5")
+  expect tab.is_visible("Haze, night 1, solved without hints")
+}
+
+test "damage inside one night says nothing of the others" with test_tabs {
+  set_time_limit(120s)
+  tab = open_tab("/")
+  (start, rest) = save_five_nights(tab)
+  word = rest.find_bytes("false") else panic("Haze 2 isn't solved")
+  tab.store(:local, storage_key, "{start}{rest[..word]}7{rest[word + "false".size..]}")
+  for number in 3..=5 {
+    tab.visit("/?night=haze-{number}")
+    expect count_marks(tab) == (1, 0)
+    expect tab.texts(css("#notes p.alarm"))
+      == ["The logbook was damaged. Haze 2 couldn't be read, so it's not begun."]
+  }
 }
 
 test "the page says so if nothing can be read, but not on a first visit" with test_tabs {
