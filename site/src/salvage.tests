@@ -2,6 +2,7 @@ import ./damage { blots, bound, spoiled, written }
 import ./overlay { Step }
 import ./samples { guess_at, opposite_of, report, some_right_marks }
 import ./setter { puzzle_for }
+import ./wording { what_was_lost }
 
 // The first night has a star, the second was solved with hints, and the third is only begun.
 fn three_nights() -> List<(Night, Entry)> {
@@ -77,6 +78,39 @@ test "a text that's cut short keeps the entries before the cut" {
       expect found.book.entry(night) == if is_whole { entry } else { Entry {} }
       expect found.lost.has(night) == (not is_whole and whole[..size].contains("{night.slug()}\""))
     }
+  }
+}
+
+// The last night has pencil, whose text has endings that are like the logbook's own.
+fn nights_with_pencil() -> List<(Night, Entry)> {
+  var entries = three_nights()
+  entries[2].1 = entries[2].1.with_pencil([guess_at(0, "D2", :cross), opposite_of(0, "E3", :boat)])
+  entries
+}
+
+fn warns_of_more(text: Str) -> Bool {
+  Salvage.of(text) is some(found) and what_was_lost(found).contains("may be missing")
+}
+
+test "wherever a text is cut short, the notes say that nights may be missing" {
+  set_time_limit(120s)
+  entries = nights_with_pencil()
+  older = bound(texts_of(entries)).replace(`"last_opened":""`, `"last_opened":"haze-2"`)
+  whole = each(bound(texts_of(entries)), older)
+  for size in 0..whole.size {
+    expect warns_of_more(whole[..size])
+    found = salvaged(whole[..size])
+    expect found.lost.all(it => what_was_lost(found).contains("Haze {it.number}"))
+  }
+}
+
+test "they never say so of damage inside one night, unless the text is cut short as well" {
+  set_time_limit(120s)
+  (entries, victim) = (nights_with_pencil(), each(all_nights()[..3]))
+  for seed in 0..300 {
+    text = spoiled(entries, victim, u32(seed))
+    expect not warns_of_more(text)
+    expect warns_of_more(text[..text.size - `},"last_opened":""}`.size - seed])
   }
 }
 
