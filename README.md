@@ -78,7 +78,8 @@ The brief left some things open, and this is how they were settled.
 - A damaged logbook keeps every night that can be read, with its marks and its star, even if the
   text is no longer JSON. A night that can't be read is not begun. The notes say what was lost until
   the next save, which keeps the old text under "boats-inside-the-fog.unread". If an earlier one is
-  there, ".2" is added to that name, and so on.
+  there, ".2" is added to that name, and so on. If the text is cut short, the notes name the nights
+  that they can, and say that others may be missing.
 - A night's puzzle never changes, since people have saved marks for it. Tests hold its fog, its
   reports and its answer fixed.
 

@@ -5,8 +5,9 @@ import ./logbook { Entry, Logbook }
 import ./night { Night, all_nights }
 import ./sheet { Sheet }
 
-// `lost` has the nights that the text names, but whose entries can't be read.
-pub data Salvage { book: Logbook, lost: List<Night> }
+// `lost` has the nights that the text names, but whose entries can't be read. A text that's cut
+// short may have lost others, names and all.
+pub data Salvage { book: Logbook, lost: List<Night>, is_cut_short: Bool = false }
 
 // Any JSON object reads as this.
 data AnyObject is Json {}
@@ -47,7 +48,14 @@ fn read_by_night(text: Str) -> Salvage {
     }
   }
 
-  Salvage { book: Logbook.of(entries), lost }
+  Salvage { book: Logbook.of(entries), lost, is_cut_short: not is_json and lacks_its_end(text) }
+}
+
+// Every version of the page has written `last_opened` last. Counting braces wouldn't do, since a
+// stray one inside an entry leaves a whole text unclosed too.
+fn lacks_its_end(text: Str) -> Bool {
+  (start, end) = text.cut_text(`"last_opened"`)
+  if end is some(rest) { not rest.has('}') } else { start.is_empty() or start.has('{') }
 }
 
 // Returns the text after each place where the night's name heads an entry.

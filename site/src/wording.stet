@@ -99,11 +99,20 @@ pub fn finding_text(finding: Finding) -> Text {
 
 pub fn what_was_lost(salvaged: Salvage) -> Text {
   nights = listed(salvaged.lost.map(it => "{it.weather.label} {it.number}"))
-  match (salvaged.book.is_empty(), salvaged.lost.size) {
+  known = match (salvaged.book.is_empty(), salvaged.lost.size) {
     (true, 0) => "The logbook couldn't be read, so no night is begun."
     (true, _) => "The logbook couldn't be read, so no night is begun. It had {nights} in it."
     (false, 0) => "Part of the logbook couldn't be read. Any night in that part is not begun."
     (false, 1) => "The logbook was damaged. {nights} couldn't be read, so it's not begun."
     (false, _) => "The logbook was damaged. {nights} couldn't be read, so they're not begun."
   }
+
+  if not salvaged.is_cut_short { return known }
+  missing = if salvaged.lost.is_empty() {
+    "nights may be missing"
+  } else {
+    "other nights may be missing too"
+  }
+
+  "{known} The saved text was cut short, so {missing}."
 }
