@@ -31,8 +31,8 @@
 .page :global(.reasons), .trouble { display: grid; justify-self: stretch; gap: inherit; }
 .upshot { display: grid; justify-items: start; gap: inherit; }
 
-/* Where the page is scrolled to a heading, the first lines under it have to show too. */
-.page :global(h2#news) { scroll-margin-bottom: 3rem; }
+/* Scrolling to a solved night's heading has to show a line under it too, and the button. */
+.page :global(h2#news) { scroll-margin-bottom: 5rem; }
 
 /* A night can have dozens of guesses, so they run on like words. */
 .guesses { color: var(--pencil); }

@@ -2,7 +2,7 @@ import test_tabs { BrowserTab, css, open_tab }
 import ./damage { bound, written }
 import ./grid { name_of, only }
 import ./logbook { Entry }
-import ./night { first_night }
+import ./night { all_nights, first_night }
 import ./page_helpers {
   at, drawn, first_answer, is_in_sight, is_readable, notes, open_phone, showing, solve_first_night,
   storage_key, tap_each, window_of,
@@ -134,4 +134,15 @@ test "whichever chart solves a night, and whichever buoy is tapped then, the wor
 
     tab.scroll_by(css("#notes li:first-child"), 0.0, 500.0)
   }
+}
+
+test "a buoy's words and their button are in sight below a long notice of damage" {
+  (tab, window) = (open_phone(360, 560), window_of(360, 560))
+  solved = written(first_night, Entry { marks: Sheet.of(puzzle_for(first_night).answer) })
+  whole = bound([solved] + all_nights()[1..].map(it => `"` + it.slug() + `":7`))
+  tab.store(:local, storage_key, whole[..whole.size - 1])
+  tab.tap("Buoy E2–F3 at 11 pm: 1 boat")
+  expect notes(tab).starts_with("The logbook was damaged. Haze 2, Haze 3,")
+  expect is_readable(tab, heading("If that buoy had been silent"), window)
+  expect is_readable(tab, "Back to the true tracks", window)
 }
