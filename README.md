@@ -48,14 +48,15 @@ The brief left some things open, and this is how they were settled.
   marked already.
 - The smallest window that works is 320 by 256 pixels. In any from there up, every square, buoy and
   button can be scrolled into sight and tapped, and no chart shows through the notes or the tools.
+  With a large font in a small window, the notes and the tools may have to be scrolled together.
 - On a phone on its side, the notes go down the right, so that a hint's whole chart is in sight with
   them. That takes a width of 440 pixels, or more with a larger font. In a narrower window the notes
   are at the foot, as on an upright phone.
 - On a phone, either way up, a long hint's reasons scroll, and its conclusion and Mark it stay in
   sight with its chart. If there's no room for the whole chart, its ringed squares come first.
-- A solved night's notes stay where the notes were, and the charts still scroll past them. The list of
-  tracks scrolls, between the heading and the button. A buoy that shows other tracks brings its chart
-  into sight.
+- On a phone, the notes stay in sight when the fog lifts, and all six charts still scroll past them.
+  The list of tracks scrolls between the heading and the button. A buoy that shows other tracks brings
+  its chart into sight too.
 - On the smallest phones, a warning's heading is left out to make room for what Pencil the opposite
   will mark.
 - The town under the notes is left out when they leave no room for all of it.
@@ -121,9 +122,15 @@ The brief left some things open, and this is how they were settled.
 - If damage gives two entries the same night's name, nothing says which is that night's, and the one
   that got further is kept.
 - A damaged text is only kept aside if the browser's storage has room for it.
-- A tab that's still running the page from before the pencil drops every saved supposition when it
-  saves. It keeps the ink. One from before Pencil the opposite does the same, but only to a
-  supposition that has such a mark, which it doesn't show.
+- A misspelled name in the saved text, a night's or a field's, usually isn't noticed, so that night,
+  or its marks, star or supposition, can go without a word.
+- If a newer page saves pencil that an older page doesn't know (any pencil, or an opposite), a tab
+  that was already open on the older page says that it can't save and loses its new marks, while one
+  that's opened afterward drops that supposition without a word when it saves, and keeps the ink.
+- In high contrast (forced colors), there's no red frame and a hint's squares aren't ringed, though
+  the notes still give the words.
+- On a very wide screen, such as 3840 by 2160, "What you know" is squeezed to a word or two on a line.
+- On a keyboard layout without Latin letters, such as Russian, the single-letter keys do nothing.
 
 ### Proved
 
@@ -216,11 +223,14 @@ made.
   two tabs that take turns on two nights, and two that share a supposition.
 - That the page from before Pencil the opposite can read the ink under such a mark. This is tried with
   a copy of the types that it reads.
-- That damage to one night's entry costs no other night anything, then or at the next save.
+- That damage to one night's entry costs no other night anything, then or at the next save, and that
+  the notes tell such damage from a text that's cut short at any letter.
 - That a drag makes the same marks along a straight path, however fast it goes.
-- All that's drawn, the pointer, touch and keys, Undo, Start over, the layout at three sizes, and that the notes
-  don't hide the square that you're on. On a phone on its side, every hint of one night is tried at
-  four sizes.
+- All that's drawn, the pointer, touch and keys, Undo and Start over.
+- What's in sight. That the notes cover no square is tried in some forty windows, from 320 by 256 up.
+  New words are tried after random scrolling, and a solved night's from every chart and buoy of Haze 1.
+  Every hint of one night is tried on six phones, upright and on their sides. A test can't set the
+  browser's font, so a smaller window stands in for a larger one.
 
 ## The code
 
@@ -234,7 +244,7 @@ It's all in site/src, with each file's tests and styles beside it.
 | The player's marks | sheet, draft, logbook, salvage |
 | The pencil | overlay, supposition |
 | Words | wording, explanation |
-| State and input | game, shelf, pen, line, commands |
+| State and input | game, shelf, pen, line, commands, news |
 | Views | app, chart, square_button, scenery, symbols, smugglers, lookout, notes, verdict, toolbar, endings, guide, night_picker, skyline |
 
 It uses Stet's look, icons, dialog, shortcuts and undo. It leaves out these parts:

@@ -1,5 +1,8 @@
 # Reviews
 
+The bugs in both reviews of 2027-01-09 have been fixed, and so have the second's two points about an
+upright phone. The owner has settled their other questions as limits, which README.md gives.
+
 ## 2027-01-09, at 062594d
 
 I built the page and played it in Chromium. There are two small bugs, both in what the notes show. I

@@ -1,6 +1,7 @@
 // Scrolls the notes and the page, so that what the notes have just said can be seen. The notes give
-// the id "news" to the opening of a warning, a hint or a solved night's words, "remark" to the answer
-// to a click, and "damage" to what's said of the logbook. Scrolling to one that's absent does nothing.
+// the id "news" to the opening of a warning, a hint or a solved night's words, "remark" to the
+// answer to a click, and "damage" to what's said of the logbook. Scrolling to an id that's absent
+// does nothing.
 import ./game
 import ./grid { Area }
 import ./pen { Spot }

@@ -94,8 +94,9 @@ pub fn tap_each(tab: BrowserTab, targets: [Text]) {
 pub fn shows_in_notes(tab: BrowserTab, box: BoundingBox, window: BoundingBox) -> Bool {
   // Scrolling goes by whole pixels, and lines of text don't.
   inner = BoundingBox { ..box, y: box.y + 1.0, height: box.height - 2.0 }
-  [window, tab.bounding_box(css(".notes")), tab.bounding_box(css("#notes"))]
-    .all(frame => lies_in(inner, frame))
+  [window, tab.bounding_box(css(".notes")), tab.bounding_box(css("#notes"))].all(
+    frame => lies_in(inner, frame)
+  )
 }
 
 pub fn is_readable(tab: BrowserTab, target: Str, window: BoundingBox) -> Bool {
