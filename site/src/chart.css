@@ -76,7 +76,7 @@ h2 { margin: 0; font: italic 600 var(--size)/1.5 var(--font-heading); color: inh
   color: #2a1c05;
   font: 700 6.4cqw/1 var(--font-sans);
   box-shadow: 0 0 8px 1px #ffc24d99;
-  scroll-margin-bottom: var(--clearance, 0);
+  scroll-margin-block: 2px var(--clearance, 2px);
   transition: background 0.3s, box-shadow 0.3s, color 0.3s;
 }
 

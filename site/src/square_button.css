@@ -5,7 +5,7 @@
   min-height: 0;
   padding: 0;
   border-radius: 0;
-  scroll-margin-bottom: var(--clearance, 0);
+  scroll-margin-block: 2px var(--clearance, 2px);
   touch-action: manipulation;
 }
 
