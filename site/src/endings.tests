@@ -1,7 +1,8 @@
 // These play a supposition on the page, from its beginning to each of its endings.
 import test_tabs { BrowserTab, css, open_tab }
 import ./page_helpers {
-  at, count_marks, drawn, endings, guesses, notes, pencilled, showing, solve_first_night,
+  at, count_marks, drawn, endings, guesses, notes, open_laptop, pencilled, showing,
+  solve_first_night,
 }
 
 with test_tabs
@@ -127,6 +128,19 @@ test "beginning, each mark and the ending are a step each" {
     tab.click("Redo")
     expect (count_marks(tab), tab.is_visible("Drop it")) == stage
   }
+}
+
+test "beginning a supposition leaves no earlier mark to redo" {
+  tab = open_laptop()
+  for target in [at(0, "F4"), "Undo"] { tab.click(target) }
+  expect tab.is_enabled("Redo")
+  tab.click("Pencil")
+  expect tab.is_disabled("Redo")
+  tab.click("Undo")
+  expect endings(tab) == []
+  tab.click("Redo")
+  expect endings(tab) == ["Drop it"] and tab.is_disabled("Redo")
+  expect tab.attribute(at(0, "F4"), "data-look") == "fog"
 }
 
 test "Pencil puts a hint away, and is off once the fog has lifted" {

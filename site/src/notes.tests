@@ -1,9 +1,9 @@
 import random
-import test_tabs { BoundingBox, css, open_tab }
+import test_tabs { BoundingBox, BrowserTab, css, open_tab }
 import ./grid { everywhere, name_of }
 import ./page_helpers {
-  at, click_all, drawn, is_in_sight, is_readable, notes, open_phone, paragraph, showing,
-  shows_in_notes, window_of,
+  at, click_all, drawn, is_in_sight, is_readable, notes, open_laptop, open_phone, paragraph,
+  showing, shows_in_notes, window_of,
 }
 
 with test_tabs
@@ -92,6 +92,40 @@ test "a hint says which of a buoy's boats are marked already" {
     "At 1 am the buoy at D2–E3 counted two boats, and one is marked already, so the other must be on D2 or E2."
   )
   expect notes(tab).ends_with("So cross out C1, C2 and D5 at 1 am.")
+}
+
+// Returns the paragraphs of the notes and their list of guesses, from top to bottom.
+fn lines(tab: BrowserTab) -> List<Text> { tab.texts(css("#notes :is(p, #guesses-title, li)")) }
+
+test "in pencil, a remark takes the place of the words that say that there's no warning" {
+  tab = open_laptop()
+  no_warning = "There's no warning so far, though that doesn't prove that the pencil is right."
+  (first, second) = ("A cross on F4 at 11 pm", "A cross on A3 at 4 am")
+  count = "0 of the 35 empty squares of fog are ruled out in ink."
+  for target in ["Pencil", at(0, "F4")] { tab.click(target) }
+  expect lines(tab) == [no_warning, "Your guess:", first, count]
+  tab.click("Pencil")
+  expect lines(tab)
+    == ["You're in pencil already. Drop it takes you back to ink.", "Your guess:", first, count]
+  tab.click(at(5, "A3"))
+  expect lines(tab) == [no_warning, "Your guesses:", first, second, count]
+}
+
+test "in pencil, a remark goes between a warning's words and the guesses, and there's no count" {
+  tab = open_laptop()
+  tab.click("Pencil")
+  for target in [at(2, "E6"), at(4, "D5")] { tab.right_click(target) }
+  tab.click(at(0, "A1"))
+  expect lines(tab) == [
+    "At 3 am the buoy at C5–D6 counted no boats, but you've marked more beside it.",
+    "Your guesses and the ink can't all be right. Pencil the opposite will mark a cross on D5 at 3 am.",
+    "There was no fog over A1 at 11 pm, so no boat was there.",
+    "Your guesses:",
+    "A boat on E6 at 1 am",
+    "A boat on D5 at 3 am",
+    "You can also rub one out, or drop them all.",
+  ]
+  expect tab.count(css("progress")) == 0
 }
 
 test "a long hint's conclusion and Mark it stay in sight while its reasons scroll" {

@@ -1,5 +1,5 @@
 // Ways to work the page and to read it back, for the page tests.
-import test_tabs { BoundingBox, BrowserTab, css, open_blank_tab, wait }
+import test_tabs { BoundingBox, BrowserTab, css, open_blank_tab, open_tab, wait }
 import ./grid { everywhere, name_of }
 
 pub const storage_key = "boats-inside-the-fog"
@@ -72,6 +72,13 @@ pub fn window_of(width: Int, height: Int) -> BoundingBox {
 pub fn is_in_sight(tab: BrowserTab, target: Str, window: BoundingBox) -> Bool {
   notes = tab.bounding_box(css(".notes"))
   tab.bounding_boxes(target).all(box => lies_in(box, window) and not box.overlaps(notes))
+}
+
+// Opens the first night in a window that has room for everything, with a mouse.
+pub fn open_laptop() -> BrowserTab {
+  tab = open_tab("/")
+  tab.resize(1366, 768)
+  tab
 }
 
 pub fn open_phone(width: Int, height: Int, night: Str = "haze-1") -> BrowserTab {

@@ -1,6 +1,6 @@
 import random
 import test_tabs { BrowserTab, css, open_blank_tab, open_tab }
-import ./page_helpers { at, count_marks, drawn, guesses, showing }
+import ./page_helpers { at, count_marks, drawn, guesses, open_laptop, showing }
 
 with test_tabs
 
@@ -93,6 +93,18 @@ test "the arrows stop at the ends of the night and the edges of a chart" {
     tab.press_in(at(hour, name), key)
     expect tab.is_focused(at(hour, name))
   }
+}
+
+test "Page Up goes back an hour as far as the first, and a capital X crosses out" {
+  tab = open_laptop()
+  tab.focus(at(1, "D4"))
+  for _ in 0..2 {
+    tab.press("pageup")
+    expect tab.is_focused(at(0, "D4"))
+  }
+
+  tab.press("shift+x")
+  expect showing(tab, 0, "cross") == "D4" and count_marks(tab) == (1, 0)
 }
 
 test "H asks for a hint, and then marks it" {

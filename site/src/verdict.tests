@@ -4,8 +4,8 @@ import ./grid { name_of, only }
 import ./logbook { Entry }
 import ./night { all_nights, first_night }
 import ./page_helpers {
-  at, drawn, first_answer, is_in_sight, is_readable, notes, open_phone, showing, solve_first_night,
-  storage_key, tap_each, window_of,
+  at, drawn, first_answer, is_in_sight, is_readable, notes, open_laptop, open_phone, showing,
+  solve_first_night, storage_key, tap_each, window_of,
 }
 import ./setter { puzzle_for }
 import ./sheet { Sheet }
@@ -75,6 +75,37 @@ test "a buoy shows the tracks that only it ruled out" {
 
   tab.click("Back to the true tracks")
   expect tab.count(css(".target")) == 0 and drawn_track(tab, "nightjar") == "E3 D3 D4 D5 D4 C4"
+}
+
+test "a second buoy takes the first one's place, and a second click on it puts it away" {
+  tab = open_laptop()
+  solve_first_night(tab)
+  expect tab.texts(css(".manifest li > :first-child"))
+    == ["Curlew, with tobacco", "Samphire, with silk", "Nightjar, with gin"]
+  true_tracks = tab.texts(css(".route"))
+  expect true_tracks.map(it => it.first_bytes(2)) == ["E1", "D2", "E3"]
+
+  tab.click("Buoy E2–F3 at 11 pm: 1 boat")
+  expect notes(tab).starts_with("At 11 pm the buoy at E2–F3 counted one boat.")
+  tab.click("Buoy C5–D6 at 3 am: 0 boats")
+  expect notes(tab)
+    == "At 3 am the buoy at C5–D6 counted no boats. The tracks on the charts now put one boat there, but fit the fog and every other report."
+  expect tab.texts(css(".troubled h2")) == ["3 am"] and tab.texts(css(".route")) != true_tracks
+
+  tab.click("Buoy C5–D6 at 3 am: 0 boats")
+  expect tab.is_visible("The fog lifts") and tab.texts(css(".route")) == true_tracks
+  expect drawn_track(tab, "nightjar") == "E3 D3 D4 D5 D4 C4" and tab.count(css(".troubled")) == 0
+}
+
+test "the last night to be solved leads on to no other" {
+  set_time_limit(120s)
+  tab = open_laptop()
+  others = all_nights()[1..].map(night => written(night, Entry { was_solved: true }))
+  tab.store(:local, storage_key, bound(others))
+  solve_first_night(tab)
+  expect notes(tab)
+    .ends_with("That was the last night in the logbook. The harbor is quiet at last.")
+  expect tab.count(css("#notes :is(a, button)")) == 0
 }
 
 fn heading(words: Str) -> Text { css("#notes h2", text: words) }

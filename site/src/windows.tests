@@ -4,8 +4,8 @@ import test_tabs { BrowserTab, css, open_tab }
 import ./grid { name_of }
 import ./night { first_night }
 import ./page_helpers {
-  at, count_marks, endings, is_in_sight, lies_in, open_phone, showing, solve_first_night, tap_each,
-  window_of,
+  at, count_marks, endings, is_in_sight, lies_in, open_laptop, open_phone, showing,
+  solve_first_night, tap_each, window_of,
 }
 import ./setter { puzzle_for }
 
@@ -52,6 +52,25 @@ fn expect_to_reach(tab: BrowserTab, target: Str) {
 test "on an ordinary phone on its side, the notes go down the right" {
   notes = open_phone(667, 375).bounding_box(css(".notes"))
   expect notes.height == 375.0 and notes.x > 333.0 and notes.x + notes.width == 667.0
+}
+
+test "the notes go down the right only in a low window that's neither narrow nor wide" {
+  tab = open_laptop()
+  for (width, height) in [(440, 300), (800, 511), (1119, 400)] {
+    tab.resize(width, height)
+    notes = tab.bounding_box(css(".notes"))
+    expect notes.y == 0.0 and notes.height == F64(height)
+    expect notes.x > F64(width) / 3.0 and (notes.x + notes.width - F64(width)).abs() < 0.1
+  }
+
+  for (width, height) in [(439, 300), (800, 512), (1120, 400)] {
+    tab.resize(width, height)
+    notes = tab.bounding_box(css(".notes"))
+    expect notes.x <= tab.bounding_box(css(".charts")).x and notes.y > 0.0
+  }
+
+  charts = tab.bounding_boxes(css(".chart"))
+  expect charts.count(box => box.y == charts[0].y) == 6
 }
 
 // Returns the smallest window, those on either side of where the layout changes, and some at
