@@ -1,9 +1,9 @@
-import test_tabs { BoundingBox, BrowserTab, css, open_blank_tab, open_tab, role, wait }
+import test_tabs { BoundingBox, BrowserTab, css, open_blank_tab, open_tab, role }
 import ./grid { name_of }
 import ./night { Night, Weather, all_nights, hour_name }
 import ./page_helpers {
-  at, count_marks, drawn, endings, first_answer, is_in_sight, is_over, lies_in, showing,
-  solve_first_night, window_of,
+  are_wholly_readable, at, count_marks, drawn, endings, first_answer, is_in_sight, is_over, lies_in,
+  open_phone, open_touch_screen, resize_window, showing, solve_first_night, tap_each,
 }
 import ./samples { names }
 import ./setter { puzzle_for }
@@ -91,9 +91,7 @@ test "the charts fit a phone, a tablet and a laptop, with squares that a finger 
 
 test "the tools fit on one line, or on two down the side of a phone" {
   set_time_limit(120s)
-  tab = open_blank_tab()
-  if each(false, true) { tab.add_touch_screen() }
-  tab.visit("/")
+  tab = if each(false, true) { open_touch_screen() } else { open_tab("/") }
   for width in [360, 390, 448, 512, 704, 1120, 1280, 1366, 1600] {
     tab.resize(width, 800)
     expect tab.bounding_box(css(".toolbar")).height < 50.0
@@ -116,22 +114,21 @@ test "on a phone, a hint brings its chart out from behind the notes" {
 
 test "in a narrow window, the arrow keys bring a square out from behind the notes" {
   tab = open_tab("/")
-  tab.resize(1024, 700)
+  window = resize_window(tab, 1024, 700)
   tab.focus(at(3, "A1"))
   for _ in 0..5 {
     tab.press("down")
-    expect is_in_sight(tab, css(":focus"), window_of(1024, 700))
+    expect is_in_sight(tab, css(":focus"), window)
   }
 }
 
 test "the notes never hide what a key or a hint has led to, even at their tallest" {
   set_time_limit(4m)
   (width, height) = each((360, 640), (390, 844), (640, 400), (1024, 700))
-  window = window_of(width, height)
 
   // The eighth hint of this night is the longest that hints alone lead to.
   tab = open_tab("/?night=murk-28")
-  tab.resize(width, height)
+  window = resize_window(tab, width, height)
   for _ in 0..14 { tab.press("h") }
   tab.focus(at(0, "A1"))
   tab.press("h")
@@ -156,31 +153,26 @@ test "the notes never hide what a key or a hint has led to, even at their talles
 
 // The hint's whole chart, the notes, and the hint's last line and button have to be in the window
 // together.
-fn expect_hint_in_sight(tab: BrowserTab, width: Int, height: Int) {
-  (window, notes) = (window_of(width, height), tab.bounding_box(css(".notes")))
-  expect is_in_sight(tab, css(".chart:has(.target)"), window) and lies_in(notes, window)
-  page = tab.bounding_box(css("#notes"))
-  expect lies_in(page, notes) and lies_in(tab.bounding_box(css("#notes button")), page)
-  expect lies_in(tab.bounding_box(css("#notes :is(strong, .trouble)")), page)
+fn expect_hint_in_sight(tab: BrowserTab, window: BoundingBox) {
+  expect is_in_sight(tab, css(".chart:has(.target)"), window)
+  expect lies_in(tab.bounding_box(css(".notes")), window)
+  expect are_wholly_readable(tab, [":is(strong, .trouble)", "button"], window)
 }
 
 test "on a phone on its side, a hint doesn't hide its own squares" {
   set_time_limit(120s)
   tab = open_tab("/?night=murk-7")
-  tab.resize(844, 390)
+  window = resize_window(tab, 844, 390)
   for _ in 0..30 { tab.press("h") }
   tab.click("Hint")
   expect drawn(tab, "#chart-2 .target") == "C1 C2 D5"
-  expect_hint_in_sight(tab, 844, 390)
+  expect_hint_in_sight(tab, window)
 }
 
 test "on any phone, either way up, every hint of a night is in sight with its whole chart" {
   set_time_limit(6m)
   (width, height) = each((360, 560), (390, 664), (844, 390), (667, 375), (600, 320), (932, 430))
-  tab = open_blank_tab()
-  tab.add_touch_screen()
-  tab.visit("/?night=murk-28")
-  tab.resize(width, height)
+  (tab, window) = open_phone(width, height, night: "murk-28")
   expect not tab.overflows_horizontally(css("html")) and tab.bounding_box(at(0, "A1")).width >= 24.0
 
   // The first hint is about this wrong cross.
@@ -191,7 +183,7 @@ test "on any phone, either way up, every hint of a night is in sight with its wh
     // The player may have scrolled to either end of the page.
     tab.focus(if hints % 2 == 0 { "Murk, night 28" } else { "Hour" })
     tab.click("Hint")
-    expect_hint_in_sight(tab, width, height)
+    expect_hint_in_sight(tab, window)
     tab.click(css("#notes button"))
     hints += 1
   }
@@ -204,25 +196,19 @@ test "a hint stays in sight when the phone is turned on its side" {
   tab = open_tab("/?night=murk-7")
   tab.resize(390, 844)
   for _ in 0..31 { tab.press("h") }
-  tab.resize(844, 390)
-  expect_hint_in_sight(tab, 844, 390)
+  expect_hint_in_sight(tab, resize_window(tab, 844, 390))
 }
 
 test "on a phone, a supposition is made by touch, with its warning and its endings in sight" {
   set_time_limit(120s)
   (width, height) = each((390, 844), (360, 640), (667, 375), (600, 320))
-  tab = open_blank_tab()
-  tab.add_touch_screen()
-  tab.visit("/")
-  tab.resize(width, height)
+  (tab, window) = open_phone(width, height)
   tab.tap("Pencil")
   tab.tap(at(1, "D2"))
-  window = window_of(width, height)
   expect tab.count(css(".endings button")) == 2 and not tab.overflows_horizontally(css("html"))
   expect tab.bounding_boxes(css(".endings button")).all(box => lies_in(box, window))
-  page = tab.bounding_box(css("#notes"))
-  expect lies_in(page, window) and lies_in(tab.bounding_box(css("#notes strong")), page)
-  expect height < 375 or lies_in(tab.bounding_box(css(".guesses")), page)
+  expect are_wholly_readable(tab, ["strong"], window)
+  expect height < 375 or are_wholly_readable(tab, [".guesses"], window)
 
   tab.tap("Ink the opposite")
   expect showing(tab, 1, "boat") == "D2" and tab.count(css(".square.pencil")) == 0
@@ -230,31 +216,22 @@ test "on a phone, a supposition is made by touch, with its warning and its endin
 
 // The buttons, the warning and what follows from it can all be seen without scrolling.
 fn expect_warning_in_sight(tab: BrowserTab, window: BoundingBox) {
-  (bar, page) = (tab.bounding_box(css(".endings")), tab.bounding_box(css("#notes")))
-  expect lies_in(bar, window) and lies_in(page, window)
+  bar = tab.bounding_box(css(".endings"))
+  expect lies_in(bar, window)
   expect tab.bounding_boxes(css(".endings button")).all(box => lies_in(box, bar))
-  expect lies_in(tab.bounding_boxes(css("#notes p"))[0], page)
-  expect lies_in(tab.bounding_box(css("#notes strong")), page)
+  expect are_wholly_readable(tab, [".trouble p", "strong"], window)
   expect not tab.overflows_horizontally(css("html"))
 }
 
 test "on a phone, a guess inside a guess is turned by touch, with each button in sight" {
   set_time_limit(120s)
   (width, height) = each((390, 844), (360, 640), (320, 568), (667, 375), (600, 320))
-  tab = open_blank_tab()
-  tab.add_touch_screen()
-  tab.visit("/")
-  tab.resize(width, height)
-  for target in ["Pencil", "Boat", at(2, "E6"), at(4, "D5")] {
-    tab.tap(target)
-    wait(1s)  // The next may scroll to the same place, where a quick tap is taken for a double one.
-  }
-
+  (tab, window) = open_phone(width, height)
+  tap_each(tab, ["Pencil", "Boat", at(2, "E6"), at(4, "D5")])
   for button in ["Pencil the opposite", "Ink the opposite"] {
     expect endings(tab) == ["Drop it", button]
-    expect_warning_in_sight(tab, window_of(width, height))
-    tab.tap(button)
-    wait(1s)
+    expect_warning_in_sight(tab, window)
+    tap_each(tab, [button])
   }
 
   expect count_marks(tab) == (1, 0) and showing(tab, 2, "cross") == "E6"
@@ -271,13 +248,13 @@ test "a double click on Pencil the opposite doesn't press the ending that takes 
 test "a long list of guesses hides neither the endings nor the square that you're on" {
   set_time_limit(120s)
   (width, height) = each((360, 640), (667, 375), (1024, 700))
-  (tab, window) = (open_tab("/"), window_of(width, height))
+  tab = open_tab("/")
   tab.press("p")
   for hour, boats in first_answer {
     for name in boats.words() { tab.press_in(at(hour, name), "b") }
   }
 
-  tab.resize(width, height)
+  window = resize_window(tab, width, height)
   tab.focus(at(3, "A1"))
   for _ in 0..5 {
     tab.press("down")

@@ -1,13 +1,11 @@
 // These play a supposition on the page, from its beginning to each of its endings.
-import test_tabs { BrowserTab, css, open_tab }
+import test_tabs { css, open_tab }
 import ./page_helpers {
-  at, count_marks, drawn, endings, guesses, notes, open_laptop, pencilled, showing,
-  solve_first_night,
+  at, count_marks, drawn, empty_buoy, endings, guesses, notes, open_laptop, pencilled, showing,
+  solve_first_night, strand_a_second_boat,
 }
 
 with test_tabs
-
-const empty_buoy = "Buoy D4–E5 at midnight: 0 boats"
 
 test "pencil is carried like ink, but leaves the ink and its count alone" {
   tab = open_tab("/")
@@ -193,13 +191,6 @@ test "D drops the pencil and I inks it, and they do nothing outside a suppositio
   expect count_marks(tab) == (0, 0) and endings(tab) == []
   for key in ["p", "x", "i"] { tab.press(key) }
   expect count_marks(tab) == (1, 0) and endings(tab) == []
-}
-
-// Guesses at two boats on Mist 1, and strands the second with a buoy's four crosses.
-fn strand_a_second_boat() -> BrowserTab {
-  tab = open_tab("/?night=mist-1")
-  for target in ["Pencil", "Boat", at(0, "C3"), at(2, "E5"), empty_buoy] { tab.click(target) }
-  tab
 }
 
 test "Pencil the opposite turns the last guess into a mark that isn't one, in one step for Undo" {

@@ -2,7 +2,7 @@ import random
 import test_tabs { BrowserTab, css, open_blank_tab, open_tab }
 import ./damage { bound, spoiled, written }
 import ./grid { name_of }
-import ./page_helpers { at, count_marks, notes, showing, solve_first_night, storage_key }
+import ./page_helpers { at, count_marks, notes, saved_now, showing, solve_first_night, storage_key }
 import ./samples { some_right_marks }
 import ./setter { puzzle_for }
 
@@ -234,7 +234,7 @@ test "a damaged entry costs only its own night, and the page says which" with te
   tab.click(at(0, "D2"))
   tab.visit("/?night=haze-3")
   tab.click(at(0, "C4"))
-  whole = tab.stored(:local, storage_key) else panic("nothing was saved")
+  whole = saved_now(tab)
   third = whole.find_bytes("haze-3") else panic("Haze 3 wasn't saved")
   damaged = whole[..third] + whole[third..].replace(`"was_solved":false`, `"was_solved":"yes"`)
   tab.store(:local, storage_key, damaged)
@@ -266,7 +266,7 @@ fn save_five_nights(tab: BrowserTab) -> (Text, Text) {
     tab.click(at(0, name_of(puzzle_for(night).evidence.fog[0].squares()[0])))
   }
 
-  whole = tab.stored(:local, storage_key) else panic("nothing was saved")
+  whole = saved_now(tab)
   second = whole.find_bytes("haze-2") else panic("Haze 2 wasn't saved")
   (whole[..second], whole[second..])
 }
@@ -326,7 +326,7 @@ test "whatever spoils one entry, the other nights show and are saved as they wer
   if seed % 3 == 0 { tab.reload() }
   tab.click(if seed % 2 == 0 { "Hint" } else { at(0, "F4") })
   tab.click("Haze, night 1")
-  saved = json.decode<Logbook>(tab.stored(:local, storage_key) else panic("nothing was saved"))
+  saved = json.decode<Logbook>(saved_now(tab))
   for (night, entry) in others {
     expect tab.is_visible("{night.title()}, {entry.outcome().description}")
     expect saved.entry(night) == entry

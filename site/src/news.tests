@@ -1,8 +1,8 @@
 import random
 import test_tabs { BoundingBox, BrowserTab, css, open_tab, wait }
 import ./page_helpers {
-  at, first_answer, is_readable, open_phone, paragraph, showing, shows_in_notes, tap_each,
-  window_of,
+  at, first_answer, is_readable, open_phone, paragraph, resize_window, show_in_notes, showing,
+  tap_each,
 }
 
 with test_tabs
@@ -26,7 +26,7 @@ fn swipe_to_the_end(tab: BrowserTab) {
 
 test "a warning that a guess brings is in sight, though the guesses were scrolled" {
   set_time_limit(120s)
-  (tab, window) = (open_phone(667, 375), window_of(667, 375))
+  (tab, window) = open_phone(667, 375)
   tap_each(tab, ["Pencil", "Boat"])
   tap_each(tab, first_boats(3))
   swipe_to_the_end(tab)
@@ -37,7 +37,7 @@ test "a warning that a guess brings is in sight, though the guesses were scrolle
 
 test "so is the warning after Pencil the opposite" {
   set_time_limit(120s)
-  (tab, window) = (open_phone(667, 375), window_of(667, 375))
+  (tab, window) = open_phone(667, 375)
   tap_each(tab, ["Pencil", "Boat", at(0, "E1"), at(1, "E2"), at(5, "B3"), at(2, "E6"), at(4, "D5")])
   swipe_to_the_end(tab)
   tap_each(tab, ["Pencil the opposite"])
@@ -46,7 +46,7 @@ test "so is the warning after Pencil the opposite" {
 
 test "so is the reason for a cleared square, each time that it's tapped" {
   set_time_limit(120s)
-  (tab, window) = (open_phone(390, 664), window_of(390, 664))
+  (tab, window) = open_phone(390, 664)
   tap_each(tab, ["Pencil", "Boat"])
   tap_each(tab, first_boats(5))
   for _ in 0..2 {
@@ -58,7 +58,7 @@ test "so is the reason for a cleared square, each time that it's tapped" {
 
 test "a guess that brings nothing new leaves the list of guesses where it was" {
   set_time_limit(120s)
-  tab = open_phone(667, 375)
+  (tab, _) = open_phone(667, 375)
   tap_each(tab, ["Pencil", "Boat"])
   tap_each(tab, first_boats(3))
   swipe_to_the_end(tab)
@@ -68,7 +68,7 @@ test "a guess that brings nothing new leaves the list of guesses where it was" {
 }
 
 fn begins_in_sight(tab: BrowserTab, words: Str, window: BoundingBox) -> Bool {
-  shows_in_notes(tab, BoundingBox { ..tab.bounding_box(paragraph(words)), height: 17.0 }, window)
+  show_in_notes(tab, [BoundingBox { ..tab.bounding_box(paragraph(words)), height: 17.0 }], window)
 }
 
 fn paragraphs(tab: BrowserTab) -> List<Text> { tab.texts(css("#notes p")) }
@@ -79,7 +79,7 @@ const guessed: List<(Int, Text)> = [(2, "E6"), (4, "D5"), (0, "F4"), (0, "E3"), 
 test "however the notes and the page were scrolled, a new warning, hint or reason begins in sight" {
   set_time_limit(5m)
   (width, height) = each((320, 256), (444, 250), (360, 560), (667, 375), (1280, 300))
-  (tab, window) = (open_phone(width, height), window_of(width, height))
+  (tab, window) = open_phone(width, height)
   var rng = random.new(width), warnings = 0
   tab.press("t")
   for turn in 0..24 {
@@ -114,7 +114,7 @@ test "however the notes and the page were scrolled, a new warning, hint or reaso
 
 test "in a wide, low window, the page waits for a drag to end before it scrolls to the warning" {
   tab = open_tab("/")
-  tab.resize(1280, 340)
+  window = resize_window(tab, 1280, 340)
   chart = tab.bounding_box(css("#chart-1"))
   tab.hover(at(1, "D2"))
   tab.pointer_down()
@@ -122,5 +122,5 @@ test "in a wide, low window, the page waits for a drag to end before it scrolls 
   expect tab.count(css(".troubled")) == 1 and tab.bounding_box(css("#chart-1")) == chart
   tab.pointer_up()
   expect showing(tab, 1, "cross") == "D2 E2"
-  expect is_readable(tab, paragraph("Undo a mark"), window_of(1280, 340))
+  expect is_readable(tab, paragraph("Undo a mark"), window)
 }

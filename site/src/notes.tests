@@ -3,7 +3,7 @@ import test_tabs { BoundingBox, BrowserTab, css, open_tab }
 import ./grid { everywhere, name_of }
 import ./page_helpers {
   at, click_all, drawn, is_in_sight, is_readable, notes, open_laptop, open_phone, paragraph,
-  showing, shows_in_notes, window_of,
+  show_in_notes, showing,
 }
 
 with test_tabs
@@ -131,7 +131,7 @@ test "in pencil, a remark goes between a warning's words and the guesses, and th
 test "a long hint's conclusion and Mark it stay in sight while its reasons scroll" {
   set_time_limit(4m)
   (width, height) = each((390, 664), (360, 560), (320, 568), (412, 380), (320, 256))
-  (tab, window) = (open_phone(width, height, night: "murk-28"), window_of(width, height))
+  (tab, window) = open_phone(width, height, night: "murk-28")
   for _ in 0..14 { tab.press("h") }
   tab.tap("Hint")
 
@@ -145,5 +145,5 @@ test "a long hint's conclusion and Mark it stay in sight while its reasons scrol
     (tab.bounding_box(css(".reasons p:last-child")), tab.bounding_box(css(".reasons")))
   last_line = BoundingBox { ..last, y: last.y + last.height - 17.0, height: 17.0 }
   expect last.y + last.height <= reasons.y + reasons.height + 1.0
-  expect shows_in_notes(tab, last_line, window) and is_readable(tab, "Mark it", window)
+  expect show_in_notes(tab, [last_line], window) and is_readable(tab, "Mark it", window)
 }

@@ -101,7 +101,8 @@ test "a square is pencilled just when the pencil has marked it or cleared it" (
   }
 }
 
-// The ticket's words, taken plainly: each pencil mark is kept with the number of its step.
+// README.md's rules for the pencil, taken plainly: each pencil mark is kept with the number of its
+// step.
 data Pencilled { step: Int, hour: Hour, square: Square, mark: Mark, is_guess: Bool }
 
 fn sheet_with(ink: Sheet, marks: [Pencilled]) -> Sheet {

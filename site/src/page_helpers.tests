@@ -2,7 +2,39 @@
 import test_tabs { BoundingBox, BrowserTab, css, open_blank_tab, open_tab, wait }
 import ./grid { everywhere, name_of }
 
+// Opens the first night in a window that has room for everything, with a mouse.
+pub fn open_laptop() -> BrowserTab {
+  tab = open_tab("/")
+  tab.resize(1366, 768)
+  tab
+}
+
+pub fn open_touch_screen(night: Str = "haze-1") -> BrowserTab {
+  tab = open_blank_tab()
+  tab.add_touch_screen()
+  tab.visit("/?night={night}")
+  tab
+}
+
+// Returns the tab, and its window's box.
+pub fn open_phone(width: Int, height: Int, night: Str = "haze-1") -> (BrowserTab, BoundingBox) {
+  tab = open_touch_screen(night: night)
+  window = resize_window(tab, width, height)
+  tab.set_frame_rate(4)
+  (tab, window)
+}
+
+// Returns the window's new box, for the questions about what's in sight.
+pub fn resize_window(tab: BrowserTab, width: Int, height: Int) -> BoundingBox {
+  tab.resize(width, height)
+  BoundingBox { x: 0.0, y: 0.0, width: F64(width), height: F64(height) }
+}
+
 pub const storage_key = "boats-inside-the-fog"
+
+pub fn saved_now(tab: BrowserTab) -> Text {
+  tab.stored(:local, storage_key) else panic("nothing was saved")
+}
 
 // Names the squares on which something that matches the selector is drawn.
 pub fn drawn(tab: BrowserTab, selector: Str) -> Text {
@@ -50,6 +82,16 @@ pub fn solve_first_night(tab: BrowserTab) {
   }
 }
 
+// This buoy is on Mist 1.
+pub const empty_buoy = "Buoy D4–E5 at midnight: 0 boats"
+
+// Opens Mist 1, guesses at two boats, and strands the second with a buoy's four crosses.
+pub fn strand_a_second_boat() -> BrowserTab {
+  tab = open_tab("/?night=mist-1")
+  for target in ["Pencil", "Boat", at(0, "C3"), at(2, "E5"), empty_buoy] { tab.click(target) }
+  tab
+}
+
 // Whether the middle of something that's drawn lies in this square of a chart.
 pub fn is_over(tab: BrowserTab, selector: Str, hour: Int, name: Str) -> Bool {
   (thing, square) = (tab.bounding_box(css(selector)), tab.bounding_box(at(hour, name)))
@@ -64,30 +106,10 @@ pub fn lies_in(box: BoundingBox, frame: BoundingBox) -> Bool {
     and box.y + box.height <= frame.y + frame.height
 }
 
-pub fn window_of(width: Int, height: Int) -> BoundingBox {
-  BoundingBox { x: 0.0, y: 0.0, width: F64(width), height: F64(height) }
-}
-
 // Whether all of every match is in the window, and clear of the notes at its foot or its side.
 pub fn is_in_sight(tab: BrowserTab, target: Str, window: BoundingBox) -> Bool {
   notes = tab.bounding_box(css(".notes"))
   tab.bounding_boxes(target).all(box => lies_in(box, window) and not box.overlaps(notes))
-}
-
-// Opens the first night in a window that has room for everything, with a mouse.
-pub fn open_laptop() -> BrowserTab {
-  tab = open_tab("/")
-  tab.resize(1366, 768)
-  tab
-}
-
-pub fn open_phone(width: Int, height: Int, night: Str = "haze-1") -> BrowserTab {
-  tab = open_blank_tab()
-  tab.add_touch_screen()
-  tab.visit("/?night={night}")
-  tab.resize(width, height)
-  tab.set_frame_rate(4)
-  tab
 }
 
 pub fn tap_each(tab: BrowserTab, targets: [Text]) {
@@ -97,17 +119,25 @@ pub fn tap_each(tab: BrowserTab, targets: [Text]) {
   }
 }
 
-// Whether all of this box can be seen in the notes, as they and the page are scrolled now.
-pub fn shows_in_notes(tab: BrowserTab, box: BoundingBox, window: BoundingBox) -> Bool {
-  // Scrolling goes by whole pixels, and lines of text don't.
-  inner = BoundingBox { ..box, y: box.y + 1.0, height: box.height - 2.0 }
-  [window, tab.bounding_box(css(".notes")), tab.bounding_box(css("#notes"))].all(
-    frame => lies_in(inner, frame)
-  )
+// Whether all of each box can be seen in the notes, as they and the page are scrolled now. A box's
+// top and foot may each be cut off by `slack`, since scrolling goes by whole pixels and lines of
+// text don't.
+pub fn show_in_notes(tab: BrowserTab, boxes: [BoundingBox], window: BoundingBox, slack: F64 = 1.0) -> Bool {
+  frames = [window, tab.bounding_box(css(".notes")), tab.bounding_box(css("#notes"))]
+  boxes
+    .map(box => BoundingBox { ..box, y: box.y + slack, height: box.height - 2.0 * slack })
+    .all(inner => frames.all(frame => lies_in(inner, frame)))
 }
 
 pub fn is_readable(tab: BrowserTab, target: Str, window: BoundingBox) -> Bool {
-  shows_in_notes(tab, tab.bounding_box(target), window)
+  show_in_notes(tab, [tab.bounding_box(target)], window)
+}
+
+// Whether these parts of the notes can all be read at once, with not a pixel cut off them or off
+// the page that they're on.
+pub fn are_wholly_readable(tab: BrowserTab, parts: [Text], window: BoundingBox) -> Bool {
+  boxes = tab.bounding_boxes(css("#notes, #notes :is({parts.join(", ")})"))
+  boxes.size == parts.size + 1 and show_in_notes(tab, boxes, window, slack: 0.0)
 }
 
 pub fn paragraph(words: Str) -> Text { css("#notes p", showing: words) }

@@ -1,6 +1,6 @@
 import random
-import test_tabs { BrowserTab, css, open_blank_tab, open_tab }
-import ./page_helpers { at, count_marks, drawn, guesses, open_laptop, showing }
+import test_tabs { BrowserTab, css, open_tab }
+import ./page_helpers { at, count_marks, drawn, guesses, open_laptop, open_touch_screen, showing }
 
 with test_tabs
 
@@ -54,9 +54,7 @@ test "Undo in the middle of a drag ends the drag" {
 }
 
 test "a tap marks a square once" {
-  tab = open_blank_tab()
-  tab.add_touch_screen()
-  tab.visit("/")
+  tab = open_touch_screen()
   tab.tap(at(4, "B5"))
   expect showing(tab, 4, "cross") == "B5"
 }

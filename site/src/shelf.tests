@@ -1,18 +1,17 @@
 // These keep a supposition across reloads and tabs.
-import test_tabs { BrowserTab, css, open_blank_tab, open_tab }
-import ./page_helpers { at, count_marks, endings, guesses, notes, showing, storage_key }
+import test_tabs { BrowserTab, open_blank_tab, open_tab }
+import ./page_helpers {
+  at, count_marks, empty_buoy, endings, guesses, notes, saved_now, showing, storage_key,
+  strand_a_second_boat,
+}
 
 with test_tabs
-
-fn saved_now(tab: BrowserTab) -> Text {
-  tab.stored(:local, storage_key) else panic("nothing was saved")
-}
 
 // Guesses at a boat on Mist 1, and strands it with a buoy's four crosses.
 fn strand_a_boat(tab: BrowserTab) {
   tab.press("p")
   tab.press_in(at(2, "E5"), "b")
-  tab.click("Buoy D4–E5 at midnight: 0 boats")
+  tab.click(empty_buoy)
 }
 
 test "a supposition outlasts a visit and a reload, and another tab can drop it" {
@@ -154,20 +153,13 @@ const before_opposites = [
   `"was_solved":false,"had_hint":false}},"last_opened":""}`,
 ].join("")
 
-fn strand_a_second_boat(tab: BrowserTab) {
-  tab.press("p")
-  for (hour, name) in [(0, "C3"), (2, "E5")] { tab.press_in(at(hour, name), "b") }
-  tab.click("Buoy D4–E5 at midnight: 0 boats")
-}
-
 fn expect_boat_and_opposite(tab: BrowserTab) {
   expect count_marks(tab) == (0, 2) and guesses(tab) == ["A boat on C3 at 11 pm"]
   expect showing(tab, 2, "cross") == "E5" and endings(tab) == ["Drop it", "Ink it"]
 }
 
 test "an opposite outlasts a reload, shows in another tab, and is inked with the rest" {
-  tab = open_tab("/?night=mist-1")
-  strand_a_second_boat(tab)
+  tab = strand_a_second_boat()
   expect saved_now(tab) == before_opposites
   tab.click("Pencil the opposite")
   tab.reload()
@@ -193,8 +185,7 @@ test "a supposition that was saved before Pencil the opposite opens, and can use
 }
 
 test "Pencil the opposite does as it said, though another tab has guessed again or pressed it" {
-  tab = open_tab("/?night=mist-1")
-  strand_a_second_boat(tab)
+  tab = strand_a_second_boat()
   tab.press_in(at(5, "A4"), each("x", "o"))
   unheard = saved_now(tab)
   tab.press("ctrl+z")

@@ -5,7 +5,7 @@ import ./logbook { Entry }
 import ./night { all_nights, first_night }
 import ./page_helpers {
   at, drawn, first_answer, is_in_sight, is_readable, notes, open_laptop, open_phone, showing,
-  solve_first_night, storage_key, tap_each, window_of,
+  solve_first_night, storage_key, tap_each,
 }
 import ./setter { puzzle_for }
 import ./sheet { Sheet }
@@ -115,7 +115,7 @@ fn scroll_to_top(tab: BrowserTab) { tab.scroll_by(css("h1"), 0.0, -5000.0) }
 test "on an upright phone, a solved night's words are in sight with the chart" {
   set_time_limit(4m)
   (width, height) = each((390, 844), (360, 560))
-  (tab, window) = (open_phone(width, height), window_of(width, height))
+  (tab, window) = open_phone(width, height)
   tab.tap("Boat")
   for hour, boats in reverse first_answer {
     if hour == 0 { scroll_to_top(tab) }
@@ -145,7 +145,7 @@ fn save_one_mark_short(tab: BrowserTab, hour: Int) -> Text {
 test "whichever chart solves a night, and whichever buoy is tapped then, the words are in sight" {
   set_time_limit(5m)
   (width, height) = each((390, 844), (320, 568), (820, 1100), (667, 375), (320, 256), (1280, 300))
-  (tab, window) = (open_phone(width, height), window_of(width, height))
+  (tab, window) = open_phone(width, height)
   tab.press("t")
   for hour in 0..6 {
     tap_each(tab, [save_one_mark_short(tab, hour)])
@@ -168,7 +168,7 @@ test "whichever chart solves a night, and whichever buoy is tapped then, the wor
 }
 
 test "a buoy's words and their button are in sight below a long notice of damage" {
-  (tab, window) = (open_phone(360, 560), window_of(360, 560))
+  (tab, window) = open_phone(360, 560)
   solved = written(first_night, Entry { marks: Sheet.of(puzzle_for(first_night).answer) })
   whole = bound([solved] + all_nights()[1..].map(it => `"` + it.slug() + `":7`))
   tab.store(:local, storage_key, whole[..whole.size - 1])

@@ -1,11 +1,11 @@
 // These play in small and odd windows, where the notes and the charts compete for room.
 import random
-import test_tabs { BrowserTab, css, open_tab }
+import test_tabs { BoundingBox, BrowserTab, css, open_tab }
 import ./grid { name_of }
 import ./night { first_night }
 import ./page_helpers {
-  at, count_marks, endings, is_in_sight, lies_in, open_laptop, open_phone, showing,
-  solve_first_night, tap_each, window_of,
+  at, count_marks, endings, is_in_sight, lies_in, open_laptop, open_phone, resize_window, showing,
+  solve_first_night, tap_each,
 }
 import ./setter { puzzle_for }
 
@@ -13,10 +13,10 @@ with test_tabs
 
 test "on a phone in split screen, the squares on the right of a chart take their marks" {
   set_time_limit(120s)
-  tab = open_phone(412, 380)
+  (tab, window) = open_phone(412, 380)
   tap_each(tab, [at(1, "C2"), "Boat"])
   tab.scroll_by(css("#chart-0 h2"), 0.0, tab.bounding_box(css("#chart-0")).y)
-  expect is_in_sight(tab, at(0, "E1"), window_of(412, 380))
+  expect is_in_sight(tab, at(0, "E1"), window)
   tap_each(tab, [at(1, "E2"), at(0, "E1")])
   expect showing(tab, 1, "cross") == "C2"
   expect showing(tab, 1, "boat") == "E2" and showing(tab, 0, "boat") == "E1"
@@ -27,7 +27,8 @@ test "on a phone in split screen, the squares on the right of a chart take their
 test "in a small, wide window, each foggy square and buoy takes a tap, and so do the buttons" {
   set_time_limit(5m)
   (width, height) = each((412, 380), (390, 350), (360, 320), (480, 320), (320, 256), (444, 250))
-  (tab, evidence) = (open_phone(width, height), puzzle_for(first_night).evidence)
+  (tab, _) = open_phone(width, height)
+  evidence = puzzle_for(first_night).evidence
   for hour, bank in evidence.fog {
     for square in bank.squares() { expect_to_reach(tab, at(hour, name_of(square))) }
   }
@@ -50,8 +51,10 @@ fn expect_to_reach(tab: BrowserTab, target: Str) {
 }
 
 test "on an ordinary phone on its side, the notes go down the right" {
-  notes = open_phone(667, 375).bounding_box(css(".notes"))
-  expect notes.height == 375.0 and notes.x > 333.0 and notes.x + notes.width == 667.0
+  (tab, window) = open_phone(667, 375)
+  notes = tab.bounding_box(css(".notes"))
+  expect notes.height == window.height and notes.x > window.width / 2.0
+  expect notes.x + notes.width == window.width
 }
 
 test "the notes go down the right only in a low window that's neither narrow nor wide" {
@@ -91,7 +94,7 @@ fn some_windows(seed: Int) -> List<(Int, Int)> {
 test "in any window, every square can be brought into sight, and the notes hide no button" {
   set_time_limit(5m)
   (seed, state) = each((1, "ink"), (2, "pencil"), (3, "hint"), (4, "solved"))
-  tab = if seed % 2 == 0 { open_phone(1280, 800) } else { open_tab("/") }
+  tab = if seed % 2 == 0 { open_phone(1280, 800).0 } else { open_tab("/") }
   match state {
     "pencil" => for target in ["Pencil", "Boat", at(2, "E6"), at(4, "D5")] { tab.click(target) }
     "hint" => tab.click("Hint")
@@ -100,17 +103,16 @@ test "in any window, every square can be brought into sight, and the notes hide 
   }
 
   for (width, height) in some_windows(seed) {
-    tab.resize(width, height)
-    expect_nothing_covered(tab, width, height)
+    expect_nothing_covered(tab, resize_window(tab, width, height))
   }
 }
 
-fn expect_nothing_covered(tab: BrowserTab, width: Int, height: Int) {
-  (window, notes) = (window_of(width, height), tab.bounding_box(css(".notes")))
+fn expect_nothing_covered(tab: BrowserTab, window: BoundingBox) {
+  notes = tab.bounding_box(css(".notes"))
   expect not tab.overflows_horizontally(css("html"))
 
   // The page only scrolls up and down, so what's in line with notes at the side would stay under.
-  if notes.x > F64(width) / 4.0 {
+  if notes.x > window.width / 4.0 {
     rest = tab.bounding_boxes(css(".chart, .map, .masthead :is(button, a), .controls > *, .guide"))
     expect rest.all(box => box.x + box.width <= notes.x)
   }
@@ -126,5 +128,5 @@ fn expect_nothing_covered(tab: BrowserTab, width: Int, height: Int) {
   expect lies_in(words, moved) and words.height >= 36.0
 
   // In a wider window the notes are below the charts, and scroll with the page.
-  expect width >= 1120 or lies_in(moved, window)
+  expect window.width >= 1120.0 or lies_in(moved, window)
 }
