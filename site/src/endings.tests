@@ -274,3 +274,11 @@ test "O waits for a warning, and then pencils a boat for a guessed cross" {
   expect tab.name_of(at(1, "D2")) == "D2 at midnight, boat, in pencil"
   expect count_marks(tab) == (0, 3) and guesses(tab) == boats and tab.count(css(".troubled")) == 0
 }
+
+test "a double click on Pencil the opposite doesn't press the ending that takes its place" {
+  tab = open_tab("/")
+  tab.press("p")
+  for (hour, name) in [(2, "E6"), (4, "D5")] { tab.press_in(at(hour, name), "b") }
+  tab.double_click("Pencil the opposite")
+  expect count_marks(tab) == (0, 2) and endings(tab) == ["Drop it", "Ink the opposite"]
+}

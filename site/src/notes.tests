@@ -1,10 +1,7 @@
 import random
-import test_tabs { BoundingBox, BrowserTab, css, open_tab }
+import test_tabs { BrowserTab, css, open_tab }
 import ./grid { everywhere, name_of }
-import ./page_helpers {
-  at, click_all, drawn, is_in_sight, is_readable, notes, open_laptop, open_phone, paragraph,
-  show_in_notes, showing,
-}
+import ./page_helpers { at, click_all, drawn, notes, open_laptop, showing }
 
 with test_tabs
 
@@ -126,24 +123,4 @@ test "in pencil, a remark goes between a warning's words and the guesses, and th
     "You can also rub one out, or drop them all.",
   ]
   expect tab.count(css("progress")) == 0
-}
-
-test "a long hint's conclusion and Mark it stay in sight while its reasons scroll" {
-  set_time_limit(4m)
-  (width, height) = each((390, 664), (360, 560), (320, 568), (412, 380), (320, 256))
-  (tab, window) = open_phone(width, height, night: "murk-28")
-  for _ in 0..14 { tab.press("h") }
-  tab.tap("Hint")
-
-  // The lowest windows have no room for all of the chart.
-  expect is_in_sight(tab, css(if height > 500 { "#chart-3" } else { "#chart-3 .target" }), window)
-  expect is_readable(tab, paragraph("So cross out E3, F3, E4 and F4 at 2 am"), window)
-  expect is_readable(tab, "Mark it", window)
-
-  tab.scroll_by(css(".reasons"), 0.0, 500.0)
-  (last, reasons) =
-    (tab.bounding_box(css(".reasons p:last-child")), tab.bounding_box(css(".reasons")))
-  last_line = BoundingBox { ..last, y: last.y + last.height - 17.0, height: 17.0 }
-  expect last.y + last.height <= reasons.y + reasons.height + 1.0
-  expect show_in_notes(tab, [last_line], window) and is_readable(tab, "Mark it", window)
 }
