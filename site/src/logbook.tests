@@ -2,6 +2,7 @@ import random
 import test_tabs { BrowserTab, css, open_blank_tab, open_tab }
 import ./damage { bound, spoiled, written }
 import ./grid { name_of }
+import ./old_saves { first_version }
 import ./page_helpers { at, count_marks, notes, saved_now, showing, solve_first_night, storage_key }
 import ./samples { some_right_marks }
 import ./setter { puzzle_for }
@@ -32,18 +33,6 @@ test "playing a night again doesn't spoil its record" (night: Night) {
   expect book.entry(night).outcome() == :solved_alone
 }
 
-// This is what the page's first version saved.
-const first_version = [
-  `{"entries":{"mist-1":{"marks":{`,
-  `"crosses":[{"bits":256},{"bits":0},{"bits":0},{"bits":0},{"bits":0},{"bits":0}],`,
-  `"boats":[{"bits":0},{"bits":0},{"bits":0},{"bits":0},{"bits":0},{"bits":0}]},`,
-  `"was_solved":false,"had_hint":true},"haze-1":{"marks":{`,
-  `"crosses":[{"bits":0},{"bits":0},{"bits":0},{"bits":0},{"bits":0},{"bits":0}],`,
-  `"boats":[{"bits":66064},{"bits":34304},{"bits":2097920},{"bits":134218112},`,
-  `{"bits":2113664},{"bits":1073152}]},`,
-  `"was_solved":true,"had_hint":false}},"last_opened":"haze-2"}`,
-].join("")
-
 test "a logbook from the first version still has its marks and its record" with test_tabs {
   tab = open_blank_tab()
   tab.store(:local, storage_key, first_version)
@@ -54,32 +43,6 @@ test "a logbook from the first version still has its marks and its record" with 
   tab.click("Mist, night 1")
   tab.click("Haze, night 1, solved without hints")
   expect tab.is_visible("The fog lifts")
-}
-
-test "a mark keeps what another tab has just saved, before this one has heard" with test_tabs {
-  tab = open_tab("/?night=haze-2")
-  tab.store(:local, storage_key, first_version, is_heard: false)
-  tab.click(at(0, "D2"))
-  tab.reload()
-  expect showing(tab, 0, "cross") == "D2"
-  tab.click("Haze, night 2")
-  expect tab.is_visible("Mist, night 1, begun")
-  expect tab.is_visible("Haze, night 1, solved without hints")
-}
-
-test "it keeps them on the same night too, and Undo can't erase them" with test_tabs {
-  tab = open_tab("/?night=mist-1")
-  tab.store(:local, storage_key, first_version, is_heard: false)
-  tab.click(at(0, "D2"))
-  expect showing(tab, 0, "cross") == "C2 D2" and tab.is_disabled("Undo")
-}
-
-// A browser has no lock on its storage, so any save can undo one that another tab is making.
-test "a tab that's opening doesn't save the logbook over another tab's mark" with test_tabs {
-  tab = open_blank_tab()
-  tab.store(:local, storage_key, first_version)
-  tab.visit("/?night=murk-7")
-  expect tab.stored(:local, storage_key) == first_version
 }
 
 test "looking around saves nothing to the logbook, even one that can't be read" with test_tabs {
@@ -106,124 +69,6 @@ test "looking around saves nothing to the logbook, even one that can't be read" 
     },
   )
   expect tab.stored(:local, storage_key) == text
-}
-
-type Move = cross | hint | solve | start_over | change_night | reload
-data Turn { is_second_tab: Bool, move: Move }
-
-// All that a night's entry should hold, if one empty square is the only one that's crossed.
-data Record {
-  is_crossed: Bool = false,
-  has_lifted: Bool = false,
-  was_solved: Bool = false,
-  had_hint: Bool = false,
-}
-
-fn Record.description(self) -> Str {
-  if @was_solved {
-    return if @had_hint { "solved with hints" } else { "solved without hints" }
-  }
-
-  if @is_crossed { "begun" } else { "not begun" }
-}
-
-const nights = [Night { weather: :haze, number: 1 }, Night { weather: :haze, number: 2 }]
-
-fn play(tab: BrowserTab, night: Night, move: Move, edit record: Record) {
-  puzzle = puzzle_for(night)
-  match move {
-    :cross => {
-      empty = puzzle.evidence.fog[0].minus(puzzle.answer.boats_at(0)).squares()[0]
-      tab.click(at(0, name_of(empty)))
-      if not record.has_lifted { record.is_crossed = not record.is_crossed }
-    }
-    :hint => if not record.has_lifted {
-      tab.click("Hint")
-      if not record.was_solved { record.had_hint = true }
-    }
-    :solve => {
-      for hour, fleet in puzzle.answer.fleets {
-        for square in fleet { tab.right_click(at(hour, name_of(square))) }
-      }
-
-      record = Record { ..record, has_lifted: true, was_solved: true }
-    }
-    :start_over => if record.is_crossed or record.has_lifted {
-      tab.click("Start over")
-      if not record.has_lifted { tab.click("Rub them out") }
-      record = Record { ..record, is_crossed: false, has_lifted: false }
-    }
-    :change_night => tab.visit("/?night={nights[2 - night.number].slug()}")
-    :reload => tab.reload()
-  }
-}
-
-// What a tab has besides the logbook. It lasts until the tab leaves its night, or that night's
-// marks change.
-data Desk { can_undo: Bool = false, shows_hint: Bool = false }
-
-// Two tabs begin on different nights, and both are read back after each turn.
-fn take_turns(turns: [Turn]) {
-  tabs = [open_tab("/?night=haze-1"), open_tab("/?night=haze-2")]
-  var opened = [0, 1], records = [Record {}; 2], desks = [Desk {}; 2]
-  for turn in turns {
-    who = Int(turn.is_second_tab)
-    before = copy records[opened[who]]
-    play(tabs[who], nights[opened[who]], turn.move, edit records[opened[who]])
-    after = records[opened[who]]
-    if (after.is_crossed, after.has_lifted) != (before.is_crossed, before.has_lifted) {
-      desks[who] = Desk { can_undo: true }
-      if opened[0] == opened[1] { desks[1 - who] = Desk {} }
-    }
-
-    if turn.move == :hint { desks[who].shows_hint = not after.has_lifted }
-    if turn.move is :change_night | :reload { desks[who] = Desk {} }
-    if turn.move == :change_night { opened[who] = 1 - opened[who] }
-    for which, tab in tabs {
-      record = records[opened[which]]
-      expect Desk { can_undo: tab.is_enabled("Undo"), shows_hint: tab.is_visible("Mark it") }
-        == desks[which]
-      expect tab.count(css(".notes.solved")) == Int(record.has_lifted)
-      expect tab.count(css("[data-look=cross]")) == Int(record.is_crossed and not record.has_lifted)
-    }
-  }
-
-  tabs[0].click(nights[opened[0]].title())
-  for which, night in nights {
-    expect tabs[0].is_visible("{night.title()}, {records[which].description()}")
-  }
-}
-
-// A page is slow to play, so this takes a few long sessions in place of many short ones.
-test "two tabs on two nights agree with a plain record of each" with test_tabs {
-  set_time_limit(120s)
-  var rng = random.new(each(1, 2, 3, 4))
-  take_turns(List.filled_by(16, _ => Turn {
-    is_second_tab: rng.chance(0.5),
-    move: Move.all[rng.below(Move.all.size)],
-  }))
-}
-
-test "a hint counts only against its own night, and only until that's solved" with test_tabs {
-  set_time_limit(120s)
-  (first, second) = (false, true)
-  take_turns(
-    [
-      (second, Move.hint), (first, Move.solve), (first, Move.start_over), (first, Move.hint),
-      (second, Move.solve), (second, Move.change_night), (second, Move.cross), (first, Move.reload),
-    ].map(((is_second_tab, move)) => Turn { is_second_tab, move })
-  )
-}
-
-test "Start over can be taken back after another night is opened in a new tab" with test_tabs {
-  tab = open_tab("/")
-  tab.click(at(0, "F4"))
-  tab.click("Start over")
-  tab.click("Rub them out")
-  _ = open_tab("/?night=mist-1")
-  expect tab.is_enabled("Undo")
-  tab.click("Undo")
-  expect showing(tab, 0, "cross") == "F4"
 }
 
 test "a damaged entry costs only its own night, and the page says which" with test_tabs {

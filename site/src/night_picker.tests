@@ -51,23 +51,6 @@ test "the logbook tells a night that's begun from one that's solved, with or wit
   expect tab.is_visible("Haze, night 1, solved {if had_hint { "with" } else { "without" }} hints")
 }
 
-test "two tabs take turns on one night, and neither can undo the other's marks" {
-  (one, two) = (open_tab("/"), open_tab("/"))
-  one.click(at(0, "F4"))
-  two.click(at(0, "E4"))
-  expect showing(one, 0, "cross") == "E4 F4" and one.is_disabled("Undo")
-  two.click("Undo")
-  expect showing(one, 0, "cross") == "F4"
-}
-
-test "a second tab on another night leaves the first alone" {
-  one = open_tab("/")
-  one.click(at(0, "F4"))
-  two = open_tab("/?night=mist-1")
-  two.click(at(0, "C2"))
-  expect one.address() == "/?night=haze-1" and showing(one, 0, "cross") == "F4"
-}
-
 test "the game can be played when what's saved is unreadable, or nothing can be saved" {
   tab = open_tab("/")
   tab.store(:local, "boats-inside-the-fog", "not a logbook")

@@ -1,5 +1,6 @@
 // These keep a supposition across reloads and tabs.
 import test_tabs { BrowserTab, open_blank_tab, open_tab }
+import ./old_saves { before_opposites, before_pencil }
 import ./page_helpers {
   at, count_marks, empty_buoy, endings, guesses, notes, saved_now, showing, storage_key,
   strand_a_second_boat,
@@ -103,18 +104,6 @@ test "two tabs that pencil without hearing of each other both keep their guesses
   expect tab.is_disabled("Undo")
 }
 
-// This is what the page saved before it had a pencil.
-const before_pencil = [
-  `{"entries":{"haze-1":{"marks":{`,
-  `"crosses":[{"bits":0},{"bits":0},{"bits":0},{"bits":0},{"bits":0},{"bits":0}],`,
-  `"boats":[{"bits":66064},{"bits":34304},{"bits":2097920},{"bits":134218112},`,
-  `{"bits":2113664},{"bits":1073152}]},`,
-  `"was_solved":true,"had_hint":false},"haze-2":{"marks":{`,
-  `"crosses":[{"bits":512},{"bits":0},{"bits":0},{"bits":0},{"bits":0},{"bits":0}],`,
-  `"boats":[{"bits":0},{"bits":0},{"bits":0},{"bits":0},{"bits":0},{"bits":0}]},`,
-  `"was_solved":false,"had_hint":false}},"last_opened":""}`,
-].join("")
-
 test "a logbook from before the pencil opens in ink, even with its last brace cut off" {
   cut = each(0, 1)
   tab = open_blank_tab()
@@ -141,17 +130,6 @@ test "a damaged logbook keeps a supposition that can be read" {
   tab.reload()
   expect count_marks(tab) == (0, 5) and notes(tab).contains("couldn't be read")
 }
-
-// This is what the page saved before it had Pencil the opposite, after boats were pencilled on C3
-// and E5, and a buoy's crosses had stranded the second.
-const before_opposites = [
-  `{"entries":{"mist-1":{"marks":{`,
-  `"crosses":[{"bits":0},{"bits":0},{"bits":0},{"bits":0},{"bits":0},{"bits":0}],`,
-  `"boats":[{"bits":0},{"bits":0},{"bits":0},{"bits":0},{"bits":0},{"bits":0}]},`,
-  `"pencil":[{"guess":[0,[14],"boat"]},{"guess":[2,[28],"boat"]},`,
-  `{"buoy":{"hour":1,"buoy":{"column":3,"row":3},"boats":0}}],`,
-  `"was_solved":false,"had_hint":false}},"last_opened":""}`,
-].join("")
 
 fn expect_boat_and_opposite(tab: BrowserTab) {
   expect count_marks(tab) == (0, 2) and guesses(tab) == ["A boat on C3 at 11 pm"]
