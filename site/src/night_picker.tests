@@ -30,14 +30,6 @@ test "Undo and Redo change only the night that's open" {
   expect showing(tab, 0, "cross") == "F4"
 }
 
-test "a later visit opens the same night, with its marks" {
-  tab = open_tab("/?night=mist-1")
-  tab.click(at(0, "C2"))
-  tab.close()
-  later = open_tab("/")
-  expect later.address() == "/?night=mist-1" and showing(later, 0, "cross") == "C2"
-}
-
 test "the logbook tells a night that's begun from one that's solved, with or without hints" {
   tab = open_tab("/?night=mist-1")
   tab.click(at(0, "C2"))
@@ -49,25 +41,4 @@ test "the logbook tells a night that's begun from one that's solved, with or wit
   expect tab.texts(css("h3 small")) == ["1 of 30 solved", "0 of 30 solved", "0 of 30 solved"]
   expect tab.is_visible("Mist, night 1, begun")
   expect tab.is_visible("Haze, night 1, solved {if had_hint { "with" } else { "without" }} hints")
-}
-
-test "the game can be played when what's saved is unreadable, or nothing can be saved" {
-  tab = open_tab("/")
-  tab.store(:local, "boats-inside-the-fog", "not a logbook")
-  tab.reload()
-  tab.set_storage_full(true)
-  tab.click(at(0, "F4"))
-  tab.click(at(0, "E4"))
-  expect showing(tab, 0, "cross") == "E4 F4"
-}
-
-test "marks that couldn't be saved are saved with the next one that can" {
-  tab = open_tab("/")
-  tab.click(at(0, "D4"))
-  tab.set_storage_full(true)
-  tab.click(at(0, "F4"))
-  tab.set_storage_full(false)
-  tab.click(at(0, "E4"))
-  tab.reload()
-  expect showing(tab, 0, "cross") == "D4 E4 F4"
 }

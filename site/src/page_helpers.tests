@@ -85,11 +85,24 @@ pub fn solve_first_night(tab: BrowserTab) {
 // This buoy is on Mist 1.
 pub const empty_buoy = "Buoy D4–E5 at midnight: 0 boats"
 
+// Guesses at a boat on Mist 1, and strands it with a buoy's four crosses.
+pub fn strand_a_boat(tab: BrowserTab) {
+  tab.press("p")
+  tab.press_in(at(2, "E5"), "b")
+  tab.click(empty_buoy)
+}
+
 // Opens Mist 1, guesses at two boats, and strands the second with a buoy's four crosses.
 pub fn strand_a_second_boat() -> BrowserTab {
   tab = open_tab("/?night=mist-1")
   for target in ["Pencil", "Boat", at(0, "C3"), at(2, "E5"), empty_buoy] { tab.click(target) }
   tab
+}
+
+// This is what Pencil the opposite leaves of that.
+pub fn expect_boat_and_opposite(tab: BrowserTab) {
+  expect count_marks(tab) == (0, 2) and guesses(tab) == ["A boat on C3 at 11 pm"]
+  expect showing(tab, 2, "cross") == "E5" and endings(tab) == ["Drop it", "Ink it"]
 }
 
 // Whether the middle of something that's drawn lies in this square of a chart.

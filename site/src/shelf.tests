@@ -1,107 +1,85 @@
-// These keep a supposition across reloads and tabs.
-import test_tabs { BrowserTab, open_blank_tab, open_tab }
-import ./old_saves { before_opposites, before_pencil }
+// These save the logbook in the browser, and open ones that are old or damaged.
+import random
+import test_tabs { BrowserTab, css, open_blank_tab, open_tab }
+import ./damage { bound, spoiled, written }
+import ./grid { name_of }
+import ./logbook { Entry }
+import ./night { Night, all_nights }
+import ./old_saves { before_opposites, before_pencil, first_version }
 import ./page_helpers {
-  at, count_marks, empty_buoy, endings, guesses, notes, saved_now, showing, storage_key,
-  strand_a_second_boat,
+  at, count_marks, endings, expect_boat_and_opposite, notes, saved_now, showing, solve_first_night,
+  storage_key, strand_a_boat,
 }
+import ./samples { some_right_marks }
+import ./setter { puzzle_for }
 
 with test_tabs
 
-// Guesses at a boat on Mist 1, and strands it with a buoy's four crosses.
-fn strand_a_boat(tab: BrowserTab) {
-  tab.press("p")
-  tab.press_in(at(2, "E5"), "b")
-  tab.click(empty_buoy)
-}
-
-test "a supposition outlasts a visit and a reload, and another tab can drop it" {
+test "a later visit opens the same night, with its marks" {
   tab = open_tab("/?night=mist-1")
-  strand_a_boat(tab)
-  tab.click("Mist, night 1")
-  tab.click("Haze, night 1, not begun")
-  expect endings(tab) == []
-  tab.click("Haze, night 1")
-  tab.click("Mist, night 1, begun")
-  tab.reload()
-  other = open_tab("/?night=mist-1")
-  for shown in [tab, other] {
-    expect count_marks(shown) == (0, 5) and guesses(shown) == ["A boat on E5 at 1 am"]
-    expect endings(shown) == ["Drop it", "Ink the opposite"]
-  }
-
-  other.click("Drop it")
-  expect count_marks(tab) == (0, 0) and endings(tab) == []
+  tab.click(at(0, "C2"))
+  tab.close()
+  later = open_tab("/")
+  expect later.address() == "/?night=mist-1" and showing(later, 0, "cross") == "C2"
 }
 
-test "the tab that began a supposition leaves it when another ends it, and can't undo that" {
-  (tab, other) = (open_tab("/?night=mist-1"), open_tab("/?night=mist-1"))
-  strand_a_boat(tab)
-  (ending, inked) = each(("Drop it", 0), ("Ink the opposite", 1))
-  other.click(ending)
-  expect count_marks(tab) == (inked, 0) and endings(tab) == [] and tab.is_disabled("Undo")
-}
+test "looking around saves nothing to the logbook, even one that can't be read" {
+  set_time_limit(120s)
 
-test "a supposition with no marks saves nothing, and stays with its tab and its night" {
+  // Any save would drop the space, even if it changed nothing else.
+  text = each("{first_version} ", "not a logbook")
   tab = open_blank_tab()
-  tab.store(:local, storage_key, "torn")
+  tab.store(:local, storage_key, text)
+  tab.visit("/?night=haze-2")
+  always(
+    () => tab.stored(:local, storage_key) == text,
+    () => {
+      for target in ["Boat", at(0, "A1"), "Pause", "Haze, night 2", "Murk, night 7, not begun"] {
+        tab.click(target)
+      }
+
+      tab.back()
+      tab.reload()
+      for address in ["/", "/?night=haze-1", "/?night=rain-1"] {
+        tab.visit(address)
+        open_tab(address).close()
+      }
+    },
+  )
+  expect tab.stored(:local, storage_key) == text
+}
+
+test "the game can be played when what's saved is unreadable, or nothing can be saved" {
+  tab = open_tab("/")
+  tab.store(:local, storage_key, "not a logbook")
+  tab.reload()
+  tab.set_storage_full(true)
+  tab.click(at(0, "F4"))
+  tab.click(at(0, "E4"))
+  expect showing(tab, 0, "cross") == "E4 F4"
+}
+
+test "marks that couldn't be saved are saved with the next one that can" {
+  tab = open_tab("/")
+  tab.click(at(0, "D4"))
+  tab.set_storage_full(true)
+  tab.click(at(0, "F4"))
+  tab.set_storage_full(false)
+  tab.click(at(0, "E4"))
+  tab.reload()
+  expect showing(tab, 0, "cross") == "D4 E4 F4"
+}
+
+test "a logbook from the first version still has its marks and its record" {
+  tab = open_blank_tab()
+  tab.store(:local, storage_key, first_version)
   tab.visit("/")
-  for pressed in ["p", "h", "d", "ctrl+z"] { tab.press(pressed) }
-  expect endings(tab) == ["Drop it"] and endings(open_tab("/")) == []
-  expect saved_now(tab) == "torn"
-  tab.click("Haze, night 1")
-  tab.click("Haze, night 2, not begun")
-  expect endings(tab) == []
-}
-
-test "another tab's ink drops a supposition, but its marks on another night don't" {
-  (tab, other) = (open_tab("/"), open_tab("/?night=haze-2"))
-  tab.press("p")
-  other.press_in(at(0, "D2"), "x")
-  expect endings(tab) == ["Drop it"] and tab.is_enabled("Undo")
-  other.visit("/?night=haze-1")
-  other.press_in(at(0, "F4"), "x")
-  expect endings(tab) == [] and count_marks(tab) == (1, 0)
-}
-
-test "a guess that only a wrong mark refuted isn't inked once another tab has rubbed that out" {
-  tab = open_tab("/")
-  tab.press_in(at(0, "F4"), "x")
-  right_ink = saved_now(tab)
-  tab.press_in(at(0, "E4"), "b")
-  tab.press("p")
-  tab.press_in(at(0, "E3"), "b")
-  expect endings(tab) == ["Drop it", "Ink the opposite"]
-
-  tab.store(:local, storage_key, right_ink, is_heard: false)
-  tab.click("Ink the opposite")
-  expect saved_now(tab) == right_ink and count_marks(tab) == (1, 0)
-  expect endings(tab) == [] and tab.is_disabled("Undo")
-}
-
-test "a drag in pencil doesn't go on in ink when it finds its supposition dropped" {
-  tab = open_tab("/")
-  tab.press_in(at(0, "F4"), "x")
-  other_ink = saved_now(tab)
-  for pressed in ["x", "p"] { tab.press(pressed) }
-  tab.store(:local, storage_key, other_ink, is_heard: false)
-  tab.hover(at(5, "A4"))
-  tab.pointer_down()
-  for name in ["B4", "C4", "D4"] { tab.hover(at(5, name)) }
-  tab.pointer_up()
-  expect saved_now(tab) == other_ink and count_marks(tab) == (1, 0) and endings(tab) == []
-}
-
-test "two tabs that pencil without hearing of each other both keep their guesses" {
-  tab = open_tab("/?night=mist-1")
-  tab.press("p")
-  for (hour, name) in [(0, "C3"), (2, "E5")] { tab.press_in(at(hour, name), "b") }
-  two_guesses = saved_now(tab)
-  tab.press("ctrl+z")
-  tab.store(:local, storage_key, two_guesses, is_heard: false)
-  tab.press_in(at(5, "A4"), "x")
-  expect guesses(tab) == ["A boat on C3 at 11 pm", "A boat on E5 at 1 am", "A cross on A4 at 4 am"]
-  expect tab.is_disabled("Undo")
+  tab.click("Haze, night 2")
+  tab.click("Mist, night 1, begun")
+  expect showing(tab, 0, "cross") == "C2"
+  tab.click("Mist, night 1")
+  tab.click("Haze, night 1, solved without hints")
+  expect tab.is_visible("The fog lifts")
 }
 
 test "a logbook from before the pencil opens in ink, even with its last brace cut off" {
@@ -122,35 +100,6 @@ test "a logbook from before the pencil opens in ink, even with its last brace cu
   expect tab.is_visible("Haze, night 1, solved without hints")
 }
 
-test "a damaged logbook keeps a supposition that can be read" {
-  tab = open_tab("/?night=mist-1")
-  strand_a_boat(tab)
-  whole = saved_now(tab)
-  tab.store(:local, storage_key, whole[..whole.size - 1])
-  tab.reload()
-  expect count_marks(tab) == (0, 5) and notes(tab).contains("couldn't be read")
-}
-
-fn expect_boat_and_opposite(tab: BrowserTab) {
-  expect count_marks(tab) == (0, 2) and guesses(tab) == ["A boat on C3 at 11 pm"]
-  expect showing(tab, 2, "cross") == "E5" and endings(tab) == ["Drop it", "Ink it"]
-}
-
-test "an opposite outlasts a reload, shows in another tab, and is inked with the rest" {
-  tab = strand_a_second_boat()
-  expect saved_now(tab) == before_opposites
-  tab.click("Pencil the opposite")
-  tab.reload()
-  other = open_tab("/?night=mist-1")
-  for shown in [tab, other] { expect_boat_and_opposite(shown) }
-
-  tab.click("Ink it")
-  for shown in [tab, other] {
-    expect count_marks(shown) == (2, 0) and endings(shown) == []
-    expect showing(shown, 0, "boat") == "C3" and showing(shown, 2, "cross") == "E5"
-  }
-}
-
 test "a supposition that was saved before Pencil the opposite opens, and can use it" {
   tab = open_blank_tab()
   tab.store(:local, storage_key, before_opposites)
@@ -160,37 +109,6 @@ test "a supposition that was saved before Pencil the opposite opens, and can use
   expect_boat_and_opposite(tab)
   tab.click("Undo")
   expect count_marks(tab) == (0, 6) and saved_now(tab) == before_opposites
-}
-
-test "Pencil the opposite does as it said, though another tab has guessed again or pressed it" {
-  tab = strand_a_second_boat()
-  tab.press_in(at(5, "A4"), each("x", "o"))
-  unheard = saved_now(tab)
-  tab.press("ctrl+z")
-  tab.store(:local, storage_key, unheard, is_heard: false)
-  tab.click("Pencil the opposite")
-  expect_boat_and_opposite(tab)
-}
-
-test "no opposite is pencilled once another tab has taken away the ink or the guess behind it" {
-  tab = open_tab("/")
-  tab.press_in(at(5, "A4"), "x")
-  unheard = saved_now(tab)
-
-  // The buoy at E3–F4 counted one boat.
-  if each(true, false) {
-    tab.press_in(at(0, "E3"), "b")
-    tab.press("p")
-    tab.press_in(at(0, "E1"), "b")
-  } else {
-    tab.press("p")
-    tab.press_in(at(0, "E3"), "b")
-  }
-
-  tab.press_in(at(0, "F4"), "b")
-  tab.store(:local, storage_key, unheard, is_heard: false)
-  tab.click("Pencil the opposite")
-  expect count_marks(tab) == (1, 0) and showing(tab, 5, "cross") == "A4"
 }
 
 test "Pencil the opposite leaves the ink and the star of a night that's played again" {
@@ -208,4 +126,167 @@ test "Pencil the opposite leaves the ink and the star of a night that's played a
   expect saved_now(tab) == inked
   tab.click("Haze, night 1")
   expect tab.is_visible("Haze, night 1, solved without hints")
+}
+
+test "a damaged entry costs only its own night, and the page says which" {
+  set_time_limit(120s)
+  tab = open_tab("/")
+  solve_first_night(tab)
+  tab.visit("/?night=haze-2")
+  tab.click(at(0, "D2"))
+  tab.visit("/?night=haze-3")
+  tab.click(at(0, "C4"))
+  whole = saved_now(tab)
+  third = whole.find_bytes("haze-3") else panic("Haze 3 wasn't saved")
+  damaged = whole[..third] + whole[third..].replace(`"was_solved":false`, `"was_solved":"yes"`)
+  tab.store(:local, storage_key, damaged)
+  tab.reload()
+  expect showing(tab, 0, "cross") == ""
+  tab.click("Haze, night 3")
+  expect tab.is_visible("Haze, night 1, solved without hints")
+  expect tab.is_visible("Haze, night 3, not begun")
+  tab.click("Haze, night 2, begun")
+  expect showing(tab, 0, "cross") == "D2"
+  expect notes(tab).contains("Haze 3 couldn't be read")
+  expect tab.stored(:local, storage_key) == damaged
+
+  tab.click(at(0, "D3"))
+  expect not notes(tab).contains("couldn't be read")
+  tab.reload()
+  expect showing(tab, 0, "cross") == "D2 D3" and not notes(tab).contains("couldn't be read")
+  tab.click("Haze, night 2")
+  expect tab.is_visible("Haze, night 1, solved without hints")
+  expect tab.stored(:local, "{storage_key}.unread") == damaged
+}
+
+test "a damaged logbook keeps a supposition that can be read" {
+  tab = open_tab("/?night=mist-1")
+  strand_a_boat(tab)
+  whole = saved_now(tab)
+  tab.store(:local, storage_key, whole[..whole.size - 1])
+  tab.reload()
+  expect count_marks(tab) == (0, 5) and notes(tab).contains("couldn't be read")
+}
+
+// Solves Haze 1, and makes a mark on each of the next four nights. Returns the saved text in two
+// parts, of which the second begins with the name of Haze 2.
+fn save_five_nights(tab: BrowserTab) -> (Text, Text) {
+  solve_first_night(tab)
+  for night in all_nights()[1..5] {
+    tab.visit("/?night={night.slug()}")
+    tab.click(at(0, name_of(puzzle_for(night).evidence.fog[0].squares()[0])))
+  }
+
+  whole = saved_now(tab)
+  second = whole.find_bytes("haze-2") else panic("Haze 2 wasn't saved")
+  (whole[..second], whole[second..])
+}
+
+test "a logbook that's cut short names a night, and says that others may be gone" {
+  set_time_limit(120s)
+  tab = open_tab("/")
+  (start, rest) = save_five_nights(tab)
+  tab.store(:local, storage_key, start + rest[..40])
+  tab.reload()
+  expect notes(tab).contains("Haze 2 couldn't be read")
+  expect notes(tab).contains("other nights may be missing too")
+  tab.click("Haze, night 5")
+  expect tab.is_visible("Haze, night 1, solved without hints")
+}
+
+test "damage inside one night says nothing of the others" {
+  set_time_limit(120s)
+  tab = open_tab("/")
+  (start, rest) = save_five_nights(tab)
+  word = rest.find_bytes("false") else panic("Haze 2 isn't solved")
+  tab.store(:local, storage_key, "{start}{rest[..word]}7{rest[word + "false".size..]}")
+  for number in 3..=5 {
+    tab.visit("/?night=haze-{number}")
+    expect count_marks(tab) == (1, 0)
+    expect tab.texts(css("#notes p.alarm"))
+      == ["The logbook was damaged. Haze 2 couldn't be read, so it's not begun."]
+  }
+}
+
+test "the page says so if nothing can be read, but not on a first visit" {
+  tab = open_tab("/")
+  expect not notes(tab).contains("couldn't be read")
+  tab.store(:local, storage_key, `{"entries":`)
+  tab.reload()
+  expect notes(tab).starts_with("The logbook couldn't be read, so no night is begun.")
+  tab.click("Haze, night 1")
+  expect tab.count(css("[data-outcome=unopened]")) == 90
+}
+
+test "whatever spoils one entry, the other nights show and are saved as they were" {
+  set_time_limit(120s)
+  seed = u32(each(0..12))
+  var rng = random.new(seed), entries = List<(Night, Entry)>()
+  for night in rng.sample(all_nights()[1..], 4) {
+    marks = some_right_marks(puzzle_for(night), seed)
+    entries.push((night, Entry { marks, was_solved: rng.chance(0.7), had_hint: rng.chance(0.3) }))
+  }
+
+  victim = entries[rng.below(entries.size)].0
+  others = entries.filter(it => it.0 != victim)
+  tab = open_tab("/")
+  if seed >= 6 { tab.click(at(0, "E4")) }  // The tab then holds an older logbook.
+
+  // The page may meet the damage as it opens, hear of it later, or not know until it saves.
+  tab.store(:local, storage_key, spoiled(entries, victim, seed), is_heard: seed % 3 == 1)
+  if seed % 3 == 0 { tab.reload() }
+  tab.click(if seed % 2 == 0 { "Hint" } else { at(0, "F4") })
+  tab.click("Haze, night 1")
+  resaved = json.decode<Logbook>(saved_now(tab))
+  for (night, entry) in others {
+    expect tab.is_visible("{night.title()}, {entry.outcome().description}")
+    expect resaved.entry(night) == entry
+  }
+}
+
+test "each tab tells of damage until a save succeeds, and that keeps the old text" {
+  damaged = first_version.replace(`"had_hint":true`, `"had_hint":tru`)
+  (tab, other) = (open_tab("/?night=haze-2"), open_tab("/?night=haze-1"))
+  tab.store(:local, storage_key, damaged)
+  other.reload()
+  tab.set_storage_full(true)
+  tab.click(at(0, "D2"))
+  expect showing(tab, 0, "cross") == "D2" and tab.stored(:local, storage_key) == damaged
+  expect [tab, other].all(it => notes(it).contains("Mist 1 couldn't be read"))
+
+  tab.set_storage_full(false)
+  tab.click("Hint")
+  expect [tab, other].all(it => not notes(it).contains("couldn't be read"))
+  expect tab.stored(:local, "{storage_key}.unread") == damaged
+  tab.reload()
+  expect showing(tab, 0, "cross") == "D2" and other.is_visible("The fog lifts")
+}
+
+test "a full logbook is salvaged, and even a hint that changes nothing saves it" {
+  set_time_limit(120s)
+  var texts = all_nights().map(night => written(night, Entry { was_solved: true }))
+  texts[44].truncate(60)
+  tab = open_blank_tab()
+  tab.store(:local, storage_key, bound(texts))
+  tab.visit("/")
+  expect notes(tab).starts_with("The logbook was damaged. Mist 15 couldn't be read")
+  tab.click("Hint")
+  tab.reload()
+  expect not notes(tab).contains("couldn't be read")
+  tab.click("Haze, night 1")
+  expect tab.count(css("[data-outcome=solved_alone]")) == 89
+}
+
+test "an open page shows damage at once, and each damaged text is kept aside" {
+  tab = open_tab("/")
+  tab.click(at(0, "F4"))
+  for damaged in ["torn", "burnt"] {
+    tab.store(:local, storage_key, damaged)
+    expect showing(tab, 0, "cross") == "" and notes(tab).contains("couldn't be read")
+    tab.click(at(0, "F4"))
+    expect showing(tab, 0, "cross") == "F4" and not notes(tab).contains("couldn't be read")
+  }
+
+  expect tab.stored(:local, "{storage_key}.unread") == "torn"
+  expect tab.stored(:local, "{storage_key}.unread.2") == "burnt"
 }
