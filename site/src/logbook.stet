@@ -1,44 +1,35 @@
 // What's saved between visits.
+import format { Flat }
 import json { Json }
 import ./draft { Draft, steps_with_change }
 import ./grid { Square }
 import ./night { Night, all_nights, slugs_read_back }
 import ./overlay { Step }
 import ./puzzle { Puzzle }
+import ./saved_pencil { SavedPencil, blank_pencil }
 import ./sheet { Sheet, Survey, same_marks }
 import ./voyage { Hour }
 
-// The marks are the ink. The pencil is left out of the text when there's none. It isn't written
-// last, where a stray brace could cut it off unnoticed.
+// The marks are the ink. Flat puts the pencil's names among the entry's own. They aren't written
+// last, where a stray brace could cut them off unnoticed.
 pub data Entry is Json {
   marks: Sheet = Sheet {},
-  pencil: List<Step>? = none,
-  // Pencil with an opposite in it goes here instead. An older page skips this field, whereas a step
-  // that it couldn't read would cost the night its ink and its star.
-  nested_pencil: List<Step>? = none,
+  pencil: Flat<SavedPencil> = no_pencil,
   was_solved: Bool = false,
   had_hint: Bool = false,
 }
 
+const no_pencil = Flat(blank_pencil)
+
 pub fn Entry.draft(self) -> Draft {
-  Draft { ink: @marks, pencil: @pencil else @nested_pencil }.as_saved()
+  Draft { ink: @marks, pencil: @pencil.value.steps() }.as_saved()
 }
 
 pub fn Entry.with_pencil(self, steps: [Step]) -> Entry {
-  claim result == Entry { ..self, pencil: result.pencil, nested_pencil: result.nested_pencil }
+  claim result == Entry { ..self, pencil: result.pencil }
   claim result.draft().steps() == steps
 
-  // An older page can read all that's under the name that it knows.
-  claim every step in (result.pencil else []) { step is :guess(_, _, _) | :buoy(_) }
-
-  var entry = Entry { ..self, pencil: none, nested_pencil: none }
-  if steps.any(step => step is :opposite(_)) {
-    entry.nested_pencil = steps
-  } else if not steps.is_empty() {
-    entry.pencil = steps
-  }
-
-  entry
+  Entry { ..self, pencil: Flat(SavedPencil.of(steps)) }
 }
 
 pub table Outcome | description: Str {
@@ -111,8 +102,7 @@ pub fn Logbook.save_draft(edit self, night: Night, puzzle: Puzzle, seen: Draft, 
 
   // Pencil changes no ink, star or solved night.
   claim if next.ink == seen.ink {
-    @entry(night)
-      == Entry { ..was, pencil: @entry(night).pencil, nested_pencil: @entry(night).nested_pencil }
+    @entry(night) == Entry { ..was, pencil: @entry(night).pencil }
   }
 
   // If no other tab has marked the night, this saves just what the player has.
@@ -120,7 +110,7 @@ pub fn Logbook.save_draft(edit self, night: Night, puzzle: Puzzle, seen: Draft, 
 
   // Pencil is never left on ink other than what it was made over.
   claim if @entry(night).marks != was.marks and @entry(night).marks != next.ink {
-    @entry(night).pencil is none and @entry(night).nested_pencil is none
+    @entry(night).pencil == no_pencil
   }
 
   claim every other: Night { other == night or @entry(other) == old @entry(other) }
@@ -161,9 +151,8 @@ fn Logbook.save_marks(edit self, night: Night, puzzle: Puzzle, seen: Sheet, next
   }
 
   // A change to the ink drops the supposition that was made over it.
-  claim @entry(night).pencil == if @entry(night).marks == was.marks { was.pencil } else { none }
-  claim @entry(night).nested_pencil
-    == if @entry(night).marks == was.marks { was.nested_pencil } else { none }
+  claim @entry(night).pencil
+    == if @entry(night).marks == was.marks { was.pencil } else { no_pencil }
   claim @entry(night).had_hint == was.had_hint
   claim @entry(night).was_solved
     == (was.was_solved

@@ -55,7 +55,7 @@ test "a stray brace leaves an entry as it was, or else it's named as lost" {
   (night, inked) = three_nights()[1]
   steps: List<Step> = [guess_at(0, "D2 D3", :cross), :buoy(report(1, "D2", 1))]
   nested = inked.with_pencil(steps + [opposite_of(0, "E3", :boat)])
-  entry = each(inked, Entry { ..inked, pencil: steps }, nested)
+  entry = each(inked, inked.with_pencil(steps), nested)
   whole = written(night, entry)
   for at in `"haze-2"`.size..whole.size {
     var texts = [`{`, `}`].map(brace => whole[..at] + brace + whole[at..])
