@@ -182,8 +182,7 @@ them into the right words. A voyage, below, is the three boats' tracks through o
   fits, Ink it lifts the fog. (supposition.stet, ending.stet)
 - **Pencil covers no ink, and saving it changes no ink, star or solved night.** The functions that work
   out what a supposition shows aren't given the answer. (overlay.stet, logbook.stet)
-- **Nothing is inked from a supposition whose ink another tab has changed.** Nothing more is pencilled
-  on it either, but if it began on a blank sheet, that part is only tested. (logbook.stet)
+- **Nothing is inked or pencilled from a supposition whose ink another tab has changed.** (logbook.stet)
 - **A save changes no ink but the squares that you changed,** even if another tab has marked that
   night unseen. A mark or a hint on one night leaves every other night alone. Keeping two tabs' pencil
   together is only tested. (logbook.stet, night.stet)

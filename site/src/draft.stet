@@ -14,6 +14,11 @@ pub fn Draft.as_saved(self) -> Draft {
   if @steps().is_empty() { Draft { ink: @ink } } else { self }
 }
 
+// During a supposition, only Start over does this.
+pub fn Draft.clears_the_ink_of(self, earlier: Draft) -> Bool {
+  @ink == Sheet {} and earlier.ink != Sheet {}
+}
+
 // Returns the saved steps, changed as a tab has changed the ones that it had `seen`. They differ if
 // another tab has pencilled since.
 pub fn steps_with_change(saved: [Step], seen: [Step], next: [Step]) -> List<Step> {

@@ -79,6 +79,12 @@ test "nothing comes of a supposition whose ink has changed unseen, but Start ove
   expect after(saved, seen, Draft {}) == Draft {}
 }
 
+test "nor of one that began on a blank sheet" {
+  saved = supposing("B3", "C4")
+  next = each(supposing("", "B5 C5"), Draft { ink: crosses("B5") }, Draft {})
+  expect after(saved, supposing("", "B5"), next) == saved
+}
+
 test "the pencil is written as its steps, and not at all when there's none" {
   steps: List<Step> = [guess_at(2, "E5 D5", :cross), :buoy(report(1, "D2", 3))]
   expect json.encode(book_after(Draft {}, Draft {}, Draft { pencil: steps })).contains(

@@ -77,15 +77,16 @@ pub fn Logbook.entry(self, night: Night) -> Entry { @entries.get(night.slug()) e
 // Saves the change that a tab made to the ink and pencil that it had `seen`.
 pub fn Logbook.save_draft(edit self, night: Night, puzzle: Puzzle, seen: Draft, next: Draft) {
   spec was = old @entry(night)
-  spec is_stale = seen.is_in_pencil() and was.marks != seen.ink and next.ink != Sheet {}
+  spec is_start_over = seen.ink != Sheet {} and next.ink == Sheet {}
+  spec is_refused = seen.is_in_pencil() and was.marks != seen.ink and not is_start_over
 
   // Nothing is pencilled or inked from a supposition whose ink another tab has changed. Otherwise
   // the ink is saved square by square.
-  claim if is_stale { @entry(night) == was }
+  claim if is_refused { @entry(night) == was }
   claim every hour: Hour {
     every square: Square {
       @entry(night).marks.ink(hour, square)
-        == if is_stale or next.ink.ink(hour, square) == seen.ink.ink(hour, square) {
+        == if is_refused or next.ink.ink(hour, square) == seen.ink.ink(hour, square) {
           was.marks.ink(hour, square)
         } else {
           next.ink.ink(hour, square)
@@ -97,7 +98,7 @@ pub fn Logbook.save_draft(edit self, night: Night, puzzle: Puzzle, seen: Draft, 
   claim @entry(night).was_solved
     == (was.was_solved
       or (next.ink != seen.ink
-        and not is_stale
+        and not is_refused
         and Survey.of(puzzle.evidence.fog, @entry(night).marks).is_solved(puzzle.answer)))
 
   // Pencil changes no ink, star or solved night.
@@ -115,15 +116,19 @@ pub fn Logbook.save_draft(edit self, night: Night, puzzle: Puzzle, seen: Draft, 
 
   claim every other: Night { other == night or @entry(other) == old @entry(other) }
 
-  // The supposition has been dropped, and this tab hadn't heard. It can still start over.
   before = @entry(night).draft()
-  is_dropped = seen.is_in_pencil() and before.ink != seen.ink
-  if is_dropped and next.ink != Sheet {} { return }
+  if seen.is_in_pencil() and before.ink != seen.ink {
+    // Another tab's ink has dropped this supposition, so only Start over still counts.
+    if next.clears_the_ink_of(seen) { @save_marks(night, puzzle, seen.ink, next.ink) }
+    return
+  }
+
   if next.ink != seen.ink { @save_marks(night, puzzle, seen.ink, next.ink) }
 
+  // The pencil is only saved over the ink that it was made on.
   entry = @entry(night)
   proof same_marks(entry.marks, next.ink)
-  if is_dropped or entry.marks != next.ink { return }
+  if entry.marks != next.ink { return }
   steps = if entry.marks == before.ink {
     steps_with_change(before.steps(), seen.steps(), next.steps())
   } else {
