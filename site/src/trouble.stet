@@ -75,7 +75,8 @@ pub spec fn Trouble.is_on(self, board: Board, evidence: Evidence) -> Bool {
   }
 }
 
-// Returns the trouble to warn of, whose chart gets the red frame.
+// Returns the trouble to warn of, whose chart gets the red frame. A shortage that has spread over
+// several charts comes first, and otherwise it's the plainest.
 pub fn trouble_to_tell(survey: Survey, evidence: Evidence) -> Trouble? {
   claim if result is some(told) {
     told.is_on(survey.board, evidence)
@@ -96,17 +97,22 @@ pub fn trouble_to_tell(survey: Survey, evidence: Evidence) -> Trouble? {
     }
   }
 
+  spread_shortage(survey) else troubles(survey.board, evidence).first()
+}
+
+// Carrying spreads a shortage to charts that may have no marks at all, so this picks the one that
+// its own marks leave emptiest. Returns none unless several charts are short.
+fn spread_shortage(survey: Survey) -> Trouble? {
   short = List
     .filled_by(hour_count, hour => hour)
     .filter(hour => survey.board.possible[hour].size() < boat_count)
-  if short.size < 2 { return troubles(survey.board, evidence).first() }
-
-  // Carrying spreads a shortage to charts that may have no marks at all.
+  if short.size < 2 { return none }
   emptiest =
     short.min_by(hour => (survey.uncrossed[hour].size(), hour)) else panic("there are several")
   :too_few_squares(emptiest, survey.board.possible[emptiest].size())
 }
 
+// No warning of any kind is raised over marks that are right.
 pub proof fn no_warning_over_right_marks(survey: Survey, evidence: Evidence, voyage: Voyage) {
   require survey.fog == evidence.fog
   claim if evidence.allows(voyage) and survey.sheet.is_right(voyage) {
@@ -121,15 +127,8 @@ pub proof fn no_warning_over_right_marks(survey: Survey, evidence: Evidence, voy
 }
 
 // Returns every trouble, with the plainest first.
-pub fn troubles(board: Board, evidence: Evidence) -> List<Trouble> {
+fn troubles(board: Board, evidence: Evidence) -> List<Trouble> {
   claim every trouble: Trouble { result.has(trouble) == trouble.is_on(board, evidence) }
-
-  // No warning of any kind is raised over marks that are right.
-  claim every voyage: Voyage {
-    if evidence.allows(voyage) and board.admits(voyage) { result.is_empty() }
-  } by {
-    if result.first() is some(trouble) { trouble_means_a_mistake(trouble, board, evidence, voyage) }
-  }
 
   var found = List<Trouble>()
   for hour in 0..hour_count {

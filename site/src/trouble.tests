@@ -5,58 +5,64 @@ import ./sheet { Sheet }
 
 const bank = charts(["A1 B1 C1 D1 A2 B2"; 6])
 
-fn after_marks(crosses: Str, boats: Str, take reports: List<Report>) -> List<Trouble> {
+// Returns the warning that the page gives, on charts that mustn't show any other trouble.
+fn sole_warning(sheet: Sheet, evidence: Evidence) -> Trouble? {
+  survey = Survey.of(evidence.fog, sheet)
+  told = trouble_to_tell(survey, evidence)
+  expect troubles(survey.board, evidence) == if told is some(it) { [it] } else { [] }
+  told
+}
+
+fn after_marks(crosses: Str, boats: Str, take reports: List<Report>) -> Trouble? {
   var sheet = Sheet {}
   sheet.write(2, area(crosses), :cross)
   sheet.write(2, area(boats), :boat)
-  troubles(Survey.of(bank, sheet).board, Evidence { fog: bank, reports })
+  sole_warning(sheet, Evidence { fog: bank, reports })
 }
 
 test "a chart needs room for three boats, and no more than three marked" {
-  expect after_marks("A1 B1 C1", "", []).is_empty()
-  expect after_marks("A1 B1 C1 A2", "", []) == [:too_few_squares(2, 2)]
-  expect after_marks("", "A1 B1 C1 D1", []) == [:too_many_boats(2)]
+  expect after_marks("A1 B1 C1", "", []) is none
+  expect after_marks("A1 B1 C1 A2", "", []) == :too_few_squares(2, 2)
+  expect after_marks("", "A1 B1 C1 D1", []) == :too_many_boats(2)
 }
 
 test "a buoy needs room for its boats, and no more of them than it reported" {
   one = report(2, "C1", 1)
-  expect after_marks("C1", "D1", [one]).is_empty()
-  expect after_marks("C1 D1", "", [one]) == [:starved_buoy(one)]
-  expect after_marks("", "C1 D1", [one]) == [:crowded_buoy(one)]
+  expect after_marks("C1", "D1", [one]) is none
+  expect after_marks("C1 D1", "", [one]) == :starved_buoy(one)
+  expect after_marks("", "C1 D1", [one]) == :crowded_buoy(one)
 }
 
 test "a buoy can't have more of a chart's last three squares than it reported" {
   one = report(2, "C1", 1)
-  expect after_marks("A1 A2", "", [one]).is_empty()
-  expect after_marks("A1 A2 B2", "", [one]) == [:hemmed_buoy(one)]
-  expect after_marks("A1 A2 D1", "", [one]).is_empty()
+  expect after_marks("A1 A2", "", [one]) is none
+  expect after_marks("A1 A2 B2", "", [one]) == :hemmed_buoy(one)
+  expect after_marks("A1 A2 D1", "", [one]) is none
 }
 
 test "a boat with no way out is stranded" {
   var sheet = Sheet {}
   sheet.write(0, area("D1"), :boat)
   sheet.write(1, area("C1 D1"), :cross)
-  found = troubles(Survey.of(bank, sheet).board, Evidence { fog: bank, reports: [] })
-  expect found == [:stranded(0, square("D1"))]
+  expect sole_warning(sheet, Evidence { fog: bank, reports: [] }) == :stranded(0, square("D1"))
 }
 
 test "two boats can't both go through one square" {
   later = "B1 F5 F6"
   fog = charts(["A1 C1 F6", later, later, later, later, later])
-  expect troubles(Board.of(fog), Evidence { fog, reports: [] }) == [:no_passage(0)]
+  expect sole_warning(Sheet {}, Evidence { fog, reports: [] }) == :no_passage(0)
 }
 
 test "right marks are never called trouble" (night: Night, seed: u32) {
   puzzle = puzzle_for(night)
-  board = Survey.of(puzzle.evidence.fog, some_right_marks(puzzle, seed)).board
-  expect troubles(board, puzzle.evidence).is_empty()
+  expect sole_warning(some_right_marks(puzzle, seed), puzzle.evidence) is none
 }
 
 test "a finished but wrong answer always shows some trouble" (night: Night) {
   puzzle = puzzle_for(night)
   for rival in puzzle.rivals {
-    survey = Survey.of(puzzle.evidence.fog, Sheet.of(rival))
-    expect not survey.is_solved(puzzle.answer) and troubles(survey.board, puzzle.evidence).size == 1
+    expect not Survey.of(puzzle.evidence.fog, Sheet.of(rival)).is_solved(puzzle.answer)
+    expect sole_warning(Sheet.of(rival), puzzle.evidence) is not none
   }
 }
 
@@ -68,9 +74,8 @@ test "so does a wrong answer that's finished with crosses alone" (night: Night) 
       sheet.write(hour, fog.minus(rival.boats_at(hour)), :cross)
     }
 
-    survey = Survey.of(puzzle.evidence.fog, sheet)
-    expect not survey.is_solved(puzzle.answer)
-    expect troubles(survey.board, puzzle.evidence).size == 1
+    expect not Survey.of(puzzle.evidence.fog, sheet).is_solved(puzzle.answer)
+    expect sole_warning(sheet, puzzle.evidence) is not none
   }
 }
 
