@@ -234,10 +234,9 @@ pub fn Overlay.pencilled(self, hour: Hour) -> Area {
 pub fn Overlay.look(self, hour: Hour, square: Square) -> Look {
   spec possible = @survey.board.possible
   spec shown = @survey.look(hour, square)
-  spec by_ink = @inked.look(hour, square)
-  claim result == if by_ink is :no_way_in | :no_way_out | :spare { by_ink } else { shown }
-  claim result == shown
-    or (result is :no_way_in | :no_way_out | :spare and shown is :no_way_in | :no_way_out | :spare)
+  claim result
+    == if @inked.look(hour, square).is_cleared() { @inked.look(hour, square) } else { shown }
+  claim result == shown or (result.is_cleared() and shown.is_cleared())
 
   // The reason is still true of the charts on show.
   claim if result == :spare { @survey.sheet.boats[hour].size() >= boat_count }
@@ -250,8 +249,10 @@ pub fn Overlay.look(self, hour: Hour, square: Square) -> Look {
       and every to: Square { not (possible[hour + 1].has(to) and is_move(square, to)) }
   }
 
+  by_ink = @inked.look(hour, square)
+
   // The pencil can't mark a square that the ink has cleared, or bring its fog back.
-  prove if by_ink is :no_way_in | :no_way_out | :spare {
+  prove if by_ink.is_cleared() {
     not @inked.board.open(hour).has(square)
       and not possible[hour].has(square)
       and @survey.sheet.ink(hour, square) == (false, false)
@@ -262,8 +263,7 @@ pub fn Overlay.look(self, hour: Hour, square: Square) -> Look {
   }
 
   proof size_grows(@inked.sheet.boats[hour], @survey.sheet.boats[hour])
-  in_ink = @inked.look(hour, square)
-  if in_ink is :no_way_in | :no_way_out | :spare { in_ink } else { @survey.look(hour, square) }
+  if by_ink.is_cleared() { by_ink } else { @survey.look(hour, square) }
 }
 
 // Even where ink's reasons meet the pencil's, two squares never give each other as their reason.

@@ -272,7 +272,7 @@ pub proof fn either_mark_solves(survey: Survey, answer: Voyage) {
   }
 }
 
-// What a square shows. The last three have cleared without a mark of their own.
+// What a square shows.
 pub table Look | description: Str {
   water        | "no fog"
   fog          | "fog"
@@ -284,6 +284,9 @@ pub table Look | description: Str {
   spare        | "all boats are elsewhere"
 }
 
+// Whether the square's fog has gone without a mark of its own.
+pub fn Look.is_cleared(self) -> Bool { self is :no_way_in | :no_way_out | :spare }
+
 pub fn Survey.look(self, hour: Hour, square: Square) -> Look {
   spec possible = @board.possible
   spec is_foggy = @fog[hour].has(square)
@@ -291,6 +294,8 @@ pub fn Survey.look(self, hour: Hour, square: Square) -> Look {
   claim (result is :fog | :boat) == possible[hour].has(square)
   claim (result is :boat | :stranded) == (is_foggy and @sheet.mark_at(hour, square) == :boat)
   claim (result == :cross) == (is_foggy and @sheet.mark_at(hour, square) == :cross)
+  claim result.is_cleared()
+    == (is_foggy and @sheet.mark_at(hour, square) is none and not possible[hour].has(square))
 
   // The reason that's given for a cleared square is true of the charts on show.
   claim if result == :spare { @sheet.boats[hour].size() >= boat_count }
