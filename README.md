@@ -161,7 +161,7 @@ them into the right words. A voyage, below, is the three boats' tracks through o
   short of squares, it's about the one that the red frame's rule picks. Which of several contradictions
   comes first is otherwise only tested. (trouble.stet, passage.stet)
 - **Once ink brings every chart down to three squares, either the fog lifts or there's a warning.**
-  Before that, a wrong mark can go unnoticed until you ask for a hint. (ending.stet)
+  Before that, a wrong mark can go unnoticed until you ask for a hint. (finished_sheet.stet)
 - **A hint names a wrong mark exactly when you have one.** Any other hint is about squares that are
   still in doubt, and its marks are right. If your marks are right, so are those that a click on a
   buoy makes. That there's always a hint to give is only tested. (deduction.stet, hint.stet)
@@ -179,7 +179,7 @@ them into the right words. A voyage, below, is the three boats' tracks through o
   depend on which marks are guesses, and on what was marked before the first guess. Keeping track of
   that is only tested. (supposition.stet)
 - **Drop it leaves the ink as it was, and Ink it leaves just the marks on show.** When the pencil all
-  fits, Ink it lifts the fog. (supposition.stet, ending.stet)
+  fits, Ink it lifts the fog. (supposition.stet, finished_sheet.stet)
 - **Pencil covers no ink, and saving it changes no ink, star or solved night.** The functions that work
   out what a supposition shows aren't given the answer. (overlay.stet, logbook.stet)
 - **Nothing is inked or pencilled from a supposition whose ink another tab has changed.** (logbook.stet)
@@ -238,13 +238,13 @@ It's all in site/src, with each file's tests and styles beside it.
 | For | Files |
 |-|-|
 | The rules | grid, voyage, tracks, carry, evidence, board |
-| Deduction | deduction, solver, hint, trouble, passage, ending |
+| Deduction | deduction, solver, hint, trouble, passage, finished_sheet |
 | Setting a puzzle | night, fog, rival, setter, puzzle |
 | The player's marks | sheet, draft, logbook, salvage |
 | The pencil | overlay, supposition |
 | Words | wording, explanation |
 | State and input | game, shelf, pen, line, commands, news |
-| Views | app, chart, square_button, scenery, symbols, smugglers, lookout, notes, verdict, toolbar, endings, guide, night_picker, skyline |
+| Views | app, chart, square_button, scenery, symbols, smugglers, lookout, notes, verdict, toolbar, pencil_bar, guide, night_picker, skyline |
 
 It uses Stet's look, icons, dialog, shortcuts and undo. It leaves out these parts:
 

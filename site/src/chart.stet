@@ -18,7 +18,7 @@ pub view Chart(hour: Hour) {
   <section
     class="chart"
     class.in-pencil={game.is_in_pencil}
-    class.troubled={game.first_trouble?.hour() == hour}
+    class.troubled={game.warning?.hour() == hour}
     id="chart-{hour}"
     aria-label="Chart for {hour_name(hour)}"
     style.--ripple="{(hour - game.marked_hour).abs() * 140}ms"

@@ -43,7 +43,7 @@ pub live survey = @overlay.survey
 pub live endings = Ending.all.filter(ending => ink_after(ending, @overlay) is not none)
 pub live finding = finding_of(@overlay)
 pub live can_pencil_the_opposite = @finding is :something_is_wrong(_)
-pub live first_trouble = trouble_to_tell(@survey, @puzzle.evidence)
+pub live warning = trouble_to_tell(@survey, @puzzle.evidence)
 
 // The mark that a plain click makes.
 pub var tool = Mark.cross

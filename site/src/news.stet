@@ -15,7 +15,7 @@ pub view KeepNewsInSight() {
     restart on game.tonight,
       game.is_solved,
       game.is_in_pencil,
-      game.first_trouble,
+      game.warning,
       game.finding,
       game.aside,
       game.times_asked,
@@ -47,6 +47,6 @@ fn show_chart(hour: Hour, squares: Area) {
 
 fn newest_words() -> Str {
   if game.aside is some(:remark(_)) { return "remark" }
-  is_quiet = game.aside is none and game.first_trouble is none
+  is_quiet = game.aside is none and game.warning is none
   if is_quiet and shelf.salvaged is not none { "damage" } else { "news" }
 }

@@ -94,7 +94,7 @@ progress { width: 100%; }
 
 /* On the smallest phones, a heading gives up its line to what Pencil the opposite will mark. */
 @media (width < 22rem) or (height < 22rem) {
-  h2.spare { display: none; }
+  h2.optional { display: none; }
 }
 
 /* On a phone on its side, the notes go down the right. */

@@ -1,5 +1,5 @@
 // The clerk's notebook, which says how things stand.
-import ./endings { Endings }
+import ./pencil_bar { PencilBar }
 import ./explanation
 import ./game
 import ./hint { Hint }
@@ -21,7 +21,7 @@ pub view Notes() {
   >
     <KeepNewsInSight/>
     <Toolbar/>
-    if game.is_in_pencil { <Endings/> }
+    if game.is_in_pencil { <PencilBar/> }
     <div class="pad">
       // A long list of guesses may scroll, so the keyboard has to reach it.
       <div class="page" id="notes" role="status" tabindex={if game.is_in_pencil { 0 } else { -1 }}>
@@ -44,7 +44,7 @@ view Entry() {
     <Supposing/>
   } else if game.advice is some(advice) {
     <Advice advice={advice}/>
-  } else if game.first_trouble is some(trouble) {
+  } else if game.warning is some(trouble) {
     <Warning>"{trouble_text(trouble)} Undo a mark, or click one to rub it out."</Warning>
     if game.aside is some(:remark(remark)) { <p id="remark">{remark}</p> }
   } else if game.aside is some(:remark(remark)) {
@@ -63,13 +63,13 @@ view Entry() {
 
 view Warning(children: view(), heading: Str = "That can't be right") {
   <div class="trouble" id="news">
-    <h2 class="alarm" class.spare={game.can_pencil_the_opposite}>{heading}</h2>
+    <h2 class="alarm" class.optional={game.can_pencil_the_opposite}>{heading}</h2>
     <p>children()</p>
   </div>
 }
 
 view Supposing() {
-  if game.first_trouble is some(trouble) {
+  if game.warning is some(trouble) {
     <Warning>{trouble_text(trouble)}</Warning>
   } else {
     <h2>"Suppose"</h2>
@@ -91,7 +91,7 @@ view Supposing() {
     </div>
   }
   if game.can_pencil_the_opposite { <p>"You can also rub one out, or drop them all."</p> }
-  if game.first_trouble is none { <Progress/> }
+  if game.warning is none { <Progress/> }
 }
 
 // This counts only what the ink has ruled out.

@@ -2,7 +2,7 @@
 import ./game
 import ./supposition { Ending }
 
-pub view Endings() {
+pub view PencilBar() {
   // The button goes with the supposition, so the focus needs a new place.
   fn choose(ending: Ending) {
     game.end_supposition(ending)
