@@ -1,17 +1,17 @@
 import widgets/dialog
 import ./chart { Chart }
 import ./commands
-import ./game
 import ./guide { Guide, KeysButton }
 import ./lookout { Lookout }
 import ./night_picker { NightPicker }
 import ./notes { Notes }
 import ./scenery { Stencils }
+import ./tonight
 import ./voyage { hour_count }
 
 view Page() {
   <div class="harbor dark" on.keydown={commands.press_key(event)}>
-    <title>"{game.tonight.title()} · Boats Inside the Fog"</title>
+    <title>"{tonight.night.title()} · Boats Inside the Fog"</title>
     <Stencils/>
     <header class="masthead">
       <hgroup>
@@ -25,10 +25,10 @@ view Page() {
       </div>
     </header>
     <main>
-      <div class="charts" key={game.tonight.slug()}>
+      <div class="charts" key={tonight.night.slug()}>
         for hour in 0..hour_count { <Chart hour={hour}/> }
       </div>
-      <div class="desk"><Notes/><Lookout key={game.tonight.slug()}/><Guide/></div>
+      <div class="desk"><Notes/><Lookout key={tonight.night.slug()}/><Guide/></div>
     </main>
     <dialog.ConfirmDialog/>
   </div>

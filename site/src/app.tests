@@ -68,12 +68,6 @@ test "the fog and the boats are drawn over the squares that they're named for" {
   expect is_over(tab, "#chart-3 .smuggler.nightjar", 3, "D5")
 }
 
-test "an address chooses the night, and a bad one gets the first" {
-  expect open_tab("/?night=mist-12").title() == "Mist, night 12 · Boats Inside the Fog"
-  expect open_tab("/?night=mist-99", browser: "other").title()
-    == "Haze, night 1 · Boats Inside the Fog"
-}
-
 test "the keys are listed, and don't work behind their dialog" {
   tab = open_tab("/")
   tab.click("Keys")

@@ -3,17 +3,19 @@ import ./evidence { Report }
 import ./fog { land_around }
 import ./game
 import ./grid { column_letter, everywhere, nowhere, side }
+import ./history
 import ./night { hour_name }
 import ./pen { Spot }
 import ./scenery { Coast, Fog }
 import ./smugglers { Tracks }
 import ./square_button { SquareButton }
 import ./symbols { Tile }
+import ./tonight
 import ./trouble { standing_of }
 import ./voyage { Hour, boat_count }
 
 pub view Chart(hour: Hour) {
-  evidence = game.puzzle.evidence
+  evidence = tonight.puzzle.evidence
 
   <section
     class="chart"
@@ -21,7 +23,7 @@ pub view Chart(hour: Hour) {
     class.troubled={game.warning?.hour() == hour}
     id="chart-{hour}"
     aria-label="Chart for {hour_name(hour)}"
-    style.--ripple="{(hour - game.marked_hour).abs() * 140}ms"
+    style.--ripple="{(hour - history.marked_hour).abs() * 140}ms"
   >
     <header><h2>{hour_name(hour)}</h2><BoatCount hour={hour}/></header>
     <div class="letters" aria-hidden="true">

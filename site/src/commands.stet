@@ -1,6 +1,7 @@
 // The keyboard shortcuts that work anywhere on the page.
 import widgets/shortcuts { Command }
 import ./game
+import ./history
 import ./pen
 import ./supposition { Ending }
 
@@ -34,7 +35,7 @@ pub fn press_key(event: KeyEvent) {
     :end(ending) => game.end_supposition(ending)
     :opposite if game.can_pencil_the_opposite => game.pencil_the_opposite()
     :opposite => game.end_supposition(:ink_the_opposite)
-    :undo => game.step_back()
-    :redo => game.step_forward()
+    :undo => history.step_back()
+    :redo => history.step_forward()
   }
 }

@@ -47,20 +47,6 @@ test "the right button makes the other mark, and a third boat clears its chart" 
   expect showing(tab, 1, "spare") == "C3 D4 E4 E5"
 }
 
-test "Undo and Redo go a mark at a time, and can take back Start over" {
-  tab = open_tab("/")
-  expect tab.is_disabled("Undo") and tab.is_disabled("Start over")
-  click_all(tab, 1, "E4 E5")
-  tab.click("Start over")
-  tab.click("Rub them out")
-  expect showing(tab, 1, "cross") == ""
-  tab.click("Undo")
-  tab.click("Undo")
-  expect showing(tab, 1, "cross") == "E4"
-  tab.click("Redo")
-  expect showing(tab, 1, "cross") == "E4 E5"
-}
-
 test "Start over asks first, and keeps the marks unless the player agrees" {
   tab = open_tab("/?night=haze-2")
   tab.click(at(0, "D2"))

@@ -3,10 +3,12 @@ import icons { Icon }
 import ./fog { land_around }
 import ./game
 import ./grid { name_of }
+import ./history
 import ./night { hour_name }
 import ./scenery { Coast, Fog, center_x, center_y, chart_width }
 import ./smugglers { Tracks }
 import ./symbols { Boat }
+import ./tonight
 import ./voyage { Hour, hour_count }
 
 const time_per_hour = 1s
@@ -31,10 +33,10 @@ pub view Lookout() {
   // The night plays by itself when it's opened and when it's solved. In between, this follows the
   // marks.
   task follow_the_game {
-    restart on game.saved_draft
+    restart on history.saved_draft
 
     if game.has_marks and not game.is_solved {
-      show(game.marked_hour)
+      show(history.marked_hour)
     } else if Window.matches_media("(prefers-reduced-motion: reduce)") {
       show(if game.is_solved { hour_count - 1 } else { 0 })
     } else {
@@ -67,7 +69,7 @@ pub view Lookout() {
 }
 
 view Harbor(hour: Hour) {
-  banks = game.puzzle.evidence.fog
+  banks = tonight.puzzle.evidence.fog
 
   <div class="window">
     <Coast land={land_around(banks)}/>

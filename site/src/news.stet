@@ -2,23 +2,25 @@
 // the id "news" to the opening of a warning, a hint or a solved night's words, "remark" to the
 // answer to a click, and "damage" to what's said of the logbook. Scrolling to an id that's absent
 // does nothing.
+import ./aside
 import ./game
 import ./grid { Area }
 import ./pen { Spot }
 import ./shelf
+import ./tonight
 import ./voyage { Hour }
 
 // This draws nothing.
 pub view KeepNewsInSight() {
   // A guess that brings nothing new changes none of these, so the list of guesses stays put.
   task show_news {
-    restart on game.tonight,
+    restart on tonight.night,
       game.is_solved,
       game.is_in_pencil,
       game.warning,
       game.finding,
-      game.aside,
-      game.times_asked,
+      aside.current,
+      aside.times_asked,
       shelf.salvaged
 
     // It's all done again if the screen is turned. Only the width tells that, since a phone's
@@ -46,7 +48,7 @@ fn show_chart(hour: Hour, squares: Area) {
 }
 
 fn newest_words() -> Str {
-  if game.aside is some(:remark(_)) { return "remark" }
-  is_quiet = game.aside is none and game.warning is none
+  if aside.current is some(:remark(_)) { return "remark" }
+  is_quiet = aside.current is none and game.warning is none
   if is_quiet and shelf.salvaged is not none { "damage" } else { "news" }
 }

@@ -1,8 +1,9 @@
 // The logbook, which lists every night and how it went.
 import icons { Icon }
 import widgets/dialog
-import ./game
 import ./night { Night, Weather, nights_per_weather }
+import ./shelf
+import ./tonight
 
 table blurb(weather: Weather) -> Str {
   :haze => "Each step follows from a single clue."
@@ -14,7 +15,7 @@ pub view NightPicker() {
   var is_open = false
 
   <button aria-haspopup="dialog" on.click={@is_open = true}>
-    <Icon name={icons.book_open}/>{game.tonight.title()}<Icon name={icons.chevron_down}/>
+    <Icon name={icons.book_open}/>{tonight.night.title()}<Icon name={icons.chevron_down}/>
   </button>
   if @is_open {
     <dialog.Dialog class="logbook" aria-label="Logbook" on.close={@is_open = false}>
@@ -34,7 +35,7 @@ pub view NightPicker() {
 
 view Season(weather: Weather, on.choose) {
   nights = night.all_nights().filter(it => it.weather == weather)
-  solved = nights.count(it => game.book.entry(it).was_solved)
+  solved = nights.count(it => shelf.book.entry(it).was_solved)
 
   <section>
     <h3>{weather.label}<small>"{solved} of {nights_per_weather} solved"</small></h3>
@@ -48,13 +49,13 @@ view Season(weather: Weather, on.choose) {
 }
 
 view NightLink(to: Night, on.choose) {
-  outcome = game.book.entry(to).outcome()
+  outcome = shelf.book.entry(to).outcome()
 
   <a
     href="?night={to.slug()}"
     data-outcome={outcome.name}
     aria-label="{to.title()}, {outcome.description}"
-    aria-current={if to == game.tonight { "page" }}
+    aria-current={if to == tonight.night { "page" }}
     on.click={on.choose()}
   >
     "{to.number}"

@@ -1,9 +1,10 @@
 // The clerk's notebook, which says how things stand.
-import ./pencil_bar { PencilBar }
+import ./aside
 import ./explanation
 import ./game
 import ./hint { Hint }
 import ./news { KeepNewsInSight }
+import ./pencil_bar { PencilBar }
 import ./shelf
 import ./skyline { Skyline }
 import ./toolbar { Toolbar }
@@ -46,8 +47,8 @@ view Entry() {
     <Advice advice={advice}/>
   } else if game.warning is some(trouble) {
     <Warning>"{trouble_text(trouble)} Undo a mark, or click one to rub it out."</Warning>
-    if game.aside is some(:remark(remark)) { <p id="remark">{remark}</p> }
-  } else if game.aside is some(:remark(remark)) {
+    if aside.current is some(:remark(remark)) { <p id="remark">{remark}</p> }
+  } else if aside.current is some(:remark(remark)) {
     <p id="remark">{remark}</p>
   } else if game.has_marks {
     <h2>"The search so far"</h2>
@@ -76,10 +77,10 @@ view Supposing() {
   }
   if game.finding is not :no_marks | :holds_so_far {
     <p><strong>{finding_text(game.finding)}</strong></p>
-  } else if game.aside is not some(:remark(_)) {
+  } else if aside.current is not some(:remark(_)) {
     <p>{finding_text(game.finding)}</p>
   }
-  if game.aside is some(:remark(remark)) { <p id="remark">{remark}</p> }
+  if aside.current is some(:remark(remark)) { <p id="remark">{remark}</p> }
   if not game.overlay.guesses.is_empty() {
     <div class="guesses">
       <span id="guesses-title">

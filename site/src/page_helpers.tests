@@ -135,7 +135,12 @@ pub fn tap_each(tab: BrowserTab, targets: [Text]) {
 // Whether all of each box can be seen in the notes, as they and the page are scrolled now. A box's
 // top and foot may each be cut off by `slack`, since scrolling goes by whole pixels and lines of
 // text don't.
-pub fn show_in_notes(tab: BrowserTab, boxes: [BoundingBox], window: BoundingBox, slack: F64 = 1.0) -> Bool {
+pub fn show_in_notes(
+  tab: BrowserTab,
+  boxes: [BoundingBox],
+  window: BoundingBox,
+  slack: F64 = 1.0,
+) -> Bool {
   frames = [window, tab.bounding_box(css(".notes")), tab.bounding_box(css("#notes"))]
   boxes
     .map(box => BoundingBox { ..box, y: box.y + slack, height: box.height - 2.0 * slack })

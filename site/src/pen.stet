@@ -4,9 +4,11 @@ import page
 import ./draft { Draft }
 import ./game
 import ./grid { Area, Square, column_of, nowhere, only, row_of, side }
+import ./history
 import ./line { Point, how_far_along, squares_along }
 import ./night { Night }
 import ./sheet { Look, Mark }
+import ./tonight
 import ./voyage { Hour }
 
 pub data Spot { hour: Hour, square: Square }
@@ -50,7 +52,7 @@ pub fn press(spot: Spot, event: PointerEvent) {
     y: F64(row_of(spot.square)) + y + nudge.y,
   }
 
-  @stroke = Stroke { night: game.tonight, draft: game.draft, start: spot, pointer, nudge, mark }
+  @stroke = Stroke { night: tonight.night, draft: history.draft, start: spot, pointer, nudge, mark }
 }
 
 pub fn enter(spot: Spot, event: PointerEvent) {
@@ -82,7 +84,7 @@ task watch_for_release {
 // A quick pointer jumps, so this draws along the whole line from where it last was.
 fn drag_to(window_x: F64, window_y: F64) {
   drawing = @stroke else return
-  if drawing.night != game.tonight or drawing.draft != game.draft { return lift() }
+  if drawing.night != tonight.night or drawing.draft != history.draft { return lift() }
   start = drawing.start
   chart = page.rect("#chart-{start.hour} .squares") else panic("every hour has a chart")
   pointer = Point {
@@ -113,7 +115,7 @@ fn draw_on(hour: Hour, passed: [Square]) {
 
   // The save may find that another tab has ended the supposition. The drag mustn't go on in ink.
   if drawing.draft.is_in_pencil() and not game.is_in_pencil { return lift() }
-  @stroke = Stroke { ..drawing, draft: game.draft, has_written: true }
+  @stroke = Stroke { ..drawing, draft: history.draft, has_written: true }
 }
 
 pub fn click(spot: Spot, event: PointerEvent) {

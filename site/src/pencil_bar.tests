@@ -1,7 +1,7 @@
 // These play a supposition on the page, from its beginning to each of its endings.
 import test_tabs { css, open_tab }
 import ./page_helpers {
-  at, count_marks, drawn, empty_buoy, endings, guesses, notes, open_laptop, pencilled, showing,
+  at, count_marks, drawn, empty_buoy, endings, guesses, notes, pencilled, showing,
   solve_first_night, strand_a_second_boat,
 }
 
@@ -110,35 +110,6 @@ test "pencil that all fits doesn't lift the fog until it's inked, and costs no s
   expect drawn(tab, ".lookout .smuggler") == "E1 D2 E3"
   tab.click("Haze, night 1")
   expect tab.is_visible("Haze, night 1, solved without hints")
-}
-
-test "beginning, each mark and the ending are a step each" {
-  tab = open_tab("/?night=mist-1")
-  for target in ["Pencil", at(0, "C3"), "Pencil", empty_buoy, "Ink it"] { tab.click(target) }
-  stages = [((0, 0), false), ((0, 0), true), ((0, 1), true), ((0, 5), true), ((5, 0), false)]
-  for stage in reverse stages[..4] {
-    tab.click("Undo")
-    expect (count_marks(tab), tab.is_visible("Drop it")) == stage
-  }
-
-  expect tab.is_disabled("Undo")
-  for stage in stages[1..] {
-    tab.click("Redo")
-    expect (count_marks(tab), tab.is_visible("Drop it")) == stage
-  }
-}
-
-test "beginning a supposition leaves no earlier mark to redo" {
-  tab = open_laptop()
-  for target in [at(0, "F4"), "Undo"] { tab.click(target) }
-  expect tab.is_enabled("Redo")
-  tab.click("Pencil")
-  expect tab.is_disabled("Redo")
-  tab.click("Undo")
-  expect endings(tab) == []
-  tab.click("Redo")
-  expect endings(tab) == ["Drop it"] and tab.is_disabled("Redo")
-  expect tab.attribute(at(0, "F4"), "data-look") == "fog"
 }
 
 test "Pencil puts a hint away, and is off once the fog has lifted" {

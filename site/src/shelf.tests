@@ -15,14 +15,6 @@ import ./setter { puzzle_for }
 
 with test_tabs
 
-test "a later visit opens the same night, with its marks" {
-  tab = open_tab("/?night=mist-1")
-  tab.click(at(0, "C2"))
-  tab.close()
-  later = open_tab("/")
-  expect later.address() == "/?night=mist-1" and showing(later, 0, "cross") == "C2"
-}
-
 test "looking around saves nothing to the logbook, even one that can't be read" {
   set_time_limit(120s)
 

@@ -2,6 +2,7 @@
 import icons { Icon }
 import widgets/dialog
 import ./game
+import ./history
 import ./symbols { Tile }
 
 // Undo doesn't outlast a reload, so a slip here could cost a night's work.
@@ -32,16 +33,16 @@ pub view Toolbar() {
     <button
       class="ghost arrow"
       aria-label="Undo"
-      disabled={not game.can_undo}
-      on.click={game.step_back()}
+      disabled={not history.can_undo}
+      on.click={history.step_back()}
     >
       <Icon name={icons.undo_2}/><span class="label">"Undo"</span>
     </button>
     <button
       class="ghost arrow"
       aria-label="Redo"
-      disabled={not game.can_redo}
-      on.click={game.step_forward()}
+      disabled={not history.can_redo}
+      on.click={history.step_forward()}
     >
       <Icon name={icons.redo_2}/><span class="label">"Redo"</span>
     </button>

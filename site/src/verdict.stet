@@ -1,19 +1,22 @@
 // What the notes say once a night is solved.
 import icons { Icon }
+import ./aside
 import ./evidence { Report }
 import ./game
+import ./shelf
 import ./smugglers { Manifest }
+import ./tonight
 import ./wording { boats, reported }
 
 pub view Verdict() {
   <h2 id="news">"The fog lifts"</h2>
   <div class="reasons" id="reasons">
-    <Manifest voyage={game.puzzle.answer} night={game.tonight}/>
+    <Manifest voyage={tonight.puzzle.answer} night={tonight.night}/>
     <p>
-      "You needed every one of the {game.puzzle.evidence.reports.size} reports. Click a buoy to see what it ruled out."
+      "You needed every one of the {tonight.puzzle.evidence.reports.size} reports. Click a buoy to see what it ruled out."
     </p>
   </div>
-  if game.book.next_unsolved(game.tonight) is some(next) {
+  if shelf.book.next_unsolved(tonight.night) is some(next) {
     <a class="button primary" href="?night={next.slug()}">
       "On to {next.title()}"<Icon name={icons.arrow_right}/>
     </a>
@@ -31,7 +34,7 @@ pub view Alibi(report: Report) {
     <p>
       "{reported(report)}. The tracks on the charts now put {boats(counted)} there, but fit the fog and every other report."
     </p>
-    <Manifest voyage={game.shown_voyage} night={game.tonight}/>
+    <Manifest voyage={game.shown_voyage} night={tonight.night}/>
   </div>
-  <button on.click={game.put_aside_away()}>"Back to the true tracks"</button>
+  <button on.click={aside.put_away()}>"Back to the true tracks"</button>
 }
