@@ -4,6 +4,7 @@ import ./fog { land_around }
 import ./game
 import ./grid { column_letter, everywhere, nowhere, side }
 import ./history
+import ./marking
 import ./night { hour_name }
 import ./pen { Spot }
 import ./scenery { Coast, Fog }
@@ -94,7 +95,7 @@ view BuoyLight(report: Report) {
     class="plain buoy"
     class.cited={game.advice?.cites(report) else false}
     data-standing={@standing.name}
-    on.click={game.press_buoy(report)}
+    on.click={marking.press_buoy(report)}
     aria-label="Buoy {report.buoy.name()} at {hour_name(report.hour)}: {report.boats.with_noun("boat", "boats")}"
   >
     "{report.boats}"

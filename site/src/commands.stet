@@ -2,7 +2,9 @@
 import widgets/shortcuts { Command }
 import ./game
 import ./history
+import ./marking
 import ./pen
+import ./pencil
 import ./supposition { Ending }
 
 pub type Shortcut = hint | switch_tool | pencil | end(Ending) | opposite | undo | redo
@@ -29,12 +31,12 @@ pub fn press_key(event: KeyEvent) {
   if event.repeat and shortcut is not :undo | :redo { return }
   pen.lift()
   match shortcut {
-    :hint => if game.advice is none { game.ask_for_hint() } else { game.take_hint() }
-    :switch_tool => game.choose_tool(game.other_tool())
-    :pencil => game.begin_supposition()
-    :end(ending) => game.end_supposition(ending)
-    :opposite if game.can_pencil_the_opposite => game.pencil_the_opposite()
-    :opposite => game.end_supposition(:ink_the_opposite)
+    :hint => if game.advice is none { marking.ask_for_hint() } else { marking.take_hint() }
+    :switch_tool => pen.choose_tool(pen.other_tool())
+    :pencil => pencil.begin_supposition()
+    :end(ending) => pencil.end_supposition(ending)
+    :opposite if pencil.can_pencil_the_opposite => pencil.pencil_the_opposite()
+    :opposite => pencil.end_supposition(:ink_the_opposite)
     :undo => history.step_back()
     :redo => history.step_forward()
   }

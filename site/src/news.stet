@@ -6,6 +6,7 @@ import ./aside
 import ./game
 import ./grid { Area }
 import ./pen { Spot }
+import ./pencil
 import ./shelf
 import ./tonight
 import ./voyage { Hour }
@@ -18,7 +19,7 @@ pub view KeepNewsInSight() {
       game.is_solved,
       game.is_in_pencil,
       game.warning,
-      game.finding,
+      pencil.finding,
       aside.current,
       aside.times_asked,
       shelf.salvaged

@@ -3,7 +3,9 @@ import ./aside
 import ./explanation
 import ./game
 import ./hint { Hint }
+import ./marking
 import ./news { KeepNewsInSight }
+import ./pencil
 import ./pencil_bar { PencilBar }
 import ./shelf
 import ./skyline { Skyline }
@@ -64,7 +66,7 @@ view Entry() {
 
 view Warning(children: view(), heading: Str = "That can't be right") {
   <div class="trouble" id="news">
-    <h2 class="alarm" class.optional={game.can_pencil_the_opposite}>{heading}</h2>
+    <h2 class="alarm" class.optional={pencil.can_pencil_the_opposite}>{heading}</h2>
     <p>children()</p>
   </div>
 }
@@ -75,10 +77,10 @@ view Supposing() {
   } else {
     <h2>"Suppose"</h2>
   }
-  if game.finding is not :no_marks | :holds_so_far {
-    <p><strong>{finding_text(game.finding)}</strong></p>
+  if pencil.finding is not :no_marks | :holds_so_far {
+    <p><strong>{finding_text(pencil.finding)}</strong></p>
   } else if aside.current is not some(:remark(_)) {
-    <p>{finding_text(game.finding)}</p>
+    <p>{finding_text(pencil.finding)}</p>
   }
   if aside.current is some(:remark(remark)) { <p id="remark">{remark}</p> }
   if not game.overlay.guesses.is_empty() {
@@ -91,7 +93,7 @@ view Supposing() {
       </ol>
     </div>
   }
-  if game.can_pencil_the_opposite { <p>"You can also rub one out, or drop them all."</p> }
+  if pencil.can_pencil_the_opposite { <p>"You can also rub one out, or drop them all."</p> }
   if game.warning is none { <Progress/> }
 }
 
@@ -107,7 +109,7 @@ view Progress() {
 
 view Advice(advice: Hint) {
   fn take_it() {
-    game.take_hint()
+    marking.take_hint()
     Window.focus(if game.is_solved { "notes" } else { "hint" })
   }
 

@@ -1,4 +1,4 @@
-// The pointer and the keyboard, as they move over the squares.
+// The pointer and the keyboard as they move over the squares, and the tool that they mark with.
 import browser
 import page
 import ./draft { Draft }
@@ -6,10 +6,18 @@ import ./game
 import ./grid { Area, Square, column_of, nowhere, only, row_of, side }
 import ./history
 import ./line { Point, how_far_along, squares_along }
+import ./marking
 import ./night { Night }
 import ./sheet { Look, Mark }
 import ./tonight
 import ./voyage { Hour }
+
+// The mark that a plain click makes.
+pub var tool = Mark.cross
+
+pub fn choose_tool(mark: Mark) { @tool = mark }
+
+pub fn other_tool() -> Mark { @tool.opposite() }
 
 pub data Spot { hour: Hour, square: Square }
 
@@ -42,7 +50,7 @@ pub fn element_id(spot: Spot) -> HtmlName { "square-{spot.hour}-{spot.square}" }
 // A finger doesn't draw, so that it can scroll the page.
 pub fn press(spot: Spot, event: PointerEvent) {
   @was_dragged = false
-  if event.touch or event.button != 0 or game.tool != :cross { return }
+  if event.touch or event.button != 0 or @tool != :cross { return }
   is_crossed = game.survey.sheet.mark_at(spot.hour, spot.square) == :cross
   mark: Mark? = if is_crossed { none } else { :cross }
   (x, y) = (event.x / event.width, event.y / event.height)
@@ -109,9 +117,9 @@ fn draw_on(hour: Hour, passed: [Square]) {
   drawing = @stroke else return
   wanted: Look = if drawing.mark is none { :cross } else { :fog }
   squares =
-    passed.filter(it => game.survey.look(hour, it) == wanted and not game.is_locked(hour, it))
+    passed.filter(it => game.survey.look(hour, it) == wanted and not marking.is_locked(hour, it))
   if squares.is_empty() { return }
-  game.write(hour, squares, drawing.mark, joins_last_step: drawing.has_written)
+  marking.write(hour, squares, drawing.mark, joins_last_step: drawing.has_written)
 
   // The save may find that another tab has ended the supposition. The drag mustn't go on in ink.
   if drawing.draft.is_in_pencil() and not game.is_in_pencil { return lift() }
@@ -120,7 +128,7 @@ fn draw_on(hour: Hour, passed: [Square]) {
 
 pub fn click(spot: Spot, event: PointerEvent) {
   is_from_keyboard = event.click_count == 0
-  if is_from_keyboard or not @was_dragged { game.toggle(spot.hour, spot.square, game.tool) }
+  if is_from_keyboard or not @was_dragged { marking.toggle(spot.hour, spot.square, @tool) }
 }
 
 pub fn focus(spot: Spot) {
@@ -131,8 +139,8 @@ pub fn focus(spot: Spot) {
 pub fn press_key(spot: Spot, event: KeyEvent) {
   if event.ctrl or event.meta or event.alt { return }
   match event.key {
-    "x" | "X" if not event.repeat => game.toggle(spot.hour, spot.square, :cross)
-    "b" | "B" if not event.repeat => game.toggle(spot.hour, spot.square, :boat)
+    "x" | "X" if not event.repeat => marking.toggle(spot.hour, spot.square, :cross)
+    "b" | "B" if not event.repeat => marking.toggle(spot.hour, spot.square, :boat)
     "ArrowLeft" => go(spot, -1, 0)
     "ArrowRight" => go(spot, 1, 0)
     "ArrowUp" => go(spot, 0, -1)

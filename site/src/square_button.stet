@@ -1,6 +1,7 @@
 // One square of a chart, which shows its mark and takes the player's clicks.
 import ./game
 import ./grid { name_of }
+import ./marking
 import ./pen { Spot }
 import ./symbols { Tile }
 import ./wording { place }
@@ -27,7 +28,7 @@ pub view SquareButton(
     data-look={@look.name}
     aria-label="{place(spot.hour, spot.square)}, {@look.description}{if is_pencil { ", in pencil" } else { "" }}"
     on.click={pen.click(spot, event)}
-    on.contextmenu.prevent={game.toggle(spot.hour, spot.square, game.other_tool())}
+    on.contextmenu.prevent={marking.toggle(spot.hour, spot.square, pen.other_tool())}
     on.pointerdown={pen.press(spot, event)}
     on.pointerenter={pen.enter(spot, event)}
     on.pointerleave={pen.leave()}

@@ -3,6 +3,9 @@ import icons { Icon }
 import widgets/dialog
 import ./game
 import ./history
+import ./marking
+import ./pen
+import ./pencil
 import ./symbols { Tile }
 
 // Undo doesn't outlast a reload, so a slip here could cost a night's work.
@@ -17,16 +20,16 @@ action ask_to_start_over() {
       decline: "Keep my marks",
       is_destructive: true,
     )
-  if is_agreed { game.start_over() }
+  if is_agreed { marking.start_over() }
 }
 
 pub view Toolbar() {
   <div class="toolbar">
     <div class="segmented tools" role="group" aria-label="What a click marks">
-      <button aria-pressed={game.tool == :cross} on.click={game.choose_tool(:cross)}>
+      <button aria-pressed={pen.tool == :cross} on.click={pen.choose_tool(:cross)}>
         <Tile look={:cross}/>"Cross"
       </button>
-      <button aria-pressed={game.tool == :boat} on.click={game.choose_tool(:boat)}>
+      <button aria-pressed={pen.tool == :boat} on.click={pen.choose_tool(:boat)}>
         <Tile look={:boat}/>"Boat"
       </button>
     </div>
@@ -59,11 +62,15 @@ pub view Toolbar() {
       id="pencil"
       aria-pressed={game.is_in_pencil}
       disabled={game.is_solved}
-      on.click={game.begin_supposition()}
+      on.click={pencil.begin_supposition()}
     >
       <Icon name={icons.pencil}/>"Pencil"
     </button>
-    <button id="hint" disabled={game.is_solved or game.is_in_pencil} on.click={game.ask_for_hint()}>
+    <button
+      id="hint"
+      disabled={game.is_solved or game.is_in_pencil}
+      on.click={marking.ask_for_hint()}
+    >
       <Icon name={icons.lightbulb}/>"Hint"
     </button>
   </div>
