@@ -28,11 +28,8 @@
 .page :global(p) { margin: 0; }
 .page :global(strong) { color: var(--lamp); }
 .page :global(:is(button, .button)) { font: 600 0.9rem var(--font-sans); }
-.page :global(.reasons), .trouble { display: grid; justify-self: stretch; gap: inherit; }
+.page :global(.details), .trouble { display: grid; justify-self: stretch; gap: inherit; }
 .upshot { display: grid; justify-items: start; gap: inherit; }
-
-/* Scrolling to a solved night's heading has to show a line under it too, and the button. */
-.page :global(h2#news) { scroll-margin-bottom: 5rem; }
 
 /* A night can have dozens of guesses, so they run on like words. */
 .guesses { color: var(--pencil); }
@@ -79,7 +76,7 @@ progress { width: 100%; }
   .page > :global(*) { flex: none; }
 
   /* A glow shows that there's more to read. The first layer scrolls up to cover it at the end. */
-  .page > :global(.reasons) {
+  .page > :global(.details) {
     flex: initial;
     align-self: stretch;
     min-height: 1lh;

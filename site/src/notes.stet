@@ -1,5 +1,5 @@
 // The clerk's notebook, which says how things stand.
-import ./aside
+import ./contents { Part }
 import ./explanation
 import ./game
 import ./hint { Hint }
@@ -7,7 +7,6 @@ import ./marking
 import ./news { KeepNewsInSight }
 import ./pencil
 import ./pencil_bar { PencilBar }
-import ./shelf
 import ./skyline { Skyline }
 import ./toolbar { Toolbar }
 import ./verdict { Alibi, Verdict }
@@ -27,45 +26,51 @@ pub view Notes() {
     if game.is_in_pencil { <PencilBar/> }
     <div class="pad">
       // A long list of guesses may scroll, so the keyboard has to reach it.
-      <div class="page" id="notes" role="status" tabindex={if game.is_in_pencil { 0 } else { -1 }}>
-        if shelf.salvaged is some(salvaged) {
-          <p class="alarm" id="damage">{what_was_lost(salvaged)}</p>
-        }
-        <Entry/>
+      <div
+        class="page"
+        id={Part.notes}
+        role="status"
+        tabindex={if game.is_in_pencil { 0 } else { -1 }}
+      >
+        <Words/>
       </div>
       <div class="town"><Skyline mist={max(1.0 - F64(cleared) / F64(empty), 0.0)}/></div>
     </div>
   </section>
 }
 
-view Entry() {
-  if game.doubted is some(report) {
-    <Alibi report={report}/>
-  } else if game.is_solved {
-    <Verdict/>
-  } else if game.is_in_pencil {
-    <Supposing/>
-  } else if game.advice is some(advice) {
-    <Advice advice={advice}/>
-  } else if game.warning is some(trouble) {
-    <Warning>"{trouble_text(trouble)} Undo a mark, or click one to rub it out."</Warning>
-    if aside.current is some(:remark(remark)) { <p id="remark">{remark}</p> }
-  } else if aside.current is some(:remark(remark)) {
-    <p id="remark">{remark}</p>
-  } else if game.has_marks {
-    <h2>"The search so far"</h2>
-    <Progress/>
-  } else {
-    <h2>"Where to begin"</h2>
-    <p>
-      "Click a foggy square to cross it out, and watch the hours on either side. "
-      "A buoy that counted 0, or one with hardly any fog beside it, is a good place to start."
-    </p>
+view Words() {
+  if contents.damage is some(salvaged) {
+    <p class="alarm" id={Part.damage}>{what_was_lost(salvaged)}</p>
   }
+  match contents.topic {
+    :other_tracks(report) => <Alibi report={report}/>
+    :verdict => <Verdict/>
+    :supposition => <Supposing/>
+    :hint(advice) => <Advice advice={advice}/>
+    :warning(trouble) => <Warning>
+      "{trouble_text(trouble)} Undo a mark, or click one to rub it out."
+    </Warning>
+    :remark_alone => {}
+    :progress => <h2>"The search so far"</h2><Progress/>
+    :where_to_begin => <WhereToBegin/>
+  }
+  if contents.remark is some(remark) { <p id={Part.remark}>{remark}</p> }
+
+  // The list can be long, so it comes after the remark.
+  if contents.topic == :supposition { <Guesses/> }
+}
+
+view WhereToBegin() {
+  <h2>"Where to begin"</h2>
+  <p>
+    "Click a foggy square to cross it out, and watch the hours on either side. "
+    "A buoy that counted 0, or one with hardly any fog beside it, is a good place to start."
+  </p>
 }
 
 view Warning(children: view(), heading: Str = "That can't be right") {
-  <div class="trouble" id="news">
+  <div class="trouble" id={Part.lead}>
     <h2 class="alarm" class.optional={pencil.can_pencil_the_opposite}>{heading}</h2>
     <p>children()</p>
   </div>
@@ -77,12 +82,15 @@ view Supposing() {
   } else {
     <h2>"Suppose"</h2>
   }
-  if pencil.finding is not :no_marks | :holds_so_far {
-    <p><strong>{finding_text(pencil.finding)}</strong></p>
-  } else if aside.current is not some(:remark(_)) {
-    <p>{finding_text(pencil.finding)}</p>
+  match contents.finding {
+    some(finding) if finding.is_conclusive() => <p><strong>{finding_text(finding)}</strong></p>
+    some(finding) => <p>{finding_text(finding)}</p>
+    none => {}
   }
-  if aside.current is some(:remark(remark)) { <p id="remark">{remark}</p> }
+}
+
+// Lists the guesses, and then says what else can be done or how far the ink has got.
+view Guesses() {
   if not game.overlay.guesses.is_empty() {
     <div class="guesses">
       <span id="guesses-title">
@@ -110,7 +118,7 @@ view Progress() {
 view Advice(advice: Hint) {
   fn take_it() {
     marking.take_hint()
-    Window.focus(if game.is_solved { "notes" } else { "hint" })
+    Window.focus(if game.is_solved { Part.notes.name } else { "hint" })
   }
 
   match advice {
@@ -119,9 +127,9 @@ view Advice(advice: Hint) {
       <button class="primary" on.click={take_it()}>"Rub it out"</button>
     }
     :step(found) => {
-      <div class="reasons" id="reasons">
+      <div class="details" id={Part.details}>
         for at, reason in explanation.reasons(found, game.survey.board) key at {
-          <p id={if at == 0 { "news" }}>
+          <p id={if at == 0 { Part.lead }}>
             {reason}
           </p>
         }

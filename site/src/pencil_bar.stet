@@ -1,4 +1,5 @@
 // The bar that shows during a supposition, with the ways out of it and Pencil the opposite.
+import ./contents { Part }
 import ./game
 import ./pencil
 import ./supposition { Ending }
@@ -7,12 +8,12 @@ pub view PencilBar() {
   // The button goes with the supposition, so the focus needs a new place.
   fn choose(ending: Ending) {
     pencil.end_supposition(ending)
-    Window.focus(if game.is_solved { "notes" } else { "pencil" })
+    Window.focus(if game.is_solved { Part.notes.name } else { "pencil" })
   }
 
   fn pencil_the_opposite() {
     pencil.pencil_the_opposite()
-    if not pencil.can_pencil_the_opposite { Window.focus("notes") }
+    if not pencil.can_pencil_the_opposite { Window.focus(Part.notes.name) }
   }
 
   <div class="endings" role="group" aria-label="End the supposition">

@@ -14,6 +14,9 @@ pub type Finding =
   | guess_is_wrong(Guess)
   | something_is_wrong(last: Guess)
 
+// Whether the supposition has come to something, either a warning or an answer.
+pub fn Finding.is_conclusive(self) -> Bool { self is not :no_marks | :holds_so_far }
+
 pub fn finding_of(overlay: Overlay) -> Finding {
   spec is_warned = trouble_to_tell(overlay.survey, overlay.evidence) is not none
   spec was_warned = trouble_to_tell(overlay.unguessed, overlay.evidence) is not none

@@ -283,9 +283,9 @@ test "a long hint's conclusion and Mark it stay in sight while its reasons scrol
   expect is_readable(tab, paragraph("So cross out E3, F3, E4 and F4 at 2 am"), window)
   expect is_readable(tab, "Mark it", window)
 
-  tab.scroll_by(css(".reasons"), 0.0, 500.0)
+  tab.scroll_by(css(".details"), 0.0, 500.0)
   (last, reasons) =
-    (tab.bounding_box(css(".reasons p:last-child")), tab.bounding_box(css(".reasons")))
+    (tab.bounding_box(css(".details p:last-child")), tab.bounding_box(css(".details")))
   last_line = BoundingBox { ..last, y: last.y + last.height - 17.0, height: 17.0 }
   expect last.y + last.height <= reasons.y + reasons.height + 1.0
   expect show_in_notes(tab, [last_line], window) and is_readable(tab, "Mark it", window)
