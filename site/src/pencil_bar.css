@@ -17,12 +17,22 @@ b {
   white-space: nowrap;
 }
 
-/* Where there's only room for the buttons, the title sits on the border. */
-@media (width < 22rem) or ((27.5rem <= width < 70rem) and (height < 32rem) and (orientation: landscape)) {
+/* The narrowest phones only have room for the buttons, so the title sits on the border. Down the
+   side of a phone, layouts.css does the same. */
+@media (width < 22rem) {
   .endings { flex-wrap: wrap; margin-top: 0.3rem; padding: 0.5rem 0.25rem 0.25rem; }
-  b { position: absolute; top: -0.55rem; left: 0.6rem; padding-inline: 0.3rem; background: var(--night); font-size: 0.95rem; }
+
+  b {
+    position: absolute;
+    top: -0.55rem;
+    left: 0.6rem;
+    padding-inline: 0.3rem;
+    background: var(--night);
+    font-size: 0.95rem;
+  }
 }
 
-@media (width < 24rem) or ((27.5rem <= width < 70rem) and (height < 32rem) and (orientation: landscape)) {
+/* Drop it and Pencil the opposite have to fit side by side. */
+@media (width < 24rem) {
   .endings button { padding-inline: 0.6rem; }
 }

@@ -5,19 +5,30 @@
 #pencil { margin-inline-end: 0.15rem; }
 #pencil[aria-pressed="true"] { background: var(--pencil); color: var(--night); }
 
-@media (width < 44rem) or (70rem <= width < 80rem) or ((70rem <= width) and (pointer: coarse)) {
-  .label { display: none; }
-}
+/* A second line of tools would take its room from the notes' words, so each rule below gives up a
+   little more to keep them on one. With nothing given up they need 37rem, or 40rem on a touch
+   screen, whose buttons are larger.
 
-/* The arrows are plain enough without their words, which makes room for Start over's. */
+   Under 70rem they have the window's width, less its margins. From there up they have the notes'
+   column in layouts.css, which is 25rem at the least, 32rem from 80rem, and 41rem from 100rem. Down
+   the side of a phone, layouts.css gives them two lines. */
+
+/* The arrows are plain enough without their words. With a mouse, the tools then need 32rem. */
 @media (80rem <= width < 100rem) {
   .arrow .label { display: none; }
 }
 
+/* Without Start over's words too, they need 30rem at most. */
+@media (width < 44rem) or (70rem <= width < 80rem) or ((70rem <= width) and (pointer: coarse)) {
+  .label { display: none; }
+}
+
+/* Less padding makes it 27rem. */
 @media (width < 32rem) or (70rem <= width < 80rem) {
   .toolbar button { padding-inline: 0.4rem; }
 }
 
+/* With no gaps, and no icons on Pencil and Hint, it's 21rem. */
 @media (width < 28rem) or (70rem <= width < 80rem) {
   .toolbar { column-gap: 0; }
   .tools { margin: 0; }
@@ -25,15 +36,8 @@
   :is(#pencil, #hint) :global(svg) { display: none; }
 }
 
-/* A second line of tools would take its room from the notes' words. */
+/* With none on Cross and Boat either, it's 19rem, which fits the smallest window. */
 @media (width < 22rem) {
   .tools :global(svg) { display: none; }
   .tools button { padding-inline: 0.4rem; }
-}
-
-@media (27.5rem <= width < 70rem) and (height < 32rem) and (orientation: landscape) {
-  .toolbar button { padding-inline: 0.4rem; }
-  .label { display: none; }
-  .tools { flex-basis: 100%; margin: 0; }
-  .tools button { flex: 1; }
 }
