@@ -2,7 +2,9 @@
 import test_tabs { css, open_blank_tab, open_tab, role }
 import ./grid { name_of }
 import ./night { Night, Weather, all_nights, hour_name }
-import ./page_helpers { drawn, is_over, showing, solve_first_night }
+import ./page_helpers {
+  at, click_all, drawn, is_over, notes, open_laptop, showing, solve_first_night,
+}
 import ./samples { names }
 import ./setter { puzzle_for }
 
@@ -49,6 +51,25 @@ test "the page sets the same fog and reports as native code, on all ninety night
     expect tab.count(css(wanted.join(", "))) == wanted.size
     expect tab.count(css(".buoy, [data-look=fog]")) == wanted.size
   }
+}
+
+test "the first moves in README.md go as it says" {
+  tab = open_laptop()
+  expect tab.is_visible("Buoy D2–E3 at midnight: 3 boats")
+  for name in "D2 E2 D3".words() { tab.right_click(at(1, name)) }
+  expect showing(tab, 1, "boat") == "D2 E2 D3" and showing(tab, 1, "fog") == ""
+  expect showing(tab, 2, "fog") == "C2 D2 D4" and showing(tab, 0, "no_way_out") == "E4 F4"
+
+  tab.click(at(0, "E4"))
+  expect notes(tab) == "A boat on E4 at 11 pm would have had nowhere to go at midnight."
+
+  tab.click("Buoy E3–F4 at 11 pm: 1 boat")
+  expect showing(tab, 0, "boat") == "E3"
+
+  expect tab.is_visible("Buoy C5–D6 at 3 am: 0 boats") and showing(tab, 5, "no_way_in") == "A4"
+  click_all(tab, 4, "C5 D5")
+  expect showing(tab, 4, "cross") == "C5 D5" and showing(tab, 5, "no_way_in") == "A4 B5 C5"
+  expect tab.count(css(".troubled")) == 0
 }
 
 test "a buoy is drawn where its four squares meet" {
